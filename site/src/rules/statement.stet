@@ -1,0 +1,148 @@
+// Reads the lines that someone has copied from a card statement. Each has a date, a name and an
+// amount, in that order. A line that doesn't is reported, and never guessed at.
+import time { Date }
+import ./charge { Charge, Count, ForeignPrice, Slot }
+import ./dates
+import ./money { Cents, Currency }
+
+pub table Problem | text: Str {
+  no_date         | "doesn't start with a date, such as 12/03 or 12 MAR"
+  no_amount       | "doesn't end with an amount in reais, such as 189,99"
+  no_name         | "has no name between its date and its amount"
+  credit          | "is a payment or a refund, and not a charge"
+}
+
+pub data Skipped { line: Text, problem: Problem }
+pub data Reading { charges: List<Charge> = [], skipped: List<Skipped> = [] }
+
+const credit_names = [
+  "ESTORNO",
+  "PAGAMENTO RECEBIDO",
+  "PAGAMENTO EFETUADO",
+  "PAGAMENTO EM ",
+  "PAGAMENTO DE FATURA",
+]
+
+pub fn read(text: Str, today: Date) -> Reading {
+  var reading = Reading {}
+  for line in text.lines() {
+    words = words_of(line)
+    if words.is_empty() { continue }
+    charge = read_charge(words, today) catch problem {
+      reading.skipped.push(Skipped { line: line.trim(), problem })
+      continue
+    }
+
+    reading.charges.push(charge)
+  }
+
+  reading
+}
+
+fn read_charge(words: [Text], today: Date) -> Charge {
+  (date, date_size) = dates.read_leading(words, today) else fail Problem.no_date
+  (amount, name_words) = cut_amount(words[date_size..])
+  name = name_words.join(" ")
+  if name.is_empty() { fail Problem.no_name }
+  if credit_names.any(start => name.upper_ascii().starts_with(start)) { fail Problem.credit }
+
+  Charge {
+    date,
+    name,
+    amount,
+    slot: find_slot(name_words),
+    foreign_price: find_foreign_price(name_words),
+  }
+}
+
+fn words_of(line: Str) -> List<Text> {
+  var spaced = without_csv_commas(line.trim()).replace("−", "-")
+  for separator in ["\u{a0}", "\u{feff}", ";", "|", "\""] {
+    spaced = spaced.replace(separator, " ")
+  }
+
+  spaced.replace("$", "$ ").words().list().map(word => Text(word))
+}
+
+// In a row of a CSV file, the first comma follows the date, and the last one that's outside quotes
+// comes before the amount.
+fn without_csv_commas(line: Str) -> Text {
+  (date, some(rest)) = line.cut(',') else return line
+  if not date.bytes.all(byte => byte.is_digit() or byte is '/' | '-' | '"') { return line }
+  (name, amount) = if rest.ends_with("\"") {
+    rest[..rest.size - 1].cut_last('"')
+  } else {
+    rest.cut_last(',')
+  }
+
+  "{date} {name.strip_suffix(",") else name} {amount else ""}"
+}
+
+// Returns the amount that the words end with, and the words before it.
+fn cut_amount(words: [Text]) -> (Cents, [Text]) {
+  last = words.last() else fail Problem.no_amount
+  var before = words[..words.size - 1]
+  sign = before.last() else ""
+  if sign.ends_with("$") and sign is not "R$" | "-R$" { fail Problem.no_amount }
+  if currency_named(sign) is not none { fail Problem.no_amount }
+
+  amount = money.read_amount(last.replace("-", "")) else fail Problem.no_amount
+  if last.has('-') or sign == "-R$" { fail Problem.credit }
+
+  // A bare whole number at the end of a line is more likely a shop's number than its price.
+  if sign == "R$" {
+    before = before[..before.size - 1]
+  } else if not last.has(',') and not last.has('.') {
+    fail Problem.no_amount
+  }
+
+  if before.last() == "+" { fail Problem.credit }
+  if before.last() == "-" { before = before[..before.size - 1] }
+  if before.first() == "-" { before = before[1..] }
+  (amount, before)
+}
+
+// Finds "03/10", "(3/10)", "LOJA03/10" or "Parcela 3 de 10".
+fn find_slot(words: [Text]) -> Slot? {
+  for at in reverse 0..words.size {
+    word = words[at].replace("(", "").replace(")", "")
+    if at >= 3
+        and words[at - 1].lower_ascii() == "de"
+        and words[at - 3].upper_ascii().contains("PARC") {
+      return slot_of(words[at - 2], word)
+    }
+
+    (front, some(count)) = word.cut('/') else continue
+
+    // Some banks print a second date before the name, and that isn't an installment.
+    if at == 0 and front.parse_digits(10) is not none { continue }
+    if slot_of(last_digits(front), count) is some(slot) { return slot }
+  }
+
+  none
+}
+
+fn last_digits(word: Str) -> Str {
+  var start = word.size
+  while start > 0 and word.size - start < 2 and word[start - 1].is_digit() { start -= 1 }
+  word[start..]
+}
+
+fn slot_of(number_text: Str, count_text: Str) -> Slot? {
+  number = try number_text.parse_digits(10)
+  count = try Count.of(try count_text.parse_digits(10))
+  if 1 <= number <= count { Slot { number, count } } else { none }
+}
+
+fn find_foreign_price(words: [Text]) -> ForeignPrice? {
+  for at in 1..words.size {
+    currency = currency_named(words[at - 1]) else continue
+    if money.read_amount(words[at]) is some(amount) { return ForeignPrice { currency, amount } }
+  }
+
+  none
+}
+
+fn currency_named(word: Str) -> Currency? {
+  Currency.all.first_where(currency => word == currency.code or word == currency.symbol)
+}

@@ -1,0 +1,95 @@
+import ./helpers { day, today }
+
+fn only_charge(line: Str) -> Charge {
+  [charge] = read(line, today()).charges else panic("{line} wasn't read as a charge")
+  charge
+}
+
+fn problem_with(line: Str) -> Problem? { read(line, today()).skipped.first()?.problem }
+
+test "one charge is read from each bank's way of printing it" {
+  lines = [
+    "12/12 LOJA DO BETO 1.189,99",
+    "12 DEZ   LOJA DO BETO\tR$\u{a0}1.189,99",
+    "12/dez LOJA DO BETO R$1.189,99",
+    "12 de dezembro de 2026 LOJA DO BETO 1189,99",
+    "12 Dec 2026 | LOJA DO BETO | 1,189.99",
+    "12/12/26 - LOJA DO BETO - R$ 1.189,99",
+    "12.12.2026;LOJA DO BETO;1189,99",
+    "2026-12-12,LOJA DO BETO,1189.99",
+    `"12/12/2026","LOJA DO BETO","1.189,99"`,
+  ]
+  for line in lines {
+    expect only_charge(line)
+      == Charge { date: day("2026-12-12"), name: "LOJA DO BETO", amount: 118_999 }
+  }
+}
+
+test "a date with no year is the last one that has come round" {
+  expect only_charge("05/01 A 1,00").date == day("2027-01-05")
+  expect only_charge("11/01 A 1,00").date == day("2027-01-11")
+  expect only_charge("20/01 A 1,00").date == day("2026-01-20")
+  expect only_charge("29/02 A 1,00").date == day("2024-02-29")
+  expect read("02/01 A 1,00", day("2026-12-31")).charges[0].date == day("2027-01-02")
+}
+
+test "an installment's mark is found" {
+  for name in ["LOJA 03/10", "LOJA03/10", "Loja (3/10)", "Loja - Parcela 3 de 10", "LOJA 3/10 SP"] {
+    expect only_charge("12/12 {name} 50,00").slot == Slot { number: 3, count: 10 }
+  }
+
+  for name in ["LOJA 24/7", "11/12 LOJA", "LOJA S/A", "LOJA 01/01", "LOJA 00/10", "RUA 3 DE 10"] {
+    expect only_charge("10/12 {name} 50,00").slot is none
+  }
+}
+
+test "a foreign price is kept apart from the amount in reais" {
+  for line in ["12/12 PADDLE USD 19,99 R$ 118,40", "12/12 PADDLE US$19.99 118,40"] {
+    expect only_charge(line).amount == 11_840
+    expect only_charge(line).foreign_price == ForeignPrice { currency: :usd, amount: 1999 }
+  }
+}
+
+test "payments and refunds aren't charges" {
+  for rest in [
+    "LOJA -50,00",
+    "LOJA 50,00-",
+    "LOJA −R$ 50,00",
+    "LOJA R$ -50,00",
+    "LOJA + R$ 50,00",
+    "Estorno LOJA 50,00",
+    "Pagamento recebido 50,00",
+  ] {
+    expect problem_with("12/12 {rest}") == :credit
+  }
+}
+
+test "a line that can't be read says why" {
+  expect problem_with("Data Descrição Valor") == :no_date
+  expect problem_with("31/02 LOJA 5,00") == :no_date
+  expect problem_with("12/12 R$ 5,00") == :no_name
+  for line in [
+    "12/12",
+    "12/12 POSTO 24",
+    "12/12 SHOP USD 19,99",
+    "12/12 SHOP $19.99",
+    "12/12,LOJA,189,99",
+  ] {
+    expect problem_with(line) == :no_amount
+  }
+}
+
+test "every line that isn't blank is either a charge or skipped" {
+  reading = read("Fatura\r\n\r\n12/12 A 1,00\n   \n13/12 B 2,00\n", today())
+  expect reading.charges.map(charge => charge.amount) == [100, 200]
+  expect reading.skipped == [Skipped { line: "Fatura", problem: :no_date }]
+}
+
+test "any date and amount read back" (date: Date, amount: Cents) {
+  line = "{dates.numeric(date)} PAG*Zé {money.reais(amount)}"
+  expect only_charge(line) == Charge { date, name: "PAG*Zé", amount }
+}
+
+test "no text makes the reader panic" (front: Text, middle: Text, back: Text) {
+  _ = read("{front}\n12/12 {middle} 5,00\n12/12,{back}\n12 {front} {back}", today())
+}
