@@ -4,7 +4,7 @@ import json { Json }
 
 pub type Cents = Int where 1 <= it <= 9_999_999_999
 
-type FourPlaces = Decimal(4)
+pub type FourPlaces = Decimal(4)
 
 // How many reais one unit of a foreign currency costs.
 pub type Rate = FourPlaces where 0.0001 <= it <= 100

@@ -1,0 +1,108 @@
+// A lead is one way that remembered payments could have become a charge. This file does its
+// arithmetic, and is the only place that decides whether it's exact.
+import json { Json }
+import ./charge { Charge, Slot }
+import ./installments
+import ./money
+import ./payment { Payment }
+
+// What a bank typically adds to a foreign price, in thousandths: its margin on the rate, and then
+// the IOF tax.
+pub const spread_thousandths = 40
+pub const iof_thousandths = 35
+
+pub type TipPercent = Int where 1 <= it <= 25
+
+pub type Theory =
+  | as_paid  // One payment was billed as it was, or several were billed together.
+  | installment(Slot)
+  | tip(TipPercent)
+  | converted
+  | same_name  // The shop's name fits, and the amount doesn't.
+
+pub table Grade | label: Str {
+  exact         | "Exact match"
+  estimate      | "Estimate"
+}
+
+pub data Lead { charge: Charge, payments: List<Payment>, theory: Theory }
+pub Lead is Json
+
+// One line of the sum that's shown for a lead.
+pub data Row { term: Term, cents: Int }
+pub type Term = price(Payment) | other_installments(count: Int) | tip(TipPercent) | spread | iof
+
+pub fn in_reais(payment: Payment) -> Size {
+  exchange = payment.exchange else return payment.amount
+  (payment.amount * exchange.rate.units + 5000) / 10_000
+}
+
+pub fn Lead.subtotal(self) -> Size { @payments.sum(in_reais) }
+
+// What the charge would be if the lead were right.
+pub fn Lead.expected(self) -> Int {
+  subtotal = @subtotal()
+  match @theory {
+    :as_paid | :same_name => subtotal
+    :installment(slot) => installments.amount_of(slot, subtotal)
+    :tip(percent) => subtotal + money.thousandths_of(subtotal, percent * 10)
+    :converted => subtotal + spread_on(subtotal) + iof_on(subtotal + spread_on(subtotal))
+  }
+}
+
+fn spread_on(cents: Int) -> Int { money.thousandths_of(cents, spread_thousandths) }
+
+pub fn iof_on(cents: Int) -> Int { money.thousandths_of(cents, iof_thousandths) }
+
+// How much of the charge the lead leaves unexplained. It's negative if the lead comes to more.
+pub fn Lead.gap(self) -> Int { @charge.amount - @expected() }
+
+pub fn Lead.rows(self) -> List<Row> {
+  // Anyone who adds up the rows gets the total that's printed under them.
+  claim result.sum(row => row.cents) == @expected()
+
+  subtotal = @subtotal()
+  added = @expected() - subtotal
+  var rows = @payments.map(payment => Row { term: :price(payment), cents: in_reais(payment) })
+  match @theory {
+    :as_paid | :same_name => {}
+    :installment(slot) => rows.push(Row { term: :other_installments(slot.count - 1), cents: added })
+    :tip(percent) => rows.push(Row { term: :tip(percent), cents: added })
+    :converted => {
+      rows.push(Row { term: :spread, cents: spread_on(subtotal) })
+      rows.push(Row { term: :iof, cents: added - spread_on(subtotal) })
+    }
+  }
+
+  rows
+}
+
+// The brief's rule, written from the remembered amounts alone. For an installment, the others are
+// all equal, and the first is whatever brings them up to the price.
+spec fn adds_up_to_the_centavo(lead: Lead) -> Bool {
+  price = lead.payments.sum(payment => payment.amount)
+  match lead.theory {
+    :as_paid => lead.charge.amount == price
+    :installment(slot) if slot.number == 1 =>
+      lead.charge.amount + (slot.count - 1) * (price / slot.count) == price
+    :installment(slot) => lead.charge.amount == price / slot.count
+    else => false
+  }
+}
+
+pub fn Lead.grade(self) -> Grade {
+  spec has_no_guess = @payments.all(payment => not payment.is_rough and payment.exchange is none)
+  claim (result == :exact) == (has_no_guess and adds_up_to_the_centavo(self))
+
+  // Nobody is told that a match is exact while the sum beside it shows a difference.
+  claim if result == :exact { @rows().sum(row => row.cents) == @charge.amount }
+
+  // A tip or an exchange rate is a guess, even when it happens to land on the centavo.
+  is_plain_sum = @theory is :as_paid | :installment(_)
+  is_known = @payments.all(payment => payment.is_known_in_reais())
+  if is_plain_sum and is_known and @gap() == 0 { :exact } else { :estimate }
+}
+
+pub fn Lead.uses(self, payment_id: Int) -> Bool {
+  @payments.any(payment => payment.id == payment_id)
+}
