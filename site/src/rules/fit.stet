@@ -1,0 +1,102 @@
+// Decides whether a lead is worth asking about: its payments have to be of the right kind, made at
+// the right time, and near enough in amount.
+import time
+import ./charge { Slot }
+import ./lead { Lead }
+import ./names
+import ./payment { Payment }
+
+// A remembered date may be a few days late, and a shop may not bill until it ships.
+const days_early = 5
+const days_late = 35
+
+// A bank may post an installment on its own billing day, before a whole month has passed.
+const days_before_month = 20
+const days_in_month = 30
+
+const rough_percent = 10
+const exchange_percent = 15
+
+pub fn is_plausible(lead: Lead) -> Bool {
+  lead.payments.all(payment => suits(lead, payment) and is_timely(lead, payment)) and is_close(lead)
+}
+
+// Whether the theory agrees with the statement line, and with how the payment was made.
+pub fn suits(lead: Lead, payment: Payment) -> Bool {
+  if (payment.exchange is not none) != (lead.theory is :converted) { return false }
+
+  if lead.theory is :installment(slot) {
+    agrees_with_line = lead.charge.slot is none or lead.charge.slot == slot
+    return agrees_with_line and (payment.split is :unknown or payment.split == :into(slot.count))
+  }
+
+  // If a whole price matched a line marked "03/10", the shop would be billing it ten times.
+  if lead.charge.slot is not none or payment.split is :into(_) { return false }
+  not (lead.theory is :tip(_) and payment.source is :trial)
+}
+
+pub fn is_timely(lead: Lead, payment: Payment) -> Bool {
+  days = days_since(lead, payment) else return true
+
+  // A subscription goes on billing, however long ago its trial began.
+  if payment.source is :trial { return days >= -days_early }
+
+  is_recent = -days_early <= days <= days_late
+  :installment(slot) = lead.theory else return is_recent
+  if slot.number == 1 { return is_recent }
+
+  // Some banks print the day of the purchase on every installment.
+  is_due = -days_before_month <= days - days_until(slot) <= days_late
+  is_due or (is_recent and lead.charge.slot is not none)
+}
+
+fn days_since(lead: Lead, payment: Payment) -> Int? {
+  time.days_between(try payment.date, lead.charge.date)
+}
+
+fn days_until(slot: Slot) -> Int { (slot.number - 1) * days_in_month }
+
+// How many days the charge is from when this installment would be due.
+pub fn days_off(lead: Lead) -> Int {
+  :installment(slot) = lead.theory else return 0
+  lead.payments.sum(
+    payment => days_since(lead, payment).map(days => (days - days_until(slot)).abs()) else 0
+  )
+}
+
+// How far from its remembered amount a payment may really have been.
+pub fn leeway(payment: Payment) -> Int {
+  if payment.is_rough { payment.amount * rough_percent / 100 } else { 0 }
+}
+
+fn is_close(lead: Lead) -> Bool {
+  gap = lead.gap().abs()
+  match lead.theory {
+    :as_paid => gap <= lead.payments.sum(leeway)
+    :installment(slot) => {
+      // With any number of installments to choose from, something would always come close.
+      is_count_known =
+        lead.charge.slot is not none or lead.payments.any(payment => payment.split is :into(_))
+      if not is_count_known { return lead.grade() == :exact }
+
+      // A shop that puts the odd centavos elsewhere is off by fewer than one for each installment.
+      gap < slot.count + lead.payments.sum(leeway) / slot.count
+    }
+    :tip(_) => gap <= lead.subtotal() / 200 + 1
+    :converted => lead.payments.all(payment => is_close_abroad(lead, payment))
+    :same_name => is_named(lead)
+  }
+}
+
+// A foreign price that's printed on the line is better evidence than any guess at the rate.
+fn is_close_abroad(lead: Lead, payment: Payment) -> Bool {
+  if is_named(lead) { return true }
+  printed = lead.charge.foreign_price
+    else return lead.gap().abs() <= lead.expected() * exchange_percent / 100
+  payment.exchange?.currency == printed.currency
+    and (payment.amount - printed.amount).abs() <= leeway(payment)
+}
+
+pub fn is_named(lead: Lead) -> Bool {
+  lead.payments.any(payment => names.mentions(lead.charge.name, payment.what))
+}

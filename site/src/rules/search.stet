@@ -1,0 +1,117 @@
+// Tries every way that the remembered payments could have become a charge. It only proposes:
+// fit.stet decides what's worth asking about, and lead.stet decides what's exact.
+import ./charge { Charge, Count, Slot, max_installments }
+import ./fit
+import ./lead { Lead, Theory, TipPercent }
+import ./payment { Payment }
+import ./subsets { Target }
+
+// With many orders, a great many groups can reach one amount, and nobody could check them all.
+const max_exact_groups = 10
+const max_rough_groups = 3
+
+const usual_tip = 10
+
+// The best leads come first.
+pub fn find_leads(charge: Charge, payments: [Payment]) -> List<Lead> {
+  var leads = payments.flat_map(payment => leads_from(charge, payment))
+  leads.append(combined_orders(charge, payments))
+
+  // A name is the last resort, for a payment that no arithmetic could use.
+  unused = payments.filter(payment => not leads.any(lead => lead.uses(payment.id)))
+  for payment in unused {
+    if tried(charge, payment, :same_name) is some(lead) { leads.push(lead) }
+  }
+
+  leads.sorted_by(rank)
+}
+
+fn rank(lead: Lead) -> (Bool, Bool, Bool, Int, Int) {
+  is_long_shot = match lead.theory {
+    :tip(percent) => percent != usual_tip
+    :same_name => true
+    else => false
+  }
+
+  (
+    lead.grade() != :exact,
+    not fit.is_named(lead),
+    is_long_shot,
+    lead.payments.size,
+    lead.gap().abs(),
+  )
+}
+
+fn tried(charge: Charge, payment: Payment, theory: Theory) -> Lead? {
+  lead = Lead { charge, payments: [payment], theory }
+  if fit.is_plausible(lead) { lead } else { none }
+}
+
+fn leads_from(charge: Charge, payment: Payment) -> List<Lead> {
+  var leads = List<Lead>()
+  if tried(charge, payment, :as_paid) is some(lead) {
+    leads.push(lead)
+  } else if with_tip(charge, payment) is some(lead) {
+    leads.push(lead)
+  }
+
+  if tried(charge, payment, :converted) is some(lead) { leads.push(lead) }
+  for count in 2..=max_installments {
+    if likeliest_installment(charge, payment, count) is some(lead) { leads.push(lead) }
+  }
+
+  leads
+}
+
+fn with_tip(charge: Charge, payment: Payment) -> Lead? {
+  extra = charge.amount - payment.amount
+  percent = try TipPercent.of((extra * 100 + payment.amount / 2) / payment.amount)
+  tried(charge, payment, :tip(percent))
+}
+
+fn likeliest_installment(charge: Charge, payment: Payment, count: Count) -> Lead? {
+  var leads = List<Lead>()
+  for number in 1..=count {
+    if tried(charge, payment, :installment(Slot { number, count })) is some(lead) {
+      leads.push(lead)
+    }
+  }
+
+  leads.min_by(lead => (lead.gap().abs(), fit.days_off(lead)))
+}
+
+// A cart of several orders can be paid in installments too, but that's only tried if the line says
+// so.
+fn combined_orders(charge: Charge, payments: [Payment]) -> List<Lead> {
+  theory = if charge.slot is some(slot) { Theory.installment(slot) } else { Theory.as_paid }
+  blank = Lead { charge, payments: [], theory }
+  usable = payments.filter(payment => fit.suits(blank, payment) and fit.is_timely(blank, payment))
+  known = usable.filter(payment => not payment.is_rough)
+  target = total_behind(charge)
+
+  var groups = subsets.find(
+    known,
+    target,
+    max_exact_groups,
+    group => Lead { ..blank, payments: group }.grade() == :exact,
+  )
+  if known.size < usable.size {
+    groups.append(
+      subsets.find(
+        usable,
+        target,
+        max_rough_groups,
+        group => group.any(payment => payment.is_rough)
+          and fit.is_plausible(Lead { ..blank, payments: group }),
+      )
+    )
+  }
+
+  groups.map(group => Lead { ..blank, payments: group })
+}
+
+// The whole prices that could have led to this amount.
+fn total_behind(charge: Charge) -> Target {
+  slot = charge.slot else return Target { low: charge.amount, high: charge.amount }
+  Target { low: (charge.amount - slot.count) * slot.count, high: (charge.amount + 1) * slot.count }
+}

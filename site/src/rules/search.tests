@@ -1,0 +1,149 @@
+import ./charge { ForeignPrice }
+import ./helpers { charge_of, day, in_dollars, paid }
+import ./money { Cents }
+
+type Price = Int where 1 <= it <= 12
+
+fn theories(charge: Charge, payments: [Payment]) -> List<Theory> {
+  find_leads(charge, payments).map(lead => lead.theory)
+}
+
+fn ids(lead: Lead) -> List<Int> { lead.payments.map(payment => payment.id) }
+
+fn marked(amount: Cents, number: Int, count: Count) -> Charge {
+  Charge { ..charge_of(amount), slot: Slot { number, count } }
+}
+
+fn nth(number: Int, count: Count) -> Theory { :installment(Slot { number, count }) }
+
+fn on(date: Str, payment: Payment) -> Payment { Payment { ..payment, date: day(date) } }
+
+test "nothing remembered gives no leads" { expect find_leads(charge_of(5000), []).is_empty() }
+
+test "an unmarked installment is numbered by its date" {
+  expect theories(charge_of(18_999), [on("2026-10-10", paid(1, 189_997))]) == [nth(3, 10)]
+  expect theories(charge_of(19_006), [on("2026-12-11", paid(1, 189_997))]) == [nth(1, 10)]
+}
+
+test "an installment isn't offered before it's due, or after its plan has ended" {
+  expect theories(charge_of(18_999), [on("2026-12-11", paid(1, 189_997))]).is_empty()
+  expect theories(charge_of(19_006), [on("2026-10-10", paid(1, 189_997))]).is_empty()
+  expect theories(charge_of(18_999), [on("2025-10-10", paid(1, 189_997))]).is_empty()
+}
+
+test "a marked installment may carry its own date or the purchase's" {
+  for date in ["2026-10-10", "2026-12-12"] {
+    expect theories(marked(18_999, 3, 10), [on(date, paid(1, 189_997))]) == [nth(3, 10)]
+  }
+}
+
+test "an installment that's a few centavos off is only an estimate" {
+  expect find_leads(marked(18_999, 1, 10), [paid(1, 189_997)]).map(lead => lead.grade())
+    == [:estimate]
+  expect theories(marked(18_989, 3, 10), [paid(1, 189_997)]).is_empty()
+}
+
+test "a lead agrees with the line's mark, and with how the purchase was paid" {
+  expect theories(marked(5000, 2, 4), [paid(1, 5000), paid(2, 15_000)]) == [nth(2, 4)]
+  expect theories(marked(5000, 2, 4), [paid(1, 5000)]).is_empty()
+  for split in [payment.Split.at_once, :into(4)] {
+    expect theories(charge_of(5000), [Payment { ..paid(1, 15_000), split }]).is_empty()
+  }
+
+  expect theories(charge_of(5000), [Payment { ..paid(1, 5000), split: :into(4) }]).is_empty()
+}
+
+test "a rough price is only divided by a known number of installments" {
+  rough = Payment { ..paid(1, 200_000), is_rough: true }
+  expect theories(charge_of(18_999), [rough]).is_empty()
+  expect theories(marked(18_999, 3, 10), [rough]) == [nth(3, 10)]
+}
+
+test "orders are combined only if they were made near the charge" {
+  orders = [on("2026-12-10", paid(1, 4990)), paid(2, 9999), on("2026-12-11", paid(3, 2345))]
+  expect find_leads(charge_of(7335), orders).map(ids) == [[1, 3]]
+  for date in ["2026-11-06", "2026-12-18"] {
+    expect theories(charge_of(7335), [orders[0], on(date, orders[2])]).is_empty()
+  }
+}
+
+test "a rough order makes its group an estimate, and may be a tenth off" {
+  orders = [paid(1, 4990), Payment { ..paid(2, 2000), is_rough: true }]
+  expect find_leads(charge_of(7190), orders).map(lead => lead.grade()) == [:estimate]
+  expect theories(charge_of(7191), orders).is_empty()
+}
+
+test "a tip is from 1% to 25%, and a subscription has none" {
+  expect theories(charge_of(9460), [paid(1, 8600)]) == [:tip(10)]
+  expect theories(charge_of(12_500), [paid(1, 10_000)]) == [:tip(25)]
+  for charged in [9999, 10_001, 12_600] {
+    expect theories(charge_of(charged), [paid(1, 10_000)]).is_empty()
+  }
+
+  expect theories(charge_of(9460), [Payment { ..paid(1, 8600), source: :trial }]).is_empty()
+}
+
+test "a foreign price is converted, and never taken as reais" {
+  expect theories(charge_of(11_500), [in_dollars(1, 2000)]) == [:converted]
+  expect theories(charge_of(2000), [in_dollars(1, 2000)]).is_empty()
+  expect theories(charge_of(14_000), [in_dollars(1, 2000)]).is_empty()
+}
+
+test "a foreign price that's printed on the line overrules the rate" {
+  charge = Charge {
+    ..charge_of(15_000),
+    foreign_price: ForeignPrice { currency: :usd, amount: 2000 },
+  }
+
+  expect find_leads(charge, [in_dollars(1, 2500), in_dollars(2, 2000)]).map(ids) == [[2]]
+}
+
+test "a trial can bill long after it began, and at a new price" {
+  trial = Payment { ..on("2026-03-01", paid(1, 4490)), what: "Netflix", source: :trial }
+  expect theories(charge_of(4490), [trial]) == [:as_paid]
+  expect theories(charge_of(5990, name: "NETFLIX.COM"), [trial]) == [:same_name]
+}
+
+test "exact leads come before estimates" {
+  leads =
+    find_leads(charge_of(11_000), [paid(1, 9500), paid(2, 10_000), paid(3, 4000), paid(4, 7000)])
+  expect leads.map(ids) == [[3, 4], [2], [1]]
+}
+
+test "the exact groups are those that trying every subset finds" (
+  prices: [Price; 7],
+  charged: Price,
+) {
+  orders = List.filled_by(7, at => paid(at, prices[at]))
+  var model = List<List<Int>>()
+  for mask in 0..128 {
+    group = orders.filter(order => (mask >> order.id) & 1 == 1)
+    if 2 <= group.size <= 6 and group.sum(order => order.amount) == charged * 3 {
+      model.push(group.map(order => order.id))
+    }
+  }
+
+  found = find_leads(charge_of(charged * 3), orders).filter(lead => lead.payments.size > 1).map(ids)
+  expect found.size == min(model.size, 10) and Set.of(found).size == found.size
+  expect found.all(group => model.has(group))
+}
+
+test "every installment of any cart is found, and is exact" (first: u16, second: u16, slot: Slot) {
+  total = Int(first) + second + 200
+  regular = total / slot.count
+  amount = if slot.number == 1 { total - regular * (slot.count - 1) } else { regular }
+  carts: List<List<Payment>> = [
+    [paid(1, total)],
+    [paid(1, Int(first) + 100), paid(2, Int(second) + 100)],
+  ]
+  for cart in carts {
+    leads = find_leads(marked(amount, slot.number, slot.count), cart)
+    expect leads.any(lead => lead.payments == cart and lead.grade() == :exact)
+  }
+
+  expect find_leads(charge_of(amount), [paid(1, total)]).any(lead => lead.grade() == :exact)
+}
+
+test "no payment makes the search panic" (charge: Charge, first: Payment, second: Payment) {
+  for lead in find_leads(charge, [first, second]) { _ = lead.rows() }
+}
