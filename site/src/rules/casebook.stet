@@ -1,0 +1,154 @@
+// The charges, the remembered payments, and what has been found for each charge. Only this file can
+// change them, so its claims hold whatever the page does.
+import json { Json }
+import ./charge { Charge }
+import ./lead { Lead }
+import ./payment { Payment }
+
+// The search for combined orders grows quickly with the number of payments.
+pub const max_payments = 30
+
+pub type Finding =
+  | confirmed(Lead)
+  | contested(Lead)  // It's the right purchase, but it shouldn't have been billed like this.
+  | recognized       // The person knows what it is, and no arithmetic was needed.
+
+pub Finding is Json
+
+pub fn Finding.payments(self) -> [Payment] {
+  match self {
+    :confirmed(lead) | :contested(lead) => lead.payments
+    :recognized => []
+  }
+}
+
+pub fn Finding.uses(self, payment_id: Int) -> Bool {
+  @payments().any(payment => payment.id == payment_id)
+}
+
+fn Finding.is_about(self, charge: Charge) -> Bool {
+  match self {
+    :confirmed(lead) | :contested(lead) => lead.charge == charge
+    :recognized => true
+  }
+}
+
+fn has_no_repeats(payments: [Payment]) -> Bool {
+  claim result == every later in 0..payments.size {
+    every earlier in 0..later { payments[earlier].id != payments[later].id }
+  }
+
+  for at, payment in payments {
+    if payments[..at].any(earlier => earlier.id == payment.id) { return false }
+  }
+
+  true
+}
+
+pub type Casebook {
+  pub readonly charges: Map<Int, Charge> = Map(),
+  pub readonly payments: Map<Int, Payment> = Map(),
+  pub readonly findings: Map<Int, Finding> = Map(),
+  next_id: Int = 1,
+}
+  // One remembered payment never explains two charges, and isn't counted twice toward one.
+  // allow(slow-guard): each finding takes an interview, so there are only ever a few.
+  claim every id, finding in @findings {
+    every other_id, other in @findings {
+      id == other_id or finding.payments().all(payment => not other.uses(payment.id))
+    }
+  }
+  claim every _, finding in @findings { has_no_repeats(finding.payments()) }
+  // A finding's sum is about its own charge, and about the payments as they're remembered now.
+  claim every id, finding in @findings {
+    @charges.get(id) is some(charge) and finding.is_about(charge)
+  }
+  claim every _, finding in @findings {
+    finding.payments().all(payment => @payments.get(payment.id) == payment)
+  }
+  claim every id, _ in @charges { id < @next_id }
+  claim every id, payment in @payments { id == payment.id and id < @next_id }
+
+pub Casebook is Json
+
+pub fn Casebook.new() -> Casebook { Casebook {} }
+
+pub fn Casebook.add_charge(edit self, charge: Charge) {
+  @charges[@next_id] = charge
+  @next_id += 1
+}
+
+pub fn Casebook.remove_charge(edit self, id: Int) {
+  @reopen(id)
+  @charges.retain((other, _) => other != id)
+}
+
+pub fn Casebook.is_full(self) -> Bool { @payments.size >= max_payments }
+
+// Adds the payment under a new id, unless there's no room.
+pub fn Casebook.remember(edit self, payment: Payment) -> ignorable Bool {
+  if @is_full() { return false }
+  @payments[@next_id] = Payment { ..payment, id: @next_id }
+  @next_id += 1
+  true
+}
+
+pub fn Casebook.is_free(self, payment_id: Int) -> Bool {
+  not @findings.any((_, finding) => finding.uses(payment_id))
+}
+
+// The charge that this payment accounts for, if there is one.
+pub fn Casebook.charge_using(self, payment_id: Int) -> Charge? {
+  for id, finding in @findings {
+    if finding.uses(payment_id) { return @charges.get(id) }
+  }
+
+  none
+}
+
+pub fn Casebook.free_payments(self) -> List<Payment> {
+  @payments.values().filter(payment => @is_free(payment.id))
+}
+
+// A payment that accounts for a charge can't be changed or forgotten until that charge is reopened.
+pub fn Casebook.correct(edit self, payment: Payment) -> ignorable Bool {
+  if not @payments.has(payment.id) or not @is_free(payment.id) { return false }
+  @payments[payment.id] = payment
+  true
+}
+
+pub fn Casebook.forget(edit self, payment_id: Int) {
+  if @is_free(payment_id) { @payments.retain((id, _) => id != payment_id) }
+}
+
+// Records a finding, unless it's out of date or would use a payment a second time.
+pub fn Casebook.settle(edit self, id: Int, finding: Finding) -> ignorable Bool {
+  spec is_open =
+    old @charges.get(id) is some(charge) and finding.is_about(charge) and not old @findings.has(id)
+  spec is_fair = has_no_repeats(finding.payments()) and every payment in finding.payments() {
+    old @payments.get(payment.id) == payment and old @is_free(payment.id)
+  }
+
+  claim result == (is_open and is_fair)
+  claim if result { @findings.get(id) == finding } else { identical(self, old self) }
+  claim every other_id, other in old @findings { @findings.get(other_id) == other }
+
+  charge = @charges.get(id) else return false
+  if @findings.has(id) or not finding.is_about(charge) { return false }
+
+  used = finding.payments()
+  if not has_no_repeats(used) { return false }
+  if not used.all(payment => @payments.get(payment.id) == payment and @is_free(payment.id)) {
+    return false
+  }
+
+  @findings[id] = finding
+  true
+}
+
+// Takes back a charge's finding, which frees its payments.
+pub fn Casebook.reopen(edit self, id: Int) {
+  claim not @findings.has(id)
+
+  _ = @findings.swap_remove(id)
+}
