@@ -1,0 +1,165 @@
+// What the person has said so far, and what to ask her next. The next step is always worked out
+// from her answers, so it can't fall out of step with them.
+import json { Json }
+import ./casebook { Casebook, Finding }
+import ./charge { Charge }
+import ./lead { Lead }
+import ./payment { Payment }
+import ./search
+
+pub type Card =
+  | unasked
+  | at_hand
+  | missing  // She has just said so, and hasn't answered the advice to block it.
+  | blocked
+  | not_yet_blocked
+
+pub table Topic | label: Str    | next: Topic? {
+  shop_name     | "The name"    | :purchases
+  purchases     | "Purchases"   | :cardholders
+  cardholders   | "Cardholders" | :trials
+  trials        | "Trials"      | none
+}
+
+pub type Cardholders = not_asked | nobody_else | not_theirs
+pub type Trials = unsure | ruled_out
+
+// The answers about one charge. `topic` is none once every question has been answered.
+pub data Answers {
+  topic: Topic? = :shop_name,
+  is_checking_leads: Bool = false,
+  rejected: List<Lead> = [],
+  cardholders: Cardholders = :not_asked,
+  trials: Trials = :unsure,
+}
+
+pub data Interview {
+  book: Casebook = Casebook(),
+  card: Card = :unasked,
+  open_charge: Int? = none,
+  answers: Map<Int, Answers> = Map(),
+}
+
+pub Interview is Json
+
+// Where the interview about one charge stands.
+pub type Step = ask_card | ask(Topic) | confirm(Lead) | settled(Finding) | unexplained
+
+pub type Screen = block_card | paste | statement | inquiry(id: Int, charge: Charge)
+
+pub fn Interview.screen(self) -> Screen {
+  // Nothing comes between a missing card and the advice to block it.
+  claim (result is :block_card) == (@card == :missing)
+
+  if @card == :missing { return :block_card }
+  if @open_charge is some(id) and @book.charges.get(id) is some(charge) {
+    return :inquiry(id, charge)
+  }
+
+  if @book.charges.is_empty() { :paste } else { :statement }
+}
+
+pub fn Interview.report_card_missing(edit self) {
+  claim @screen() is :block_card
+
+  @card = :missing
+}
+
+pub fn Interview.answers_for(self, id: Int) -> Answers { @answers.get(id) else Answers {} }
+
+// The leads that she hasn't ruled out, from the payments that aren't accounted for.
+pub fn Interview.open_leads(self, id: Int) -> List<Lead> {
+  charge = @book.charges.get(id) else return []
+  rejected = @answers_for(id).rejected
+  search.find_leads(charge, @book.free_payments()).filter(lead => not rejected.has(lead))
+}
+
+pub fn Interview.step(self, id: Int) -> Step {
+  next_step(@card, @answers_for(id), @book.findings.get(id), @open_leads(id))
+}
+
+fn next_step(card: Card, answers: Answers, finding: read Finding?, leads: [Lead]) -> Step {
+  // A lead is never taken as the answer until she has confirmed it.
+  claim (result is :settled(_)) == (finding is not none)
+
+  // A charge is only given up on after every question has been asked and every lead ruled out.
+  claim (result is :unexplained)
+    == (finding is none and card != :unasked and answers.topic is none and leads.is_empty())
+
+  if finding is some(found) { return :settled(found) }
+  if card == :unasked { return :ask_card }
+  if leads.first() is some(lead) and (answers.is_checking_leads or answers.topic is none) {
+    return :confirm(lead)
+  }
+
+  if answers.topic is some(topic) { :ask(topic) } else { :unexplained }
+}
+
+fn Interview.update(edit self, id: Int, change: fn(edit Answers)) {
+  change(edit @answers.get_or_insert(id, Answers {}))
+}
+
+// Moves on from a topic, by way of any leads. The name comes before there's anything to test.
+pub fn Interview.finish_topic(edit self, id: Int, topic: Topic) {
+  @update(id, answers => {
+    answers.topic = topic.next
+    answers.is_checking_leads = topic != :shop_name
+  })
+}
+
+pub fn Interview.answer_cardholders(edit self, id: Int, answer: Cardholders) {
+  @update(id, answers => answers.cardholders = answer)
+  @finish_topic(id, :cardholders)
+}
+
+pub fn Interview.answer_trials(edit self, id: Int, answer: Trials) {
+  @update(id, answers => answers.trials = answer)
+  @finish_topic(id, :trials)
+}
+
+pub fn Interview.revisit(edit self, id: Int, topic: Topic) {
+  @update(id, answers => {
+    answers.topic = topic
+    answers.is_checking_leads = false
+  })
+}
+
+pub fn Interview.check_leads(edit self, id: Int) {
+  @update(id, answers => answers.is_checking_leads = true)
+}
+
+pub fn Interview.reject(edit self, id: Int, lead: Lead) {
+  @update(id, answers => answers.rejected.push(lead))
+}
+
+pub fn Interview.restore_leads(edit self, id: Int) {
+  @update(id, answers => answers.rejected.clear())
+  @check_leads(id)
+}
+
+// Adds or corrects a payment. Its leads wait until she has finished listing what she remembers.
+pub fn Interview.save_payment(edit self, id: Int, payment: Payment, is_new: Bool) -> Bool {
+  @update(id, answers => answers.is_checking_leads = false)
+  if is_new { @book.remember(payment) } else { @book.correct(payment) }
+}
+
+// Adds the lines that aren't there yet, and says how many that was. Two equal lines in one paste
+// are both kept, but pasting a line again mustn't make it look as if it was charged twice.
+pub fn Interview.add_charges(edit self, charges: [Charge]) -> Int {
+  var known = @book.charges.values(), added = 0
+  for charge in charges {
+    if known.find(charge) is some(at) {
+      _ = known.swap_remove(at)
+    } else {
+      @book.add_charge(charge)
+      added += 1
+    }
+  }
+
+  added
+}
+
+pub fn Interview.remove_charge(edit self, id: Int) {
+  @book.remove_charge(id)
+  _ = @answers.swap_remove(id)
+}
