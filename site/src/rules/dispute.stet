@@ -1,0 +1,103 @@
+// What a dispute is about, and which facts it may state. It goes to a bank in the person's name, so
+// it says nothing that she hasn't said.
+import time
+import ./casebook { Casebook }
+import ./charge { Charge }
+import ./interview { Answers, Card, Interview }
+import ./lead { Lead }
+import ./money { Cents }
+
+// A shop that bills twice by mistake does so within a few days. A month apart, it's a subscription.
+const duplicate_days = 3
+
+pub type Ground =
+  | unrecognized
+  | duplicate(of: Charge)
+  | overcharged(agreed: Cents)
+  | canceled(subscription: Text)
+
+pub type Fact =
+  | card_at_hand
+  | card_missing
+  | card_blocked
+  | sole_cardholder
+  | cardholders_deny
+  | no_trial
+
+pub data Dispute { charge: Charge, ground: Ground, facts: List<Fact>, asks_for_block: Bool }
+
+pub fn Dispute.amount(self) -> Int {
+  if @ground is :overcharged(agreed) { @charge.amount - agreed } else { @charge.amount }
+}
+
+// The ground on which a lead could be the right purchase, and still be disputed.
+pub fn ground_against(lead: Lead) -> Ground? {
+  // What's asked back for an overcharge is more than nothing, and less than the charge.
+  claim if result is some(:overcharged(agreed)) { 0 < agreed < lead.charge.amount }
+
+  [payment] = lead.payments else return none
+  if payment.source is :trial { return :canceled(payment.what) }
+
+  is_more = payment.is_known_in_reais() and payment.amount < lead.charge.amount
+  if is_more and lead.theory is :tip(_) | :same_name { :overcharged(payment.amount) } else { none }
+}
+
+// Another line just like this one, which the person has accounted for.
+pub fn accounted_twin(book: Casebook, id: Int) -> Charge? {
+  charge = try book.charges.get(id)
+  for other_id, other in book.charges {
+    is_alike = other.name == charge.name and other.amount == charge.amount
+    is_near = time.days_between(other.date, charge.date).abs() <= duplicate_days
+    if other_id != id and is_alike and is_near and book.findings.has(other_id) { return other }
+  }
+
+  none
+}
+
+fn facts_from(card: Card, answers: Answers) -> List<Fact> {
+  claim result.has(:card_at_hand) == (card == :at_hand)
+  claim result.has(:card_missing) == (card is :missing | :blocked | :not_yet_blocked)
+  claim result.has(:card_blocked) == (card == :blocked)
+  claim result.has(:sole_cardholder) == (answers.cardholders == :nobody_else)
+  claim result.has(:cardholders_deny) == (answers.cardholders == :not_theirs)
+  claim result.has(:no_trial) == (answers.trials == :ruled_out)
+
+  var facts: List<Fact> = match card {
+    :unasked => []
+    :at_hand => [:card_at_hand]
+    :missing | :not_yet_blocked => [:card_missing]
+    :blocked => [:card_missing, :card_blocked]
+  }
+
+  match answers.cardholders {
+    :not_asked => {}
+    :nobody_else => facts.push(:sole_cardholder)
+    :not_theirs => facts.push(:cardholders_deny)
+  }
+
+  if answers.trials == :ruled_out { facts.push(:no_trial) }
+  facts
+}
+
+// The dispute for a charge, if its interview has ended in one.
+pub fn dispute_for(interview: Interview, id: Int) -> Dispute? {
+  charge = try interview.book.charges.get(id)
+  ground: Ground = match interview.step(id) {
+    :settled(:contested(lead)) => try ground_against(lead)
+    :unexplained => if accounted_twin(interview.book, id) is some(twin) {
+      :duplicate(twin)
+    } else {
+      :unrecognized
+    }
+    else => return none
+  }
+
+  // Who had the card only matters if she doesn't know the purchase.
+  facts = if ground is :unrecognized {
+    facts_from(interview.card, interview.answers_for(id))
+  } else {
+    []
+  }
+
+  Dispute { charge, ground, facts, asks_for_block: interview.card == :not_yet_blocked }
+}

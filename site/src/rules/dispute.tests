@@ -1,0 +1,52 @@
+import ./helpers { charge_of, day, in_dollars, paid }
+import ./payment { Payment }
+
+// The interview about charge 1 has run out of questions.
+fn finished(charges: [Charge]) -> Interview {
+  var interview = Interview { card: :at_hand }
+  _ = interview.add_charges(charges)
+  interview.answer_trials(1, :unsure)
+  interview
+}
+
+test "there's no dispute while a question or a lead is open, or once the charge is explained" {
+  var interview = finished([charge_of(5000), charge_of(100)])
+  expect dispute_for(interview, 1)?.ground == :unrecognized
+  expect dispute_for(interview, 2) is none
+
+  interview.book.remember(paid(0, 5000))
+  expect dispute_for(interview, 1) is none
+  interview.book.settle(1, :recognized)
+  expect dispute_for(interview, 1) is none
+}
+
+test "a line is a duplicate only if its twin is accounted for, and is days away" {
+  var interview = finished([charge_of(5000), charge_of(5000)])
+  expect dispute_for(interview, 1)?.ground == :unrecognized
+  interview.book.settle(2, :recognized)
+  expect dispute_for(interview, 1)?.ground == :duplicate(charge_of(5000))
+
+  for other in [
+    Charge { ..charge_of(5000), date: day("2026-11-12") },
+    charge_of(5001),
+    charge_of(5000, name: "OUTRA"),
+  ] {
+    interview = finished([charge_of(5000), other])
+    interview.book.settle(2, :recognized)
+    expect dispute_for(interview, 1)?.ground == :unrecognized
+  }
+}
+
+test "an overcharge disputes only the difference" {
+  var interview = finished([charge_of(9460)])
+  interview.book.remember(paid(0, 8600))
+  interview.book.settle(1, :contested(interview.open_leads(1)[0]))
+  expect dispute_for(interview, 1)?.amount() == 860
+}
+
+test "an overcharge isn't worked out from a guess" {
+  for payment in [Payment { ..paid(1, 8600), is_rough: true }, in_dollars(1, 8600), paid(1, 9999)] {
+    expect ground_against(Lead { charge: charge_of(9460), payments: [payment], theory: :same_name })
+      is none
+  }
+}

@@ -1,0 +1,154 @@
+// Puts a dispute into words: in Portuguese for the bank, and in English to check what it says.
+import ./dates
+import ./dispute { Dispute, Fact, Ground }
+import ./money { reais }
+
+pub table Language | label: Str {
+  portuguese       | "Português"
+  english          | "English"
+}
+
+pub data Signer { name: Text = "", bank: Text = "", card_digits: Text = "" }
+
+fn Language.pick(self, portuguese: Str, english: Str) -> Text {
+  if self == :portuguese { portuguese } else { english }
+}
+
+// A whole card number mustn't get into a letter, so anything longer is cut to its end.
+pub fn last_four(typed: Str) -> Text {
+  digits = typed.bytes.filter(byte => byte.is_digit())
+  digits[max(0, digits.size - 4)..].utf8_lossy()
+}
+
+pub fn write(dispute: Dispute, signer: Signer, language: Language) -> Text {
+  reasons = [ground_sentence(dispute.ground, language)]
+    + dispute.facts.map(fact => fact_sentence(fact, language))
+  name = filled(signer.name, language.pick("seu nome", "your name"))
+  [
+    opening(signer, language),
+    charge_details(dispute, language),
+    reasons.join(" "),
+    language.pick("Solicito:\n", "I ask for:\n")
+      + requests(dispute, language).map(request => "- {request}").join(";\n")
+      + ".",
+    language.pick("Atenciosamente,\n{name}", "Sincerely,\n{name}"),
+  ].join("\n\n")
+}
+
+fn filled(typed: Str, blank: Str) -> Text {
+  if typed.is_blank() { "[{blank}]" } else { typed.trim() }
+}
+
+fn opening(signer: Signer, language: Language) -> Text {
+  bank = filled(signer.bank, language.pick("nome do banco", "your bank"))
+  digits =
+    filled(last_four(signer.card_digits), language.pick("4 últimos dígitos", "last 4 digits"))
+  language.pick(
+    "Para: {bank}\nAssunto: contestação de cobrança no cartão final {digits}",
+    "To: {bank}\nSubject: dispute of a charge on the card ending in {digits}",
+  )
+}
+
+fn charge_details(dispute: Dispute, language: Language) -> Text {
+  (name, date) = (dispute.charge.name, dispute.charge.date)
+  (charged, disputed) = (reais(dispute.charge.amount), reais(dispute.amount()))
+  language.pick(
+    "Contesto este lançamento da minha fatura:\nDescrição: {name}\nData: {dates.numeric(date)}\nValor cobrado: {charged}\nValor contestado: {disputed}",
+    "I dispute this line of my statement:\nDescription: {name}\nDate: {dates.short(date)}\nAmount charged: {charged}\nAmount disputed: {disputed}",
+  )
+}
+
+fn ground_sentence(ground: Ground, language: Language) -> Text {
+  match ground {
+    :unrecognized => language.pick(
+      "Conferi as compras de que me lembro e não reconheço esta cobrança.",
+      "I have checked the purchases that I remember, and I don't recognize this charge.",
+    )
+    :duplicate(twin) => language.pick(
+      "Há outro lançamento com a mesma descrição e o mesmo valor em {dates.numeric(twin.date)}. Fiz apenas uma dessas compras, e esta cobrança está em duplicidade.",
+      "There is another line with the same description and amount on {dates.short(twin.date)}. I made only one of these purchases, and this charge is a duplicate.",
+    )
+    :overcharged(agreed) => language.pick(
+      "Reconheço a compra, mas o valor combinado foi de {reais(agreed)}. Não autorizei a diferença.",
+      "I recognize the purchase, but the agreed amount was {reais(agreed)}. I didn't authorize the difference.",
+    )
+    :canceled(subscription) => language.pick(
+      "A cobrança se refere à assinatura “{subscription}”, que cancelei antes de ser cobrada.",
+      "The charge is for the subscription “{subscription}”, which I canceled before it was billed.",
+    )
+  }
+}
+
+fn fact_sentence(fact: Fact, language: Language) -> Text {
+  match fact {
+    :card_at_hand => language.pick("O cartão está comigo.", "I have the card with me.")
+    :card_missing => language.pick(
+      "Um cartão desta conta foi perdido ou furtado.",
+      "A card on this account has been lost or stolen.",
+    )
+    :card_blocked =>
+      language.pick("Já fiz o bloqueio desse cartão.", "I have already blocked that card.")
+    :sole_cardholder => language.pick("Ninguém mais usa o cartão.", "Nobody else uses the card.")
+    :cardholders_deny => language.pick(
+      "Consultei as outras pessoas que usam o cartão, e elas também não a reconhecem.",
+      "I have asked the other people who use the card, and they don't recognize it either.",
+    )
+    :no_trial => language.pick(
+      "A cobrança não corresponde a nenhum teste grátis ou assinatura que eu tenha contratado.",
+      "The charge doesn't match any free trial or subscription that I signed up for.",
+    )
+  }
+}
+
+fn requests(dispute: Dispute, language: Language) -> List<Text> {
+  var list = List<Text>()
+  if dispute.asks_for_block {
+    list.push(
+      language.pick(
+        "o bloqueio imediato do cartão perdido ou furtado",
+        "the lost or stolen card to be blocked at once",
+      )
+    )
+  }
+
+  amount = reais(dispute.amount())
+  list.push(
+    language.pick(
+      "o estorno de {amount} e dos encargos sobre esse valor",
+      "a refund of {amount}, and of any fees on that amount",
+    )
+  )
+
+  // A duplicate's other installments may be the real purchase's, so those are left alone.
+  if dispute.charge.slot is not none and dispute.ground is :unrecognized | :canceled(_) {
+    list.push(
+      language.pick(
+        "o cancelamento ou estorno das demais parcelas desta cobrança",
+        "this charge's other installments to be canceled or refunded",
+      )
+    )
+  }
+
+  if dispute.ground is :canceled(_) {
+    list.push(
+      language.pick(
+        "o fim das cobranças desta assinatura",
+        "this subscription's charges to be stopped",
+      )
+    )
+  }
+
+  list.push(
+    language.pick(
+      "a suspensão da cobrança durante a análise",
+      "the amount to be suspended during the review",
+    )
+  )
+  list.push(
+    language.pick(
+      "o número de protocolo e uma resposta por escrito",
+      "a case number and a written reply",
+    )
+  )
+  list
+}

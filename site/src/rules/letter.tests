@@ -1,0 +1,51 @@
+import ./charge { Charge, Slot }
+import ./helpers { charge_of }
+
+fn dispute_on(ground: Ground) -> Dispute {
+  Dispute { charge: charge_of(9460), ground, facts: [], asks_for_block: false }
+}
+
+test "a whole letter" {
+  dispute = Dispute { ..dispute_on(:unrecognized), facts: [:card_at_hand, :sole_cardholder] }
+  signer = Signer { name: " Ana Lima ", bank: "Banco Azul", card_digits: "5162 0000 1111 4321" }
+  expect write(dispute, signer, :portuguese) == """
+    Para: Banco Azul
+    Assunto: contestação de cobrança no cartão final 4321
+
+    Contesto este lançamento da minha fatura:
+    Descrição: LOJA
+    Data: 12/12/2026
+    Valor cobrado: R$ 94,60
+    Valor contestado: R$ 94,60
+
+    Conferi as compras de que me lembro e não reconheço esta cobrança. O cartão está comigo. Ninguém mais usa o cartão.
+
+    Solicito:
+    - o estorno de R$ 94,60 e dos encargos sobre esse valor;
+    - a suspensão da cobrança durante a análise;
+    - o número de protocolo e uma resposta por escrito.
+
+    Atenciosamente,
+    Ana Lima
+    """
+}
+
+test "what hasn't been filled in is left in brackets" {
+  expect write(dispute_on(:unrecognized), Signer {}, :english).starts_with(
+    "To: [your bank]\nSubject: dispute of a charge on the card ending in [last 4 digits]"
+  )
+}
+
+test "an overcharge asks for the difference, in both languages" (language: Language) {
+  letter = write(dispute_on(:overcharged(8600)), Signer {}, language)
+  expect letter.contains(language.pick("o estorno de R$ 8,60 ", "a refund of R$ 8,60,"))
+  expect letter.contains(language.pick("combinado foi de R$ 86,00", "agreed amount was R$ 86,00"))
+}
+
+test "an unknown plan's other installments are disputed too, but not a duplicate's" {
+  charge = Charge { ..charge_of(9460), slot: Slot { number: 2, count: 4 } }
+  expect write(Dispute { ..dispute_on(:unrecognized), charge }, Signer {}, :portuguese)
+    .contains("demais parcelas")
+  expect not write(Dispute { ..dispute_on(:duplicate(charge)), charge }, Signer {}, :portuguese)
+    .contains("demais parcelas")
+}
