@@ -1,0 +1,56 @@
+// The whole statement at a glance.
+import fields
+import time { Date }
+import ./dispute
+import ./interview { Interview }
+
+pub table Status | label: Str            | tone: Literal {
+  not_started    | "Not looked into"     | "plain-tone"
+  in_progress    | "In progress"         | "primary"
+  exact          | "Explained exactly"   | "success"
+  estimated      | "Explained, estimate" | "warning"
+  recognized     | "You recognized it"   | "success"
+  disputed       | "Dispute drafted"     | "danger"
+}
+
+pub data Line { id: Int, date: Date, name: Text, amount: Int, status: Status }
+pub Line is fields.Fields
+
+// The three parts of the statement's total. Only the disputed part of an overcharge counts as
+// disputed.
+pub data Totals { explained: Int = 0, disputed: Int = 0, open: Int = 0 }
+
+pub fn status_of(interview: Interview, id: Int) -> Status {
+  match interview.step(id) {
+    :settled(:confirmed(lead)) => if lead.grade() == :exact { :exact } else { :estimated }
+    :settled(:recognized) => :recognized
+    :settled(:contested(_)) | :unexplained => :disputed
+    else => if interview.answers.has(id) { :in_progress } else { :not_started }
+  }
+}
+
+pub fn lines(interview: Interview) -> List<Line> {
+  interview.book.charges.map((id, charge) => Line {
+    id,
+    date: charge.date,
+    name: charge.name,
+    amount: charge.amount,
+    status: status_of(interview, id),
+  })
+}
+
+pub fn totals(interview: Interview) -> Totals {
+  var sums = Totals {}
+  for id, charge in interview.book.charges {
+    if dispute.dispute_for(interview, id) is some(drafted) {
+      sums.disputed += drafted.amount()
+      sums.explained += charge.amount - drafted.amount()
+    } else if interview.book.findings.has(id) {
+      sums.explained += charge.amount
+    } else {
+      sums.open += charge.amount
+    }
+  }
+
+  sums
+}

@@ -1,0 +1,54 @@
+import ../rules/money
+import ../rules/statement
+import ../session
+
+const placeholder = """
+  12/12  PAG*JRSILVAELETRO 03/10  189,99
+  18 DEZ  MP *LOJADOBETO  R$ 87,40
+  """
+
+// Takes statement lines, and says what it makes of them as they're typed. `on.add` hears how many
+// were new.
+pub view PasteForm(on.add: Int, children: view()) {
+  var text = ""
+  var today = session.today()
+  var has_tried = false
+  live reading = statement.read(@text, @today)
+
+  fn submit() {
+    @has_tried = true
+    charges = copy @reading.charges
+    if charges.is_empty() { return }
+    on.add(session.change(it => it.add_charges(charges)))
+  }
+
+  <form class="paste" on.submit={submit()}>
+    <label>
+      "Lines from your statement"
+      <textarea rows="4" spellcheck="false" placeholder={placeholder} value={edit @text}></textarea>
+    </label>
+    <div class="reading" role="status">
+      if not @reading.charges.is_empty() {
+        total = @reading.charges.sum(charge => charge.amount)
+        <p class="success">
+          "Found {@reading.charges.size.with_noun("charge", "charges")}, {money.reais(total)} in all."
+        </p>
+      } else if @has_tried {
+        <p class="danger">"Paste at least one charge, with its date, name and amount."</p>
+      } else {
+        <p class="muted">
+          "One charge to a line: its date, name and amount. No card number needed."
+        </p>
+      }
+      <ul class="skipped">
+        for at, skipped in @reading.skipped key at {
+          <li>"Left out " <code>{skipped.line}</code> ", which {skipped.problem.text}."</li>
+        }
+      </ul>
+    </div>
+    <div class="row">
+      <button class="primary">"Read these lines"</button>
+      children()
+    </div>
+  </form>
+}

@@ -1,0 +1,72 @@
+// The pasted charges, and how far each has got.
+import icons { Icon }
+import extra/data_table
+import widgets/dialog
+import widgets/toasts
+import ../rules/dates
+import ../rules/money
+import ../rules/overview { Line }
+import ../session
+import ./parts { Heading }
+import ./paste_form { PasteForm }
+
+pub view StatementList() {
+  var is_adding = false
+  live lines = overview.lines(session.interview)
+  live totals = overview.totals(session.interview)
+  live columns = [
+    data_table.column("name", "Name on the statement", cell_class: "wrap"),
+    data_table.column("date", "Date"),
+    data_table.column("amount", "Amount"),
+    data_table.column("status", "Status"),
+  ]
+  live table = data_table.table(@lines, line => "{line.id}", @columns, is_paged: false)
+
+  fn finish_adding(count: Int) {
+    @is_adding = false
+    toasts.show(
+      if count == 0 {
+        "Those lines were already here."
+      } else {
+        "Added {count.with_noun("line", "lines")}."
+      }
+    )
+  }
+
+  <section class="statement">
+    <header>
+      <Heading>
+        if @totals.open == 0 { "Every charge has an answer." } else { "Which charge looks wrong?" }
+      </Heading>
+      <button on.click={@is_adding = true}><Icon name={icons.plus}/>"Add lines"</button>
+    </header>
+    <div class="receipt">
+      <data_table.Table table={@table} label="Your statement">
+        view cell(line, field) { <Cell line={line} field={field}/> }
+      </data_table.Table>
+    </div>
+    <dl class="stats totals">
+      <div><dt>"Explained"</dt><dd>{money.reais(@totals.explained)}</dd></div>
+      <div><dt>"To dispute"</dt><dd>{money.reais(@totals.disputed)}</dd></div>
+      <div><dt>"Still open"</dt><dd>{money.reais(@totals.open)}</dd></div>
+    </dl>
+    if @is_adding {
+      <dialog.Dialog aria-label="Add lines" on.close={@is_adding = false}>
+        <PasteForm on.add={finish_adding(value)}>
+          <button type="button" on.click={@is_adding = false}>"Cancel"</button>
+        </PasteForm>
+      </dialog.Dialog>
+    }
+  </section>
+}
+
+view Cell(line: Line, field: Str) {
+  match field {
+    "name" => <button class="plain row-link charge-name" on.click={session.open_charge(line.id)}>
+      {line.name}
+    </button>
+    "date" => "{dates.short(line.date)}"
+    "amount" => "{money.reais(line.amount)}"
+    else => <span class="badge {line.status.tone}">{line.status.label}</span>
+  }
+}
