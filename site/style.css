@@ -74,6 +74,24 @@ dialog .paste { width: min(36rem, 100%) }
 .statement td { padding-block: 0.9rem }
 .charge-name { font-family: var(--font-printed); font-weight: 700; color: var(--exact); text-align: start; overflow-wrap: anywhere }
 
+/* A sheet holds one question, or one answer. */
+
+.sheet { display: grid; grid-template-columns: minmax(0, 1fr); gap: 1.25rem; padding: clamp(1.1rem, 4vw, 2.25rem); background: var(--paper); border: 1px solid var(--rule); border-radius: 16px }
+.eyebrow { display: flex; align-items: center; gap: 0.5rem; margin-bottom: -0.6rem; font-size: 0.8rem; font-weight: 700; letter-spacing: 0.08em; text-transform: uppercase; color: var(--muted-foreground) }
+.notice { display: flex; flex-wrap: wrap; align-items: center; justify-content: space-between; gap: 0.25rem 1rem; margin-bottom: 1.5rem; padding: 0.7rem 1rem; border-radius: var(--radius); background: var(--exact-wash) }
+.notice.urgent { background: var(--alarm-wash); border: 1px solid var(--alarm) }
+.advice { display: grid; gap: 1rem; padding: 0; list-style: none; counter-reset: advice; color: var(--muted-foreground) }
+.advice li { position: relative; margin: 0; padding-left: 2.75rem; counter-increment: advice }
+.advice li::before { content: counter(advice); position: absolute; left: 0; display: grid; place-content: center; width: 1.9rem; height: 1.9rem; border-radius: 50%; background: var(--alarm-wash); color: var(--alarm); font-weight: 700 }
+.advice strong { display: block; color: var(--foreground) }
+
+/* A missing card */
+
+button.missing { flex: none; color: var(--alarm); background: var(--paper); box-shadow: inset 0 0 0 1px currentColor }
+button.missing:hover { background: var(--alarm-wash) }
+.block-card { max-width: 46rem; margin: 0 auto; border-top: 6px solid var(--alarm) }
+.block-card h1 { font-size: clamp(2rem, 6vw, 3rem); color: var(--alarm) }
+
 @media (max-width: 52rem) {
   .start { grid-template-columns: minmax(0, 1fr) }
   .disguises { rotate: none }

@@ -4,18 +4,28 @@ import site
 import widgets/dialog
 import widgets/toasts
 import ./session
+import ./views/missing_card { BlockCard, CardNotice }
 import ./views/start { Start }
 import ./views/statement_list { StatementList }
 
 const config = site.Config { base: "./" }
 
 view Page() {
+  live screen = session.interview.screen()
+
   <div class="page">
     <header class="masthead">
       <span class="wordmark"><Icon name={icons.receipt_text}/>"What is this charge?"</span>
+      if @screen is not :block_card {
+        <button class="missing" on.click={missing_card.report()}>
+          <Icon name={icons.shield_alert}/>"My card is missing"
+        </button>
+      }
     </header>
     <main>
-      match session.interview.screen() {
+      <CardNotice/>
+      match @screen {
+        :block_card => <BlockCard/>
         :paste => <Start/>
         else => <StatementList/>
       }

@@ -50,3 +50,25 @@ test "the statement lasts until it's erased" {
   expect tab.value("Lines from your statement") == ""
   expect not (tab.stored(:local, "interview") else "").contains("LOJA")
 }
+
+test "a missing card leads straight to the advice, and nothing that was typed is lost" {
+  tab = open_tab("/")
+  tab.type("Lines from your statement", "12/12/2026 LOJA 10,00")
+  tab.click("My card is missing")
+  expect heading(tab) == "Block the card now."
+  tab.click("It isn't missing after all")
+  expect tab.value("Lines from your statement") == "12/12/2026 LOJA 10,00"
+  expect tab.count(css(".notice")) == 0
+}
+
+test "the advice outlasts a reload, and a warning stays until the card is blocked" {
+  tab = open_tab("/")
+  tab.click("My card is missing")
+  tab.reload()
+  tab.click("I can't block it yet")
+  expect tab.count(css(".notice.urgent")) == 1
+  tab.click("How to block it")
+  tab.click("I've blocked it")
+  expect tab.texts(css(".notice"))
+    == ["You've blocked the missing card. Now check each charge since you last had it."]
+}

@@ -14,6 +14,12 @@ pub live interview = @saved.value
 // Who the disputes are from. This is never saved.
 pub var signer = Signer {}
 
+// The lines that are being pasted. They're kept here so that they outlast a visit to another
+// screen.
+pub var pasted = ""
+
+pub fn set_pasted(text: Str) { @pasted = text }
+
 pub fn set_signer(new_signer: Signer) { @signer = new_signer }
 
 pub fn change<R: Owned>(make_change: pure fn(edit Interview) -> R) -> R {
@@ -27,6 +33,7 @@ pub fn today() -> Date { locale.local_date(Clock.now()) else time.date(Clock.now
 pub fn erase() {
   @saved.set(Interview {})
   @signer = Signer {}
+  @pasted = ""
 }
 
 pub action ask_to_erase() {

@@ -10,22 +10,28 @@ const placeholder = """
 // Takes statement lines, and says what it makes of them as they're typed. `on.add` hears how many
 // were new.
 pub view PasteForm(on.add: Int, children: view()) {
-  var text = ""
   var today = session.today()
   var has_tried = false
-  live reading = statement.read(@text, @today)
+  live reading = statement.read(session.pasted, @today)
 
   fn submit() {
     @has_tried = true
     charges = copy @reading.charges
     if charges.is_empty() { return }
+    session.set_pasted("")
     on.add(session.change(it => it.add_charges(charges)))
   }
 
   <form class="paste" on.submit={submit()}>
     <label>
       "Lines from your statement"
-      <textarea rows="4" spellcheck="false" placeholder={placeholder} value={edit @text}></textarea>
+      <textarea
+        rows="4"
+        spellcheck="false"
+        placeholder={placeholder}
+        value={session.pasted}
+        on.input={session.set_pasted(value)}
+      ></textarea>
     </label>
     <div class="reading" role="status">
       if not @reading.charges.is_empty() {

@@ -1,0 +1,58 @@
+// The advice for a missing card, which comes before everything else.
+import icons { Icon }
+import ../rules/interview { Card }
+import ../session
+import ./parts { Heading }
+
+pub fn report() { session.change(it => it.report_card_missing()) }
+
+pub fn set_card(card: Card) { session.change(it => it.card = card) }
+
+pub view BlockCard() {
+  <section class="sheet block-card">
+    <p class="eyebrow"><Icon name={icons.shield_alert}/>"The charge can wait"</p>
+    <Heading>"Block the card now."</Heading>
+    <p class="lede">
+      "Until it's blocked, whoever has it can go on spending, and small contactless payments need no PIN."
+    </p>
+    <ol class="advice">
+      <li>
+        <strong>"Block it in your bank's app."</strong>
+        "Look under Cartões for “Bloquear” or “Perda ou roubo”. If you think it's only mislaid, a temporary block can usually be undone."
+      </li>
+      <li>
+        <strong>"No app? Call the bank."</strong>
+        "Use the number on your statement or on the bank's own site, and write down the protocolo. If your phone is gone too, say so."
+      </li>
+      <li>
+        <strong>"If it was stolen, file a boletim de ocorrência."</strong>
+        "Most states take these online, and the bank may ask for it."
+      </li>
+      <li>
+        <strong>"Don't trust anyone who calls you about it."</strong>
+        "A bank never asks for your password, or sends a courier to collect a card."
+      </li>
+    </ol>
+    <div class="row">
+      <button class="primary" on.click={set_card(:blocked)}>"I've blocked it"</button>
+      <button on.click={set_card(:not_yet_blocked)}>"I can't block it yet"</button>
+      <button class="ghost" on.click={set_card(:at_hand)}>"It isn't missing after all"</button>
+    </div>
+  </section>
+}
+
+// Stays above the interview for as long as a card is missing.
+pub view CardNotice() {
+  match session.interview.card {
+    :not_yet_blocked => <p class="notice urgent" role="alert">
+      <span>
+        <strong>"Your missing card still isn't blocked."</strong> " Do that as soon as you can."
+      </span>
+      <button class="link" on.click={report()}>"How to block it"</button>
+    </p>
+    :blocked => <p class="notice">
+      "You've blocked the missing card. Now check each charge since you last had it."
+    </p>
+    else => {}
+  }
+}
