@@ -92,7 +92,30 @@ button.missing:hover { background: var(--alarm-wash) }
 .block-card { max-width: 46rem; margin: 0 auto; border-top: 6px solid var(--alarm) }
 .block-card h1 { font-size: clamp(2rem, 6vw, 3rem); color: var(--alarm) }
 
+/* The interview */
+
+.inquiry { display: grid; grid-template: "trail trail" auto "question slip" auto "question checks" 1fr / minmax(0, 1fr) 19rem; gap: 1.25rem 2rem; align-items: start }
+.question { grid-area: question }
+.trail { grid-area: trail; display: flex; flex-wrap: wrap; align-items: center; gap: 0.5rem 2rem; min-height: 2.25rem }
+.trail > button { display: inline-flex; align-items: center; gap: 0.35rem }
+.topics { display: flex; flex-wrap: wrap; gap: 0.25rem clamp(0.6rem, 3vw, 1.25rem); padding: 0; list-style: none; font-size: clamp(0.8rem, 3.3vw, 0.9rem); color: var(--muted-foreground) }
+.topics li { margin: 0; padding: 0.3rem 0; border-bottom: 3px solid var(--rule) }
+.topics li[aria-current=step] { border-color: var(--foreground); color: var(--foreground); font-weight: 700 }
+.topics li:has(button) { border-color: var(--exact) }
+.topics button { display: flex; align-items: center; gap: 0.2rem; font: inherit; color: var(--exact) }
+.slip { grid-area: slip; display: grid; grid-template-columns: minmax(0, 1fr) auto; align-items: center; gap: 0.25rem; padding-top: 1rem }
+.slip p { grid-column: 1 / -1; font-family: var(--font-printed); font-weight: 700; overflow-wrap: anywhere }
+.slip-amount { font-size: 1.9rem; letter-spacing: -0.03em }
+.clues { display: grid; gap: 0.6rem; padding: 0; list-style: none }
+.clues li { display: flex; gap: 0.7rem; margin: 0; padding: 0.8rem 1rem; border-radius: var(--radius); background: var(--desk); overflow-wrap: anywhere }
+.clues svg { flex: none; margin-top: 0.2rem; color: var(--guess) }
+.eyebrow.success { color: var(--exact) }
+.answers { padding-top: 1.25rem; border-top: 1px solid var(--rule) }
+
 @media (max-width: 52rem) {
   .start { grid-template-columns: minmax(0, 1fr) }
   .disguises { rotate: none }
+  .inquiry { grid-template: "trail" "slip" "question" "checks" / minmax(0, 1fr); gap: 1rem }
+  .slip { padding: 0.5rem 1.1rem 1.4rem; gap: 0 }
+  .slip-amount { font-size: 1.4rem }
 }

@@ -4,6 +4,7 @@ import site
 import widgets/dialog
 import widgets/toasts
 import ./session
+import ./views/inquiry { Inquiry }
 import ./views/missing_card { BlockCard, CardNotice }
 import ./views/start { Start }
 import ./views/statement_list { StatementList }
@@ -17,7 +18,7 @@ view Page() {
     <header class="masthead">
       <span class="wordmark"><Icon name={icons.receipt_text}/>"What is this charge?"</span>
       if @screen is not :block_card {
-        <button class="missing" on.click={missing_card.report()}>
+        <button class="missing" on.click={session.report_card_missing()}>
           <Icon name={icons.shield_alert}/>"My card is missing"
         </button>
       }
@@ -27,7 +28,8 @@ view Page() {
       match @screen {
         :block_card => <BlockCard/>
         :paste => <Start/>
-        else => <StatementList/>
+        :statement => <StatementList/>
+        :inquiry(id, charge) => <Inquiry key={id} id={id} charge={charge}/>
       }
     </main>
     <footer class="colophon">

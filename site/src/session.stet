@@ -4,7 +4,9 @@ import locale
 import storage
 import time { Date }
 import widgets/dialog
-import ./rules/interview { Interview }
+import ./rules/casebook { Finding }
+import ./rules/charge { Charge }
+import ./rules/interview { Card, Cardholders, Interview, Topic, Trials }
 import ./rules/letter { Signer }
 
 live saved = storage.slot("interview", Interview {})
@@ -22,11 +24,28 @@ pub fn set_pasted(text: Str) { @pasted = text }
 
 pub fn set_signer(new_signer: Signer) { @signer = new_signer }
 
-pub fn change<R: Owned>(make_change: pure fn(edit Interview) -> R) -> R {
-  @saved.change(make_change)
+// Returns how many of the lines were new.
+pub fn add_charges(charges: [Charge]) -> Int {
+  @pasted = ""
+  @saved.change(it => it.add_charges(charges))
 }
 
-pub fn open_charge(id: Int?) { change(it => it.open_charge = id) }
+pub fn open_charge(id: Int?) { @saved.change(it => it.open_charge = id) }
+pub fn remove_charge(id: Int) { @saved.change(it => it.remove_charge(id)) }
+
+pub fn report_card_missing() { @saved.change(it => it.report_card_missing()) }
+pub fn set_card(card: Card) { @saved.change(it => it.card = card) }
+
+pub fn finish_topic(id: Int, topic: Topic) { @saved.change(it => it.finish_topic(id, topic)) }
+pub fn revisit(id: Int, topic: Topic) { @saved.change(it => it.revisit(id, topic)) }
+pub fn answer_trials(id: Int, answer: Trials) { @saved.change(it => it.answer_trials(id, answer)) }
+
+pub fn answer_cardholders(id: Int, answer: Cardholders) {
+  @saved.change(it => it.answer_cardholders(id, answer))
+}
+
+pub fn settle(id: Int, finding: Finding) { _ = @saved.change(it => it.book.settle(id, finding)) }
+pub fn reopen(id: Int) { @saved.change(it => it.book.reopen(id)) }
 
 pub fn today() -> Date { locale.local_date(Clock.now()) else time.date(Clock.now()) }
 

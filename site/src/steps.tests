@@ -13,3 +13,11 @@ pub fn heading(tab: BrowserTab) -> Text { tab.texts(css("h1")).join(" / ") }
 pub fn statuses(tab: BrowserTab) -> List<Text> { tab.texts(css("tbody .badge")) }
 
 pub fn totals(tab: BrowserTab) -> List<Text> { tab.texts(css(".totals dd")) }
+
+// Opens a charge, and answers as far as the question about purchases.
+pub fn look_into(tab: BrowserTab, name: Str) {
+  if tab.is_visible("All charges") { tab.click("All charges") }
+  tab.click(name)
+  if tab.is_visible("Yes, I have it") { tab.click("Yes, I have it") }
+  tab.click("Keep looking")
+}

@@ -1,12 +1,7 @@
 // The advice for a missing card, which comes before everything else.
 import icons { Icon }
-import ../rules/interview { Card }
 import ../session
 import ./parts { Heading }
-
-pub fn report() { session.change(it => it.report_card_missing()) }
-
-pub fn set_card(card: Card) { session.change(it => it.card = card) }
 
 pub view BlockCard() {
   <section class="sheet block-card">
@@ -34,9 +29,11 @@ pub view BlockCard() {
       </li>
     </ol>
     <div class="row">
-      <button class="primary" on.click={set_card(:blocked)}>"I've blocked it"</button>
-      <button on.click={set_card(:not_yet_blocked)}>"I can't block it yet"</button>
-      <button class="ghost" on.click={set_card(:at_hand)}>"It isn't missing after all"</button>
+      <button class="primary" on.click={session.set_card(:blocked)}>"I've blocked it"</button>
+      <button on.click={session.set_card(:not_yet_blocked)}>"I can't block it yet"</button>
+      <button class="ghost" on.click={session.set_card(:at_hand)}>
+        "It isn't missing after all"
+      </button>
     </div>
   </section>
 }
@@ -48,7 +45,7 @@ pub view CardNotice() {
       <span>
         <strong>"Your missing card still isn't blocked."</strong> " Do that as soon as you can."
       </span>
-      <button class="link" on.click={report()}>"How to block it"</button>
+      <button class="link" on.click={session.report_card_missing()}>"How to block it"</button>
     </p>
     :blocked => <p class="notice">
       "You've blocked the missing card. Now check each charge since you last had it."

@@ -18,8 +18,7 @@ pub view PasteForm(on.add: Int, children: view()) {
     @has_tried = true
     charges = copy @reading.charges
     if charges.is_empty() { return }
-    session.set_pasted("")
-    on.add(session.change(it => it.add_charges(charges)))
+    on.add(session.add_charges(charges))
   }
 
   <form class="paste" on.submit={submit()}>

@@ -1,0 +1,88 @@
+// The interview about one charge: its current question, beside the charge itself.
+import icons { Icon }
+import widgets/dialog
+import ../rules/charge { Charge }
+import ../rules/dates
+import ../rules/interview { Topic }
+import ../rules/money
+import ../session
+import ./outcome { Recognized }
+import ./parts { Heading }
+import ./questions {
+  CardQuestion, CardholdersQuestion, NameQuestion, PurchasesQuestion, TrialsQuestion,
+}
+
+pub view Inquiry(id: Int, charge: Charge) {
+  live step = session.interview.step(id)
+
+  <div class="inquiry">
+    <nav class="trail" aria-label="Interview">
+      <button class="link" on.click={session.open_charge(none)}>
+        <Icon name={icons.arrow_left}/>"All charges"
+      </button>
+      if @step is not :ask_card | :settled(_) { <Progress id={id}/> }
+    </nav>
+    <Slip id={id} charge={charge}/>
+    <div class="question">
+      match @step {
+        :ask_card => <CardQuestion/>
+        :ask(:shop_name) => <NameQuestion id={id} charge={charge}/>
+        :ask(:purchases) => <PurchasesQuestion id={id}/>
+        :ask(:cardholders) => <CardholdersQuestion id={id}/>
+        :ask(:trials) => <TrialsQuestion id={id}/>
+        :settled(_) => <Recognized id={id}/>
+        else => <Heading>"Nothing explains this charge."</Heading>
+      }
+    </div>
+  </div>
+}
+
+// A topic that has been answered can be opened again, but none can be skipped.
+view Progress(id: Int) {
+  live current = session.interview.answers_for(id).topic
+
+  <ol class="topics">
+    for topic in Topic.all {
+      <li aria-current={if @current == topic { "step" } else { "false" }}>
+        if @current is some(reached) and Int(topic) >= Int(reached) {
+          {topic.label}
+        } else {
+          <button class="plain" on.click={session.revisit(id, topic)}>
+            <Icon name={icons.check}/>
+            {topic.label}
+          </button>
+        }
+      </li>
+    }
+  </ol>
+}
+
+view Slip(id: Int, charge: Charge) {
+  action remove() {
+    skip if running
+
+    detail = "Your answers about {charge.name} will go with it."
+    if await dialog.confirm(
+      "Remove this line?",
+      detail: detail,
+      accept: "Remove",
+      is_destructive: true,
+    ) {
+      session.remove_charge(id)
+    }
+  }
+
+  <section class="receipt slip" aria-label="The charge">
+    <h2>{dates.short(charge.date)}</h2>
+    <button
+      class="ghost icon small"
+      aria-label="Remove this line"
+      title="Remove this line"
+      on.click={remove()}
+    >
+      <Icon name={icons.trash}/>
+    </button>
+    <p class="slip-name">{charge.name}</p>
+    <p class="slip-amount"><mark>{money.reais(charge.amount)}</mark></p>
+  </section>
+}
