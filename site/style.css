@@ -112,6 +112,24 @@ button.missing:hover { background: var(--alarm-wash) }
 .eyebrow.success { color: var(--exact) }
 .answers { padding-top: 1.25rem; border-top: 1px solid var(--rule) }
 
+/* Remembered payments */
+
+.figure { font-family: var(--font-printed); white-space: nowrap }
+.payments { padding: 0; list-style: none; outline: none }
+.payments li { display: flex; align-items: center; gap: 0.5rem; margin: 0; padding: 0.55rem 0; border-top: 1px dashed var(--rule) }
+.payments li.spent { color: var(--muted-foreground) }
+.payment-name { flex: 1; min-width: 0; overflow-wrap: anywhere }
+.payment-name small { display: block; color: var(--muted-foreground) }
+.payment-name .used-by { color: var(--exact) }
+.payment-tools { display: flex; flex: none; justify-content: center; min-width: 4rem }
+button.add-payment { padding-block: 0.85rem; height: auto; border: 2px dashed var(--exact); background: none; color: var(--exact) }
+button.add-payment:hover { background: var(--exact-wash) }
+.payment-dialog { width: min(36rem, 100% - 1.5rem); max-width: none }
+.payment-form { display: grid; grid-template-columns: repeat(2, minmax(0, 1fr)); gap: 1rem; align-items: end; max-width: none }
+.payment-form h2, .payment-form .whole { grid-column: 1 / -1 }
+.payment-form h2 { font-size: 1.5rem }
+.payment-form :is(select, input:not([type=checkbox])) { width: 100%; min-width: 0; min-height: 2.6rem }
+
 @media (max-width: 52rem) {
   .start { grid-template-columns: minmax(0, 1fr) }
   .disguises { rotate: none }

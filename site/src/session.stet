@@ -4,10 +4,12 @@ import locale
 import storage
 import time { Date }
 import widgets/dialog
+import widgets/toasts
 import ./rules/casebook { Finding }
 import ./rules/charge { Charge }
 import ./rules/interview { Card, Cardholders, Interview, Topic, Trials }
 import ./rules/letter { Signer }
+import ./rules/payment { Payment }
 
 live saved = storage.slot("interview", Interview {})
 
@@ -44,12 +46,30 @@ pub fn answer_cardholders(id: Int, answer: Cardholders) {
   @saved.change(it => it.answer_cardholders(id, answer))
 }
 
+// Returns false if another tab has used up the room, or has removed or used the payment.
+pub fn save_payment(id: Int, payment: Payment, is_new: Bool) -> Bool {
+  // If she has typed a forgotten payment in again, Undo would list it twice.
+  forget.stop()
+  @saved.change(it => it.save_payment(id, payment, is_new))
+}
+
+pub action forget(payment: Payment) {
+  overlap if running
+
+  if not @saved.change(it => it.book.forget(payment.id)) { return }
+  if await toasts.show_with_button("Forgot “{payment.what}”.", "Undo") {
+    _ = @saved.change(it => it.book.remember(payment))
+  }
+}
+
 pub fn settle(id: Int, finding: Finding) { _ = @saved.change(it => it.book.settle(id, finding)) }
 pub fn reopen(id: Int) { @saved.change(it => it.book.reopen(id)) }
 
 pub fn today() -> Date { locale.local_date(Clock.now()) else time.date(Clock.now()) }
 
 pub fn erase() {
+  // An Undo that's still showing mustn't bring anything back.
+  forget.stop()
   @saved.set(Interview {})
   @signer = Signer {}
   @pasted = ""

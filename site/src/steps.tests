@@ -21,3 +21,11 @@ pub fn look_into(tab: BrowserTab, name: Str) {
   if tab.is_visible("Yes, I have it") { tab.click("Yes, I have it") }
   tab.click("Keep looking")
 }
+
+pub fn add_purchase(tab: BrowserTab, what: Str, price: Str, date: Str = "") {
+  tab.click("Add a purchase")
+  tab.type("What was it?", what)
+  tab.type("Whole price", price)
+  if not date.is_empty() { tab.type("Day you bought it (optional)", date) }
+  tab.click("Save")
+}

@@ -117,8 +117,10 @@ pub fn Casebook.correct(edit self, payment: Payment) -> ignorable Bool {
   true
 }
 
-pub fn Casebook.forget(edit self, payment_id: Int) {
-  if @is_free(payment_id) { @payments.retain((id, _) => id != payment_id) }
+pub fn Casebook.forget(edit self, payment_id: Int) -> ignorable Bool {
+  if not @payments.has(payment_id) or not @is_free(payment_id) { return false }
+  @payments.retain((id, _) => id != payment_id)
+  true
 }
 
 // Records a finding, unless it's out of date or would use a payment a second time.
