@@ -130,6 +130,43 @@ button.add-payment:hover { background: var(--exact-wash) }
 .payment-form h2 { font-size: 1.5rem }
 .payment-form :is(select, input:not([type=checkbox])) { width: 100%; min-width: 0; min-height: 2.6rem }
 
+/* A lead. What's exact is solid and green, and what's estimated is dashed and amber. */
+
+.exact { --tone: var(--exact); --wash: var(--exact-wash) }
+.estimate { --tone: var(--guess); --wash: var(--guess-wash) }
+.sheet-top { display: flex; align-items: center; justify-content: space-between; gap: 1rem; margin-bottom: -0.75rem }
+.sheet-top .eyebrow { margin: 0 }
+.sheet h2 { font-size: 1.25rem; overflow-wrap: anywhere }
+.stamp { display: flex; flex: none; align-items: center; gap: 0.35rem; padding: 0.3rem 0.7rem; border: 2px solid; border-radius: 6px; color: var(--tone); background: var(--wash); font: 700 0.85rem var(--font-printed); letter-spacing: 0.06em; text-transform: uppercase; rotate: -3deg }
+.stamp.estimate { border-style: dashed }
+.explained { border-top: 6px solid var(--exact) }
+.explained h1 + h2 { margin-top: -0.75rem; font-weight: 400 }
+.sum { display: block }
+.sum > div { display: flex; justify-content: space-between; gap: 1rem; padding: 0.22rem 0.75rem }
+.sum dt { min-width: 0; color: inherit; font: inherit; overflow-wrap: anywhere }
+.sum dd { font-family: var(--font-printed); white-space: nowrap }
+.sum .total { margin-top: 0.3rem; padding-top: 0.5rem; border-top: 2px solid; font-weight: 700 }
+.sum .difference { margin-top: 0.3rem; padding-block: 0.45rem; border-radius: 6px; color: var(--tone); background: var(--wash); font-weight: 700 }
+.notes { padding-left: 1.2rem; font-size: 0.9rem; color: var(--muted-foreground) }
+.notes li { margin: 0.15rem 0 }
+.next-up { padding: 0.8rem 1rem; border-radius: var(--radius); background: var(--desk) }
+.plan ol { display: flex; flex-wrap: wrap; gap: 0.25rem; padding: 0; list-style: none }
+.plan li { display: grid; margin: 0; padding: 0.35rem 0.45rem; border-radius: 6px; background: var(--desk); font: 0.75rem / 1.4 var(--font-printed); text-align: center }
+.plan b { font-size: 1rem }
+.plan .this { background: var(--highlight); box-shadow: inset 0 0 0 2px var(--foreground) }
+.plan figcaption { margin-top: 0.5rem; font: 0.85rem var(--font-printed); color: var(--muted-foreground) }
+.bars { display: grid; grid-template-columns: auto minmax(0, 1fr); align-items: center; gap: 0.35rem 0.75rem; font-size: 0.8rem; color: var(--muted-foreground) }
+.bar { display: flex; height: 1.5rem }
+.bar i { box-shadow: inset -2px 0 var(--paper); border-radius: 4px; background: var(--exact) }
+.bar .guess { background: repeating-linear-gradient(135deg, var(--guess) 0 2px, var(--guess-wash) 2px 7px) }
+.bar .charged { background: var(--highlight) }
+
+@media (prefers-reduced-motion: no-preference) {
+  .stamp { animation: stamp 280ms ease-in }
+}
+
+@keyframes stamp { from { scale: 1.7; opacity: 0 } }
+
 @media (max-width: 52rem) {
   .start { grid-template-columns: minmax(0, 1fr) }
   .disguises { rotate: none }

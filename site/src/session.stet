@@ -8,6 +8,7 @@ import widgets/toasts
 import ./rules/casebook { Finding }
 import ./rules/charge { Charge }
 import ./rules/interview { Card, Cardholders, Interview, Topic, Trials }
+import ./rules/lead { Lead }
 import ./rules/letter { Signer }
 import ./rules/payment { Payment }
 
@@ -62,6 +63,7 @@ pub action forget(payment: Payment) {
   }
 }
 
+pub fn reject(id: Int, lead: Lead) { @saved.change(it => it.reject(id, lead)) }
 pub fn settle(id: Int, finding: Finding) { _ = @saved.change(it => it.book.settle(id, finding)) }
 pub fn reopen(id: Int) { @saved.change(it => it.book.reopen(id)) }
 

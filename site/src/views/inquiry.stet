@@ -1,12 +1,14 @@
 // The interview about one charge: its current question, beside the charge itself.
 import icons { Icon }
+import json
 import widgets/dialog
 import ../rules/charge { Charge }
 import ../rules/dates
 import ../rules/interview { Topic }
 import ../rules/money
 import ../session
-import ./outcome { Recognized }
+import ./lead_card { LeadCard }
+import ./outcome { Explained, Recognized }
 import ./parts { Heading }
 import ./questions {
   CardQuestion, CardholdersQuestion, NameQuestion, PurchasesQuestion, TrialsQuestion,
@@ -30,6 +32,9 @@ pub view Inquiry(id: Int, charge: Charge) {
         :ask(:purchases) => <PurchasesQuestion id={id}/>
         :ask(:cardholders) => <CardholdersQuestion id={id}/>
         :ask(:trials) => <TrialsQuestion id={id}/>
+        // The key makes each lead a new card, whose buttons a double click can't reach.
+        :confirm(lead) => <LeadCard key={json.encode(lead)} id={id} lead={lead}/>
+        :settled(:confirmed(lead)) => <Explained id={id} lead={lead}/>
         :settled(_) => <Recognized id={id}/>
         else => <Heading>"Nothing explains this charge."</Heading>
       }

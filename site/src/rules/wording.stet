@@ -1,0 +1,156 @@
+// A lead in plain words.
+import ./charge { Count, Slot }
+import ./fit
+import ./installments
+import ./lead { Lead, Term }
+import ./money { reais }
+import ./payment { Payment }
+
+pub fn title(lead: Lead) -> Text {
+  what = if lead.payments is [payment] { "“{payment.what}”" } else { "{lead.payments.size} orders" }
+  match lead.theory {
+    :as_paid if lead.payments.size > 1 => "{what}, billed together"
+    :as_paid => "{what}, under this name"
+    :installment(slot) if is_number_known(lead) =>
+      "Installment {slot.number} of {slot.count} for {what}"
+    :installment(slot) => "One of {slot.count} installments for {what}"
+    :tip(_) => "{what}, plus a tip"
+    :converted => "{what}, converted to reais"
+    :same_name => "{what}, at another price"
+  }
+}
+
+// Without a mark on the line or a date, equal installments can't be told apart.
+pub fn is_number_known(lead: Lead) -> Bool {
+  lead.charge.slot is not none or lead.payments.any(payment => payment.date is not none)
+}
+
+// What to check before saying yes, since an amount can match by chance.
+pub fn question(lead: Lead) -> Text {
+  if lead.payments is [payment] {
+    if payment.source is :trial { return "Did this trial turn into a paid subscription?" }
+    if payment.source is :cardholder(name) {
+      return "Does {name} agree that this is their purchase?"
+    }
+  }
+
+  match lead.theory {
+    :as_paid if lead.payments.size > 1 =>
+      "Were these from one shop or app, and paid with this card?"
+    :as_paid => "Did you pay for it with this card?"
+    :installment(slot) => "Did you pay in {slot.count} installments, with this card?"
+    :tip(_) => "Did you agree to a tip or a service charge there?"
+    :converted => "Did you pay that foreign price with this card?"
+    :same_name => "Could this have been the real price?"
+  }
+}
+
+pub fn term_label(term: Term) -> Text {
+  match term {
+    :price(payment) => payment_label(payment)
+    :other_installments(1) => "The other installment"
+    :other_installments(count) => "The other {count} installments"
+    :tip(percent) => "A tip of {percent}%"
+    :spread => "The bank's margin, typically 4%"
+    :iof => "IOF tax, typically 3,5%"
+  }
+}
+
+fn payment_label(payment: Payment) -> Text {
+  owner = if payment.source is :cardholder(name) { " ({name})" } else { "" }
+  exchange = payment.exchange else return "{payment.what}{owner}"
+  "{payment.what}{owner}: {payment.price()} × {money.show_rate(exchange.rate.units)}"
+}
+
+pub fn plan_sum(total: Size, count: Count) -> Text {
+  amounts = installments.schedule(total, count)
+  if amounts[0] == amounts[1] { return "{count} × {reais(amounts[0])} = {reais(total)}" }
+  "{reais(amounts[0])} + {count - 1} × {reais(amounts[1])} = {reais(total)}"
+}
+
+// Why the lead is exact, or what about it is guessed, and then whatever else bears on it.
+pub fn notes(lead: Lead) -> List<Text> {
+  var list = List<Text>()
+  if lead.grade() == :exact { list.push("This adds up to the centavo.") }
+  if lead.payments.any(payment => payment.is_rough) {
+    list.push("This rests on a price that you only know roughly.")
+  }
+
+  match lead.theory {
+    :as_paid => {}
+    :installment(slot) => list.append(installment_notes(lead, slot))
+    :tip(_) => list.push(
+      "The tip is a guess, worked back from the charge. In Brazil, a service charge is optional."
+    )
+    :converted => list.append(conversion_notes(lead))
+    :same_name => list.push("The amounts don't agree.")
+  }
+
+  if fit.is_named(lead) {
+    list.push("A word that you used is in the statement's name.")
+  }
+
+  list
+}
+
+fn installment_notes(lead: Lead, slot: Slot) -> List<Text> {
+  var list = List<Text>()
+  odd = lead.subtotal() % slot.count
+  if odd > 0 {
+    list.push(
+      "The price doesn't divide evenly, so the first installment is {odd.with_noun("centavo", "centavos")} more than the rest."
+    )
+  }
+
+  if lead.gap() != 0 and not lead.payments.any(payment => payment.is_rough) {
+    list.push("This is a little off. The shop may have rounded its installments in another way.")
+  }
+
+  if lead.charge.slot is none and is_number_known(lead) {
+    list.push(
+      "The line doesn't say which installment it is, so the number is a guess from the dates."
+    )
+  }
+
+  list
+}
+
+fn conversion_notes(lead: Lead) -> List<Text> {
+  var list: List<Text> = [
+    "The rate and the fees are guesses, and some banks bill the IOF on a line of its own.",
+  ]
+  [payment] = lead.payments else return list
+  exchange = payment.exchange else return list
+  rate = (lead.charge.amount * 10_000 + payment.amount / 2) / payment.amount
+  list.push(
+    "With any fees, this charge works out at R$ {money.show_rate(rate)} for {exchange.currency.symbol} 1."
+  )
+  if lead.charge.foreign_price is some(printed) {
+    list.push("The statement itself shows {printed.currency.show(printed.amount)}.")
+  }
+
+  list
+}
+
+// What's worth knowing once a lead has been confirmed.
+pub fn advice(lead: Lead) -> List<Text> {
+  var list = List<Text>()
+  if lead.theory is :installment(slot) and is_number_known(lead) and slot.number < slot.count {
+    next = installments.amount_of(Slot { ..slot, number: slot.count }, lead.subtotal())
+    list.push(
+      "Expect {(slot.count - slot.number).with_noun("more installment", "more installments")} of about {reais(next)}."
+    )
+  }
+
+  if lead.payments.any(payment => payment.source is :trial) {
+    list.push(
+      "A subscription bills again until it's canceled. If you don't want it, cancel with the service, and ask it for a refund."
+    )
+  }
+
+  if lead.grade() == :estimate {
+    list.push("To be sure, compare the charge with a receipt or a confirmation email.")
+  }
+
+  list
+}

@@ -1,0 +1,30 @@
+import ../rules/lead { Lead }
+import ../rules/wording
+import ../session
+import ./parts { Heading }
+import ./working { Stamp, Working }
+
+// Asks the person whether a lead is what really happened.
+pub view LeadCard(id: Int, lead: Lead) {
+  live others = session.interview.open_leads(id).size - 1
+
+  <section class="sheet">
+    <div class="sheet-top">
+      <p class="eyebrow">
+        if @others > 0 { "A lead, with {@others} more to come" } else { "A lead" }
+      </p>
+      <Stamp lead={lead}/>
+    </div>
+    <Heading>{wording.title(lead)}</Heading>
+    <Working lead={lead}/>
+    <div class="answers stack">
+      <h2>{wording.question(lead)}</h2>
+      <div class="row">
+        <button class="primary" on.click={session.settle(id, :confirmed(lead))}>
+          "Yes, that's it"
+        </button>
+        <button on.click={session.reject(id, lead)}>"No, that's not it"</button>
+      </div>
+    </div>
+  </section>
+}

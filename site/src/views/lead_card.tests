@@ -1,0 +1,120 @@
+import test_tabs { BrowserTab, css }
+import ../steps { add_purchase, heading, look_into, statuses, tab_with }
+
+with test_tabs
+
+fn lead_for(line_name: Str, amount: Str, purchases: [(Str, Str)]) -> BrowserTab {
+  tab = tab_with("12/12/2026 {line_name} {amount}")
+  look_into(tab, line_name)
+  for (what, price) in purchases { add_purchase(tab, what, price) }
+  tab.click("That's all I remember")
+  tab
+}
+
+fn sum(tab: BrowserTab) -> List<Text> {
+  amounts = tab.texts(css(".sum dd"))
+  labels = tab.texts(css(".sum dt"))
+  List.filled_by(labels.size, at => "{labels[at]} | {amounts[at]}")
+}
+
+fn stamp(tab: BrowserTab) -> Text { tab.texts(css(".stamp")).join("") }
+
+test "an uneven first installment is exact, and its plan is drawn" {
+  tab = lead_for("LOJA 01/03", "33,34", [("Kettle", "100")])
+  expect heading(tab) == "Installment 1 of 3 for “Kettle”" and stamp(tab) == "Exact match"
+  expect sum(tab) == [
+    "Kettle | R$ 100,00", "The other 2 installments | − R$ 66,66", "Comes to | R$ 33,34",
+    "On your statement | R$ 33,34", "Difference | R$ 0,00",
+  ]
+  expect tab.texts(css(".plan li span")) == ["33,34", "33,33", "33,33"]
+  expect tab.texts(css(".plan .this b")) == ["1"]
+  expect tab.texts(css("figcaption")) == ["R$ 33,34 + 2 × R$ 33,33 = R$ 100,00"]
+  tab.click("Yes, that's it")
+  expect tab.texts(css(".next-up")) == ["Expect 2 more installments of about R$ 33,33."]
+}
+
+test "one centavo short is an estimate, before and after it's confirmed" {
+  tab = lead_for("LOJA 01/03", "33,33", [("Kettle", "100")])
+  expect stamp(tab) == "Estimate"
+  expect sum(tab)[2..]
+    == ["Estimated total | R$ 33,34", "On your statement | R$ 33,33", "Charged less by | R$ 0,01"]
+  tab.click("Yes, that's it")
+  expect stamp(tab) == "Estimate"
+  tab.click("Back to my statement")
+  expect statuses(tab) == ["Explained, estimate"]
+}
+
+test "an installment with no mark and no date isn't given a number" {
+  tab = lead_for("LOJA", "33,33", [("Kettle", "100")])
+  expect heading(tab) == "One of 3 installments for “Kettle”"
+  expect tab.texts(css(".plan .this b")) == ["2", "3"]
+}
+
+test "combined orders are summed, and drawn to scale" {
+  tab = lead_for("MP*CART", "80,00", [("Book", "60"), ("Sofa", "977,77"), ("Cable", "20")])
+  expect heading(tab) == "2 orders, billed together" and stamp(tab) == "Exact match"
+  expect sum(tab)[..3] == ["Book | R$ 60,00", "Cable | R$ 20,00", "Comes to | R$ 80,00"]
+  expect tab.attribute(css(".bar i:nth-child(2)"), "style") == "width: 25%;"
+  expect tab.attribute(css(".bar .charged"), "style") == "width: 100%;"
+  tab.click("Yes, that's it")
+  tab.click("Back to my statement")
+  expect statuses(tab) == ["Explained exactly"]
+}
+
+test "a tip is labeled an estimate, though it lands on the centavo" {
+  tab = lead_for("ZP*MCOSTA", "94,60", [("Dinner", "86")])
+  expect stamp(tab) == "Estimate"
+  expect sum(tab)[..3]
+    == ["Dinner | R$ 86,00", "A tip of 10% | ≈ R$ 8,60", "Estimated total | R$ 94,60"]
+}
+
+test "a trial in dollars is converted at the rate that was given" {
+  tab = lead_for("PADDLE", "110,00", [])
+  tab.click("Nobody else uses it")
+  tab.click("Add a trial or subscription")
+  tab.type("Which service?", "Pixel")
+  tab.type("Price after the trial", "20")
+  tab.type("Currency", "US dollars")
+  tab.type("Reais for US$ 1", "5")
+  tab.click("Save")
+  tab.click("I'm not sure")
+  expect stamp(tab) == "Estimate"
+  expect sum(tab) == [
+    "Pixel: US$ 20,00 × 5,00 | ≈ R$ 100,00",
+    "The bank's margin, typically 4% | ≈ R$ 4,00",
+    "IOF tax, typically 3,5% | ≈ R$ 3,64",
+    "Estimated total | R$ 107,64",
+    "On your statement | R$ 110,00",
+    "Charged more by | R$ 2,36",
+  ]
+  expect tab.is_visible("With any fees, this charge works out at R$ 5,50 for US$ 1.")
+}
+
+test "each lead is asked about in turn, and a double click only rules out one" {
+  tab = lead_for("LOJA", "50,00", [("Hat", "50"), ("Belt", "50")])
+  expect heading(tab) == "“Hat”, under this name"
+  tab.double_click("No, that's not it")
+  expect heading(tab) == "“Belt”, under this name"
+  tab.click("No, that's not it")
+  expect heading(tab) == "Does anyone else use this card?"
+}
+
+test "a payment is locked by the charge that it explains, until that's reopened" {
+  tab = tab_with("12/12/2026 UM 50,00\n13/12/2026 DOIS 50,00")
+  look_into(tab, "UM")
+  add_purchase(tab, "Hat", "50")
+  tab.click("That's all I remember")
+  tab.click("Yes, that's it")
+
+  look_into(tab, "DOIS")
+  expect tab.is_visible("Already accounts for UM") and not tab.is_visible("Forget Hat")
+  tab.click("That's all I remember")
+  expect heading(tab) == "Does anyone else use this card?"
+
+  tab.click("All charges")
+  tab.click("UM")
+  tab.click("Reopen this charge")
+  tab.click("All charges")
+  tab.click("DOIS")
+  expect heading(tab) == "“Hat”, under this name"
+}
