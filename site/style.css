@@ -167,6 +167,19 @@ button.add-payment:hover { background: var(--exact-wash) }
 
 @keyframes stamp { from { scale: 1.7; opacity: 0 } }
 
+/* The dispute */
+
+.disputed { border-top: 6px solid var(--alarm) }
+.disputed .eyebrow { color: var(--alarm) }
+.clues:not(:has(li)) { display: none }
+.loose-ends li { background: var(--guess-wash) }
+.loose-ends button { display: inline; font: inherit; font-weight: 700 }
+.signer { display: grid; grid-template-columns: repeat(auto-fit, minmax(10rem, 1fr)); gap: 0.75rem }
+.signer input { width: 100%; min-width: 0; min-height: 2.6rem }
+.letter { display: grid; grid-template-columns: minmax(0, 1fr); gap: 0.75rem }
+.letter [role=tabpanel] { margin: 0; padding: 0 }
+.letter pre { margin: 0; padding: clamp(1rem, 3vw, 1.75rem); border: 1px solid var(--rule); border-radius: 4px; background: light-dark(#fff, #161c19); box-shadow: 0 2px 10px #0000000f; font: 1.05rem / 1.5 var(--font-heading); white-space: pre-wrap; overflow-wrap: anywhere }
+
 @media (max-width: 52rem) {
   .start { grid-template-columns: minmax(0, 1fr) }
   .disguises { rotate: none }

@@ -29,3 +29,10 @@ pub fn add_purchase(tab: BrowserTab, what: Str, price: Str, date: Str = "") {
   if not date.is_empty() { tab.type("Day you bought it (optional)", date) }
   tab.click("Save")
 }
+
+// Answers every question from the one about purchases on, with nothing to add.
+pub fn deny_everything(tab: BrowserTab) {
+  for answer in ["That's all I remember", "Nobody else uses it", "It isn't a trial of mine"] {
+    tab.click(answer)
+  }
+}

@@ -67,11 +67,15 @@ pub fn Interview.report_card_missing(edit self) {
 
 pub fn Interview.answers_for(self, id: Int) -> Answers { @answers.get(id) else Answers {} }
 
-// The leads that she hasn't ruled out, from the payments that aren't accounted for.
-pub fn Interview.open_leads(self, id: Int) -> List<Lead> {
+// The leads from the payments that aren't accounted for, including any that she has ruled out.
+pub fn Interview.leads(self, id: Int) -> List<Lead> {
   charge = @book.charges.get(id) else return []
+  search.find_leads(charge, @book.free_payments())
+}
+
+pub fn Interview.open_leads(self, id: Int) -> List<Lead> {
   rejected = @answers_for(id).rejected
-  search.find_leads(charge, @book.free_payments()).filter(lead => not rejected.has(lead))
+  @leads(id).filter(lead => not rejected.has(lead))
 }
 
 pub fn Interview.step(self, id: Int) -> Step {

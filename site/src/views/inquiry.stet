@@ -4,12 +4,13 @@ import json
 import widgets/dialog
 import ../rules/charge { Charge }
 import ../rules/dates
+import ../rules/dispute
 import ../rules/interview { Topic }
 import ../rules/money
 import ../session
+import ./dispute_card { DisputeCard }
 import ./lead_card { LeadCard }
 import ./outcome { Explained, Recognized }
-import ./parts { Heading }
 import ./questions {
   CardQuestion, CardholdersQuestion, NameQuestion, PurchasesQuestion, TrialsQuestion,
 }
@@ -35,8 +36,11 @@ pub view Inquiry(id: Int, charge: Charge) {
         // The key makes each lead a new card, whose buttons a double click can't reach.
         :confirm(lead) => <LeadCard key={json.encode(lead)} id={id} lead={lead}/>
         :settled(:confirmed(lead)) => <Explained id={id} lead={lead}/>
-        :settled(_) => <Recognized id={id}/>
-        else => <Heading>"Nothing explains this charge."</Heading>
+        :settled(:recognized) => <Recognized id={id}/>
+        :settled(:contested(_)) | :unexplained => if dispute.dispute_for(session.interview, id)
+            is some(drafted) {
+          <DisputeCard id={id} drafted={drafted}/>
+        }
       }
     </div>
   </div>

@@ -1,3 +1,4 @@
+import ../rules/dispute
 import ../rules/lead { Lead }
 import ../rules/wording
 import ../session
@@ -24,6 +25,15 @@ pub view LeadCard(id: Int, lead: Lead) {
           "Yes, that's it"
         </button>
         <button on.click={session.reject(id, lead)}>"No, that's not it"</button>
+        if dispute.ground_against(lead) is some(ground) {
+          <button on.click={session.settle(id, :contested(lead))}>
+            if ground is :canceled(_) {
+              "It's mine, but I canceled in time"
+            } else {
+              "It's mine, but I was overcharged"
+            }
+          </button>
+        }
       </div>
     </div>
   </section>

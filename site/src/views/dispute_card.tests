@@ -1,0 +1,125 @@
+import test_tabs { BrowserTab, css }
+import ../steps { add_purchase, deny_everything, heading, look_into, statuses, tab_with, totals }
+
+with test_tabs
+
+fn looking_at(amount: Str) -> BrowserTab {
+  tab = tab_with("12/12/2026 TRX {amount}")
+  look_into(tab, "TRX")
+  tab
+}
+
+fn letter_says(tab: BrowserTab, words: Str) -> Bool { tab.has_text(css(".letter pre"), words) }
+
+test "an unexplained charge ends in a letter that can be signed, copied and read in English" {
+  tab = looking_at("347,15")
+  deny_everything(tab)
+  expect heading(tab) == "Nothing you remember explains it."
+  expect tab.count(css(".loose-ends li")) == 0
+  tab.type("Your name", "Ana Lima")
+  tab.type("Your bank", "Banco Azul")
+  tab.type("Card's last 4 digits", "5162 0000 1111 4321")
+  tab.click("Copy the letter")
+  copied = tab.copied() else ""
+  expect copied.starts_with(
+    "Para: Banco Azul\nAssunto: contestação de cobrança no cartão final 4321\n"
+  )
+  expect copied.contains("Descrição: TRX\nData: 12/12/2026\nValor cobrado: R$ 347,15\n")
+  expect copied.contains(
+    "O cartão está comigo. Ninguém mais usa o cartão. A cobrança não corresponde"
+  )
+  expect copied.ends_with("Ana Lima")
+  expect not (tab.stored(:local, "interview") else "").contains("Ana Lima")
+
+  tab.click("Download")
+  expect tab.downloads().map(file => file.name) == ["contestacao-2026-12-12.txt"]
+  tab.click("English")
+  expect letter_says(tab, "a refund of R$ 347,15")
+  tab.click("Back to my statement")
+  expect statuses(tab) == ["Dispute drafted"]
+  expect totals(tab) == ["R$ 0,00", "R$ 347,15", "R$ 0,00"]
+}
+
+test "the letter leaves out what she wasn't sure of, until she goes back and answers" {
+  tab = looking_at("347,15")
+  for answer in ["That's all I remember", "I haven't asked yet", "I'm not sure"] {
+    tab.click(answer)
+  }
+
+  expect tab.count(css(".loose-ends li")) == 2
+  expect not letter_says(tab, "Consultei") and not letter_says(tab, "teste grátis")
+
+  for answer in ["Answer that now", "I asked, and it isn't theirs", "It isn't a trial of mine"] {
+    tab.click(answer)
+  }
+
+  expect letter_says(tab, "Consultei") and letter_says(tab, "teste grátis")
+}
+
+test "a card that goes missing changes the letter" {
+  tab = looking_at("347,15")
+  deny_everything(tab)
+  tab.click("My card is missing")
+  tab.click("I can't block it yet")
+  expect letter_says(tab, "o bloqueio imediato") and not letter_says(tab, "O cartão está comigo")
+  tab.click("My card is missing")
+  tab.click("I've blocked it")
+  expect letter_says(tab, "Já fiz o bloqueio") and not letter_says(tab, "o bloqueio imediato")
+}
+
+test "a tip that wasn't agreed to is disputed without the meal" {
+  tab = looking_at("94,60")
+  add_purchase(tab, "Dinner", "86")
+  tab.click("That's all I remember")
+  tab.click("It's mine, but I was overcharged")
+  expect letter_says(tab, "Valor contestado: R$ 8,60")
+  tab.click("Back to my statement")
+  expect totals(tab) == ["R$ 86,00", "R$ 8,60", "R$ 0,00"]
+}
+
+test "a trial that was canceled in time can be disputed" {
+  tab = looking_at("44,90")
+  tab.click("That's all I remember")
+  tab.click("Nobody else uses it")
+  tab.click("Add a trial or subscription")
+  tab.type("Which service?", "Filmes")
+  tab.type("Price after the trial", "44,90")
+  tab.click("Save")
+  tab.click("I'm not sure")
+  tab.click("It's mine, but I canceled in time")
+  expect letter_says(tab, "assinatura “Filmes”, que cancelei")
+}
+
+test "one purchase that's billed twice explains one line, and the other is disputed" {
+  tab = tab_with("12/12/2026 LOJA 50,00\n12/12/2026 LOJA 50,00")
+  tab.click(css("tbody tr:has(.charge-name):not(tr:has(.charge-name) ~ tr) .charge-name"))
+  tab.click("Yes, I have it")
+  tab.click("Keep looking")
+  add_purchase(tab, "Hat", "50")
+  for step in ["That's all I remember", "Yes, that's it", "Back to my statement"] {
+    tab.click(step)
+  }
+
+  tab.click(css("tbody tr:not(:has(.success)) .charge-name"))
+  tab.click("Keep looking")
+  deny_everything(tab)
+  expect heading(tab) == "It looks as if you were charged twice."
+  tab.click("Back to my statement")
+  expect totals(tab) == ["R$ 50,00", "R$ 50,00", "R$ 0,00"]
+}
+
+test "a lead that was ruled out can be looked at again" {
+  tab = looking_at("50,00")
+  add_purchase(tab, "Hat", "50")
+  for answer in [
+    "That's all I remember",
+    "No, that's not it",
+    "Nobody else uses it",
+    "I'm not sure",
+  ] {
+    tab.click(answer)
+  }
+
+  tab.click("Look again")
+  expect heading(tab) == "“Hat”, under this name"
+}
