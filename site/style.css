@@ -172,13 +172,27 @@ button.add-payment:hover { background: var(--exact-wash) }
 .disputed { border-top: 6px solid var(--alarm) }
 .disputed .eyebrow { color: var(--alarm) }
 .clues:not(:has(li)) { display: none }
-.loose-ends li { background: var(--guess-wash) }
+.loose-ends li, .near-misses li { background: var(--guess-wash) }
 .loose-ends button { display: inline; font: inherit; font-weight: 700 }
 .signer { display: grid; grid-template-columns: repeat(auto-fit, minmax(10rem, 1fr)); gap: 0.75rem }
 .signer input { width: 100%; min-width: 0; min-height: 2.6rem }
 .letter { display: grid; grid-template-columns: minmax(0, 1fr); gap: 0.75rem }
 .letter [role=tabpanel] { margin: 0; padding: 0 }
 .letter pre { margin: 0; padding: clamp(1rem, 3vw, 1.75rem); border: 1px solid var(--rule); border-radius: 4px; background: light-dark(#fff, #161c19); box-shadow: 0 2px 10px #0000000f; font: 1.05rem / 1.5 var(--font-heading); white-space: pre-wrap; overflow-wrap: anywhere }
+
+/* The search at work */
+
+.checks { grid-area: checks; padding: 0 0.5rem }
+.checks h2 { margin-bottom: 0.5rem; font-size: 1.1rem }
+.checks dl { display: block }
+.checks dl > div { display: flex; align-items: center; justify-content: space-between; gap: 0.5rem; min-height: 2.5rem; border-top: 1px solid var(--rule) }
+.checks dt { color: inherit }
+.checks dd { font: 0.85rem var(--font-printed); color: var(--muted-foreground) }
+.checks :is(.exact, .estimate) dd { padding: 0.15rem 0.5rem; border: 1.5px solid; border-radius: 5px; color: var(--tone); background: var(--wash); font-weight: 700 }
+.checks .estimate dd { border-style: dashed }
+.leads-found { display: flex; align-items: center; justify-content: space-between; gap: 1rem; padding: 0.6rem 0.6rem 0.6rem 1rem; border-radius: var(--radius); background: var(--highlight) }
+.leads-found strong { display: flex; align-items: center; gap: 0.5rem }
+.leads-found:not(:has(button)) { position: absolute; padding: 0 }
 
 @media (max-width: 52rem) {
   .start { grid-template-columns: minmax(0, 1fr) }

@@ -63,6 +63,7 @@ pub action forget(payment: Payment) {
   }
 }
 
+pub fn check_leads(id: Int) { @saved.change(it => it.check_leads(id)) }
 pub fn reject(id: Int, lead: Lead) { @saved.change(it => it.reject(id, lead)) }
 pub fn restore_leads(id: Int) { @saved.change(it => it.restore_leads(id)) }
 pub fn settle(id: Int, finding: Finding) { _ = @saved.change(it => it.book.settle(id, finding)) }

@@ -7,6 +7,7 @@ import ../rules/dispute { Dispute }
 import ../rules/letter { Language, Signer }
 import ../rules/money { reais }
 import ../session
+import ./check_panel { NearMisses }
 import ./parts { Heading }
 
 pub view DisputeCard(id: Int, drafted: Dispute) {
@@ -18,7 +19,10 @@ pub view DisputeCard(id: Int, drafted: Dispute) {
     <p class="lede">
       "Here's a request to your bank for {reais(drafted.amount())}. Read it through, and send it only if all of it is true."
     </p>
-    if not @is_contested { <LooseEnds id={id}/> }
+    if not @is_contested {
+      <NearMisses id={id}/>
+      <LooseEnds id={id}/>
+    }
     <SignerFields/>
     <Letter drafted={drafted}/>
     <NextSteps drafted={drafted}/>

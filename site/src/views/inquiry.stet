@@ -8,6 +8,7 @@ import ../rules/dispute
 import ../rules/interview { Topic }
 import ../rules/money
 import ../session
+import ./check_panel { CheckPanel }
 import ./dispute_card { DisputeCard }
 import ./lead_card { LeadCard }
 import ./outcome { Explained, Recognized }
@@ -43,6 +44,7 @@ pub view Inquiry(id: Int, charge: Charge) {
         }
       }
     </div>
+    if @step is not :settled(_) { <CheckPanel id={id}/> }
   </div>
 }
 

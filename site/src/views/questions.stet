@@ -3,6 +3,7 @@ import icons { Icon }
 import ../rules/charge { Charge }
 import ../rules/names
 import ../session
+import ./check_panel { LeadsFound, NearMisses }
 import ./parts { Heading }
 import ./payment_list { PaymentList }
 
@@ -51,6 +52,8 @@ pub view PurchasesQuestion(id: Int) {
       "Don't worry if the amounts look wrong. Think of small online orders, meals out, prices in dollars, and anything big from months ago."
     </p>
     <PaymentList charge_id={id} kind={:own} add_label="Add a purchase"/>
+    <NearMisses id={id}/>
+    <LeadsFound id={id}/>
     <div class="row answers">
       <button on.click={session.finish_topic(id, :purchases)}>"That's all I remember"</button>
     </div>
@@ -64,6 +67,8 @@ pub view CardholdersQuestion(id: Int) {
       "Count additional cards, and any phone, console or app where yours is saved. Ask what they've bought lately."
     </p>
     <PaymentList charge_id={id} kind={:cardholder} add_label="Add something they bought"/>
+    <NearMisses id={id}/>
+    <LeadsFound id={id}/>
     <div class="row answers">
       <button on.click={session.answer_cardholders(id, :nobody_else)}>"Nobody else uses it"</button>
       <button on.click={session.answer_cardholders(id, :not_theirs)}>
@@ -85,6 +90,8 @@ pub view TrialsQuestion(id: Int) {
       "A trial that asked for your card starts billing by itself, sometimes for a whole year. Search your email for “teste grátis” or “assinatura”, and check your phone's subscriptions."
     </p>
     <PaymentList charge_id={id} kind={:trial} add_label="Add a trial or subscription"/>
+    <NearMisses id={id}/>
+    <LeadsFound id={id}/>
     <div class="row answers">
       <button on.click={session.answer_trials(id, :ruled_out)}>"It isn't a trial of mine"</button>
       <button on.click={session.answer_trials(id, :unsure)}>"I'm not sure"</button>

@@ -1,0 +1,90 @@
+// What the search has tried for a charge, and what it came close to finding.
+import ./casebook { Casebook }
+import ./dates
+import ./interview { Interview }
+import ./lead { Lead }
+import ./payment { Payment }
+import ./search
+
+pub table Check | label: Str {
+  same_purchase | "Same purchase"
+  installment   | "Installment"
+  combined      | "Combined orders"
+  tip           | "Tip"
+  conversion    | "Foreign price"
+}
+
+pub table Outcome | label: Str {
+  waiting         | "waiting"
+  no_match        | "no match"
+  ruled_out       | "you said no"
+  estimate        | "estimate"
+  exact           | "exact"
+}
+
+fn check_behind(lead: Lead) -> Check {
+  match lead.theory {
+    :as_paid if lead.payments.size > 1 => :combined
+    :as_paid | :same_name => :same_purchase
+    :installment(_) => :installment
+    :tip(_) => :tip
+    :converted => :conversion
+  }
+}
+
+pub fn outcomes(interview: Interview, id: Int) -> List<(Check, Outcome)> {
+  if interview.book.free_payments().is_empty() {
+    return Check.all.map(check => (check, Outcome.waiting))
+  }
+
+  leads = interview.leads(id)
+  rejected = interview.answers_for(id).rejected
+  Check.all.map(
+    check => (check, outcome_of(leads.filter(lead => check_behind(lead) == check), rejected))
+  )
+}
+
+fn outcome_of(leads: [Lead], rejected: [Lead]) -> Outcome {
+  if leads.is_empty() { return :no_match }
+  best = leads.first_where(lead => not rejected.has(lead)) else return :ruled_out
+  if best.grade() == :exact { :exact } else { :estimate }
+}
+
+// Sentences about payments that would explain the charge but for one thing.
+pub fn near_misses(book: Casebook, id: Int) -> List<Text> {
+  [already_used(book, id), wrongly_dated(book, id)].filter_map(sentence => sentence)
+}
+
+fn already_used(book: Casebook, id: Int) -> Text? {
+  charge = try book.charges.get(id)
+  for lead in search.find_leads(charge, book.payments.values()) {
+    payment = lead.payments.first_where(payment => not book.is_free(payment.id)) else continue
+    other = book.charge_using(payment.id) else continue
+    if lead.grade() != :exact and other.name != charge.name { continue }
+
+    rule = "“{payment.what}” would fit, but it already accounts for {other.name} on {dates.short(other.date)}, and one payment can't explain two charges."
+    is_repeating = lead.theory is :installment(_) or payment.source is :trial
+    is_same_bill = other.date == charge.date and other.slot == charge.slot
+    if is_repeating and not is_same_bill {
+      return "{rule} If this line is another month's payment for it, there's nothing to dispute, and you can mark it as recognized."
+    }
+
+    return rule
+  }
+
+  none
+}
+
+fn wrongly_dated(book: Casebook, id: Int) -> Text? {
+  charge = try book.charges.get(id)
+  payments = book.free_payments()
+  found = search.find_leads(charge, payments).filter(lead => lead.grade() == :exact)
+  undated = search.find_leads(charge, payments.map(payment => Payment { ..payment, date: none }))
+  missed = try undated.first_where(
+    lead => lead.grade() == :exact and not found.any(other => ids(other) == ids(lead))
+  )
+  names = missed.payments.map(payment => "“{payment.what}”").join(" + ")
+  "{names} would match to the centavo, but the dates don't fit. Check the date, or leave it blank if you aren't sure."
+}
+
+fn ids(lead: Lead) -> List<Int> { lead.payments.map(payment => payment.id) }

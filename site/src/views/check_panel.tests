@@ -1,0 +1,53 @@
+import test_tabs { BrowserTab, css }
+import ../steps { add_purchase, deny_everything, heading, look_into, tab_with }
+
+with test_tabs
+
+fn outcomes(tab: BrowserTab) -> List<Text> { tab.texts(css(".checks dd")) }
+
+test "each check reports as purchases are added and leads are ruled out" {
+  tab = tab_with("12/12/2026 LOJA 55,00")
+  look_into(tab, "LOJA")
+  expect tab.texts(css(".checks dt"))
+    == ["Same purchase", "Installment", "Combined orders", "Tip", "Foreign price"]
+  expect outcomes(tab).all(outcome => outcome == "waiting") and not tab.is_visible("Take a look")
+
+  add_purchase(tab, "Lunch", "50")
+  add_purchase(tab, "Coffee", "5")
+  expect outcomes(tab) == ["no match", "no match", "exact", "estimate", "no match"]
+  expect tab.is_visible("2 leads found") and tab.is_visible("Tested on 2 payments")
+
+  tab.click("Take a look")
+  tab.click("No, that's not it")
+  expect outcomes(tab) == ["no match", "no match", "you said no", "estimate", "no match"]
+  tab.click("No, that's not it")
+  expect heading(tab) == "What do you remember buying?"
+}
+
+test "an amount that only misses by its date is pointed out, in the dispute too" {
+  tab = tab_with("12/12/2026 LOJA 55,00")
+  look_into(tab, "LOJA")
+  add_purchase(tab, "Hat", "55", date: "2026-02-12")
+  expect tab.has_text(
+    css(".near-misses"),
+    "“Hat” would match to the centavo, but the dates don't fit.",
+  )
+  deny_everything(tab)
+  expect tab.count(css(".disputed .near-misses li")) == 1
+}
+
+test "a purchase's next installment isn't explained by it again, and she's told why" {
+  tab = tab_with("12/11/2026 LOJA 02/03 33,33\n12/12/2026 LOJA 03/03 33,33")
+  look_into(tab, "LOJA 02/03")
+  add_purchase(tab, "Kettle", "100")
+  expect tab.count(css(".near-misses li")) == 0
+  tab.click("Take a look")
+  tab.click("Yes, that's it")
+
+  look_into(tab, "LOJA 03/03")
+  deny_everything(tab)
+  expect tab.has_text(css(".near-misses"), "already accounts for LOJA 02/03 on 12 Nov 2026")
+  expect tab.has_text(css(".near-misses"), "another month's payment")
+  tab.click("I recognize it after all")
+  expect heading(tab) == "You recognized this charge."
+}
