@@ -79,6 +79,7 @@ dialog .paste { width: min(36rem, 100%) }
 .sheet { display: grid; grid-template-columns: minmax(0, 1fr); gap: 1.25rem; padding: clamp(1.1rem, 4vw, 2.25rem); background: var(--paper); border: 1px solid var(--rule); border-radius: 16px }
 .eyebrow { display: flex; align-items: center; gap: 0.5rem; margin-bottom: -0.6rem; font-size: 0.8rem; font-weight: 700; letter-spacing: 0.08em; text-transform: uppercase; color: var(--muted-foreground) }
 .notice { display: flex; flex-wrap: wrap; align-items: center; justify-content: space-between; gap: 0.25rem 1rem; margin-bottom: 1.5rem; padding: 0.7rem 1rem; border-radius: var(--radius); background: var(--exact-wash) }
+.notice.example { padding-block: 0.3rem; margin-bottom: 1rem; font-size: 0.9rem }
 .notice.urgent { background: var(--alarm-wash); border: 1px solid var(--alarm) }
 .advice { display: grid; gap: 1rem; padding: 0; list-style: none; counter-reset: advice; color: var(--muted-foreground) }
 .advice li { position: relative; margin: 0; padding-left: 2.75rem; counter-increment: advice }

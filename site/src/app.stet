@@ -25,6 +25,7 @@ view Page() {
     </header>
     <main>
       <CardNotice/>
+      if session.interview.is_example and @screen is not :block_card { <ExampleNotice/> }
       match @screen {
         :block_card => <BlockCard/>
         :paste => <Start/>
@@ -39,4 +40,11 @@ view Page() {
     <dialog.ConfirmDialog/>
     <toasts.ToastList/>
   </div>
+}
+
+view ExampleNotice() {
+  <p class="notice example">
+    <span>"This is a made-up example, with its purchases already filled in."</span>
+    <button class="link" on.click={session.erase()}>"Use my own statement"</button>
+  </p>
 }

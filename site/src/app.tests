@@ -1,5 +1,5 @@
 import test_tabs { css, open_tab }
-import ./steps { heading, tab_with, totals }
+import ./steps { deny_everything, heading, look_into, statuses, tab_with, totals }
 
 with test_tabs
 
@@ -71,4 +71,32 @@ test "the advice outlasts a reload, and a warning stays until the card is blocke
   tab.click("I've blocked it")
   expect tab.texts(css(".notice"))
     == ["You've blocked the missing card. Now check each charge since you last had it."]
+}
+
+test "the example shows every disguise, and ends with one dispute" {
+  tab = open_tab("/")
+  tab.click("Try an example")
+  for (name, title) in [
+    ("PAG*JRSILVAELETRO 03/10", "Installment 3 of 10 for “Fridge”"),
+    ("MP*3PRODUTOS", "3 orders, billed together"),
+    ("ZP*MCOSTA ALIM", "“Birthday dinner”, plus a tip"),
+    ("PADDLE.NET*PXL", "“Pixel Studio”, converted to reais"),
+    ("EBN*XSOLLA", "“Game credits”, under this name"),
+  ] {
+    look_into(tab, name)
+    tab.click("Take a look")
+    expect heading(tab) == title
+    tab.click("Yes, that's it")
+  }
+
+  look_into(tab, "TRX DIGITAL SERV SP")
+  deny_everything(tab)
+  tab.click("Back to my statement")
+  expect heading(tab) == "Every charge has an answer."
+  (exact, estimate) = ("Explained exactly", "Explained, estimate")
+  expect statuses(tab) == [exact, exact, estimate, estimate, exact, "Dispute drafted"]
+  expect totals(tab) == ["R$ 651,51", "R$ 947,15", "R$ 0,00"]
+
+  tab.click("Use my own statement")
+  expect tab.is_visible("Try an example")
 }

@@ -7,6 +7,7 @@ import widgets/dialog
 import widgets/toasts
 import ./rules/casebook { Finding }
 import ./rules/charge { Charge }
+import ./rules/example
 import ./rules/interview { Card, Cardholders, Interview, Topic, Trials }
 import ./rules/lead { Lead }
 import ./rules/letter { Signer }
@@ -70,6 +71,12 @@ pub fn settle(id: Int, finding: Finding) { _ = @saved.change(it => it.book.settl
 pub fn reopen(id: Int) { @saved.change(it => it.book.reopen(id)) }
 
 pub fn today() -> Date { locale.local_date(Clock.now()) else time.date(Clock.now()) }
+
+// A warning about a missing card carries on into the example.
+pub fn start_example() {
+  sample = example.interview(today())
+  @saved.change(it => it = Interview { ..sample, card: it.card })
+}
 
 pub fn erase() {
   // An Undo that's still showing mustn't bring anything back.

@@ -38,6 +38,7 @@ pub data Interview {
   card: Card = :unasked,
   open_charge: Int? = none,
   answers: Map<Int, Answers> = Map(),
+  is_example: Bool = false,
 }
 
 pub Interview is Json

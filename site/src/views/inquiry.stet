@@ -86,6 +86,7 @@ view Slip(id: Int, charge: Charge) {
   <section class="receipt slip" aria-label="The charge">
     <h2>{dates.short(charge.date)}</h2>
     <button
+      hidden={session.interview.is_example}
       class="ghost icon small"
       aria-label="Remove this line"
       title="Remove this line"

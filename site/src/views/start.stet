@@ -1,4 +1,5 @@
 // The first screen.
+import ../session
 import ./paste_form { PasteForm }
 
 pub view Start() {
@@ -8,7 +9,12 @@ pub view Start() {
       <p class="lede">
         "It's often something you did buy, in disguise. Answer a few questions, and leave with either an explanation or a dispute that's ready to send."
       </p>
-      <PasteForm on.add={}></PasteForm>
+      <PasteForm on.add={}>
+        // The example replaces everything, so it's only offered when there's nothing to lose.
+        if session.interview.book.payments.is_empty() {
+          <button type="button" on.click={session.start_example()}>"Try an example"</button>
+        }
+      </PasteForm>
     </section>
     <Disguises/>
   </div>

@@ -38,7 +38,9 @@ pub view StatementList() {
       <Heading>
         if @totals.open == 0 { "Every charge has an answer." } else { "Which charge looks wrong?" }
       </Heading>
-      <button on.click={@is_adding = true}><Icon name={icons.plus}/>"Add lines"</button>
+      if not session.interview.is_example {
+        <button on.click={@is_adding = true}><Icon name={icons.plus}/>"Add lines"</button>
+      }
     </header>
     <div class="receipt">
       <data_table.Table table={@table} label="Your statement">
