@@ -1,6 +1,6 @@
 @import "stet/look";
 
-@palette { color: #14614a; gray: warm }
+@palette { color: #14614a }
 
 :root {
   --radius: 10px;
@@ -24,14 +24,17 @@ h1, h2, p, ul, ol, dl, dd, figure { margin: 0 }
 button:not(.plain, .link, .icon, .small, [role=tab], th *) { min-height: 2.75rem; padding-inline: 1.1rem; font-weight: 600 }
 h1, h2 { font-family: var(--font-heading); font-weight: 700; letter-spacing: -0.01em }
 h1 { font-size: clamp(1.6rem, 4vw, 2.15rem); line-height: 1.15; overflow-wrap: anywhere }
+h1 { scroll-margin-top: 100vh }
 h1:focus, h1:focus-visible { outline: none; box-shadow: none }
+button:not([class]):not([role=tab], th *) { background: var(--paper); box-shadow: inset 0 0 0 1px var(--input) }
+button:not([class]):not([role=tab], th *):hover { background: var(--desk) }
 mark { color: inherit; background: linear-gradient(transparent 55%, var(--highlight) 55% 92%, transparent 92%) }
 .lede { font-size: 1.1rem; color: var(--muted-foreground); max-width: 38rem }
 
 /* The frame */
 
 .page { display: flex; flex-direction: column; min-height: 100dvh; max-width: 70rem; margin: 0 auto; padding: 0 clamp(1rem, 4vw, 2.5rem) }
-.page > main { flex: 1; padding: clamp(0.5rem, 3vw, 1.75rem) 0 3rem }
+.page > main { flex: 1; padding: clamp(0.25rem, 2vw, 1rem) 0 3rem }
 .masthead { display: flex; align-items: center; justify-content: space-between; gap: 0.75rem; padding: 1rem 0 }
 .wordmark { display: flex; align-items: center; gap: 0.5rem; font: 700 clamp(1rem, 4vw, 1.3rem) / 1.1 var(--font-heading); color: var(--exact) }
 .colophon { display: flex; flex-wrap: wrap; align-items: center; justify-content: space-between; gap: 0.5rem 1rem; padding: 1rem 0 1.5rem; border-top: 1px solid var(--rule); font-size: 0.875rem; color: var(--muted-foreground) }
@@ -49,7 +52,7 @@ mark { color: inherit; background: linear-gradient(transparent 55%, var(--highli
 
 /* The first screen */
 
-.start { display: grid; grid-template-columns: minmax(0, 1.4fr) minmax(0, 1fr); gap: 2.5rem 4rem; align-items: start }
+.start { padding-top: 0.75rem; display: grid; grid-template-columns: minmax(0, 1.4fr) minmax(0, 1fr); gap: 2.5rem 4rem; align-items: start }
 .pitch { display: grid; gap: 1.25rem }
 .pitch h1 { font-size: clamp(2.1rem, 5.5vw, 3.4rem); line-height: 1.05 }
 .paste { display: grid; gap: 0.75rem; max-width: none }
@@ -71,7 +74,9 @@ dialog .paste { width: min(36rem, 100%) }
 .statement > header { display: flex; flex-wrap: wrap; align-items: center; justify-content: space-between; gap: 1rem }
 .statement .receipt { padding-top: 0.75rem; --row-background: var(--paper); --background: var(--paper) }
 .totals > div { border-color: var(--rule) }
-.statement td { padding-block: 0.9rem }
+@media (min-width: 52rem) { .statement td { padding-block: 0.8rem } }
+.charge-story { display: block; font-weight: 400; color: var(--muted-foreground); overflow-wrap: anywhere }
+.status-cell { display: flex; align-items: center; justify-content: space-between; gap: 0.5rem; color: var(--exact) }
 .charge-name { font-family: var(--font-printed); font-weight: 700; color: var(--exact); text-align: start; overflow-wrap: anywhere }
 
 /* A sheet holds one question, or one answer. */
@@ -100,6 +105,7 @@ button.missing:hover { background: var(--alarm-wash) }
 .trail { grid-area: trail; display: flex; flex-wrap: wrap; align-items: center; gap: 0.5rem 2rem; min-height: 2.25rem }
 .trail > button { display: inline-flex; align-items: center; gap: 0.35rem }
 .topics { display: flex; flex-wrap: wrap; gap: 0.25rem clamp(0.6rem, 3vw, 1.25rem); padding: 0; list-style: none; font-size: clamp(0.8rem, 3.3vw, 0.9rem); color: var(--muted-foreground) }
+.topics li::before { content: none }
 .topics li { margin: 0; padding: 0.3rem 0; border-bottom: 3px solid var(--rule) }
 .topics li[aria-current=step] { border-color: var(--foreground); color: var(--foreground); font-weight: 700 }
 .topics li:has(button) { border-color: var(--exact) }
@@ -115,6 +121,7 @@ button.missing:hover { background: var(--alarm-wash) }
 
 /* Remembered payments */
 
+.unbroken { white-space: nowrap }
 .figure { font-family: var(--font-printed); white-space: nowrap }
 .payments { padding: 0; list-style: none; outline: none }
 .payments li { display: flex; align-items: center; gap: 0.5rem; margin: 0; padding: 0.55rem 0; border-top: 1px dashed var(--rule) }
@@ -128,7 +135,6 @@ button.add-payment:hover { background: var(--exact-wash) }
 .payment-dialog { width: min(36rem, 100% - 1.5rem); max-width: none }
 .payment-form { display: grid; grid-template-columns: repeat(2, minmax(0, 1fr)); gap: 1rem; align-items: end; max-width: none }
 .payment-form h2, .payment-form .whole { grid-column: 1 / -1 }
-.payment-form h2 { font-size: 1.5rem }
 .payment-form :is(select, input:not([type=checkbox])) { width: 100%; min-width: 0; min-height: 2.6rem }
 
 /* A lead. What's exact is solid and green, and what's estimated is dashed and amber. */
@@ -145,6 +151,7 @@ button.add-payment:hover { background: var(--exact-wash) }
 .sum { display: block }
 .sum > div { display: flex; justify-content: space-between; gap: 1rem; padding: 0.22rem 0.75rem }
 .sum dt { min-width: 0; color: inherit; font: inherit; overflow-wrap: anywhere }
+.sum dt small { margin-left: 0.25rem; color: var(--muted-foreground); white-space: nowrap }
 .sum dd { font-family: var(--font-printed); white-space: nowrap }
 .sum .total { margin-top: 0.3rem; padding-top: 0.5rem; border-top: 2px solid; font-weight: 700 }
 .sum .difference { margin-top: 0.3rem; padding-block: 0.45rem; border-radius: 6px; color: var(--tone); background: var(--wash); font-weight: 700 }
@@ -198,6 +205,11 @@ button.add-payment:hover { background: var(--exact-wash) }
 @media (max-width: 52rem) {
   .start { grid-template-columns: minmax(0, 1fr) }
   .disguises { rotate: none }
+  .paste textarea { font-size: 1rem; letter-spacing: -0.04em }
+  .statement .receipt { padding-inline: 1rem }
+  .status-cell svg { display: none }
+  .sheet .row > button { flex: 1 1 auto }
+  .sheet .lede { font-size: 1rem }
   .inquiry { grid-template: "trail" "slip" "question" "checks" / minmax(0, 1fr); gap: 1rem }
   .slip { padding: 0.5rem 1.1rem 1.4rem; gap: 0 }
   .slip-amount { font-size: 1.4rem }

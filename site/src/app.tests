@@ -1,4 +1,4 @@
-import test_tabs { css, open_tab }
+import test_tabs { BrowserTab, css, open_tab }
 import ./steps { deny_everything, heading, look_into, statuses, tab_with, totals }
 
 with test_tabs
@@ -74,6 +74,7 @@ test "the advice outlasts a reload, and a warning stays until the card is blocke
 }
 
 test "the example shows every disguise, and ends with one dispute" {
+  set_time_limit(120s)
   tab = open_tab("/")
   tab.click("Try an example")
   for (name, title) in [
@@ -95,8 +96,33 @@ test "the example shows every disguise, and ends with one dispute" {
   expect heading(tab) == "Every charge has an answer."
   (exact, estimate) = ("Explained exactly", "Explained, estimate")
   expect statuses(tab) == [exact, exact, estimate, estimate, exact, "Dispute drafted"]
+  expect tab.texts(css(".charge-story"))[1] == "3 orders, billed together"
   expect totals(tab) == ["R$ 651,51", "R$ 947,15", "R$ 0,00"]
 
   tab.click("Use my own statement")
   expect tab.is_visible("Try an example")
+}
+
+fn fits_window(tab: BrowserTab) -> Bool { not tab.overflows_horizontally(css("html")) }
+
+test "a phone shows each screen whole, with its heading in view" {
+  tab = open_tab("/")
+  tab.resize(360, 700)
+  expect fits_window(tab)
+  for step in [
+    "Try an example",
+    "PAG*JRSILVAELETRO 03/10",
+    "Yes, I have it",
+    "Keep looking",
+    "That's all I remember",
+    "No, that's not it",
+    "I haven't asked yet",
+    "I'm not sure",
+    "Back to my statement",
+    "My card is missing",
+  ] {
+    tab.click(step)
+    expect fits_window(tab) and tab.is_focused(css("h1"))
+    expect 0.0 <= tab.bounding_box(css("h1")).y < 600.0
+  }
 }

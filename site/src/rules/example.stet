@@ -5,11 +5,18 @@ import ./charge { Charge, Slot }
 import ./interview { Interview }
 import ./payment { Exchange, Payment }
 
-fn ago(days: Int, today: Date) -> Date { today.plus_days(-days) else panic("the clock is far in the past") }
+fn ago(days: Int, today: Date) -> Date {
+  today.plus_days(-days) else panic("the clock is far in the past")
+}
 
 fn charges(today: Date) -> List<Charge> {
   [
-    Charge { date: ago(26, today), name: "PAG*JRSILVAELETRO 03/10", amount: 18_999, slot: Slot { number: 3, count: 10 } },
+    Charge {
+      date: ago(26, today),
+      name: "PAG*JRSILVAELETRO 03/10",
+      amount: 18_999,
+      slot: Slot { number: 3, count: 10 },
+    },
     Charge { date: ago(21, today), name: "MP*3PRODUTOS", amount: 18_770 },
     Charge { date: ago(17, today), name: "ZP*MCOSTA ALIM", amount: 16_280 },
     Charge { date: ago(12, today), name: "PADDLE.NET*PXL", amount: 7612 },
@@ -26,8 +33,21 @@ fn payments(today: Date) -> List<Payment> {
     Payment { id: 0, what: "Phone case", amount: 4290, date: ago(22, today) },
     Payment { id: 0, what: "Desk lamp", amount: 8490, date: ago(22, today) },
     Payment { id: 0, what: "Birthday dinner", amount: 14_800, date: ago(17, today) },
-    Payment { id: 0, what: "Game credits", amount: 3490, date: ago(9, today), source: :cardholder("Pedro") },
-    Payment { id: 0, what: "Pixel Studio", amount: 1299, exchange: dollars, date: ago(19, today), source: :trial },
+    Payment {
+      id: 0,
+      what: "Game credits",
+      amount: 3490,
+      date: ago(9, today),
+      source: :cardholder("Pedro"),
+    },
+    Payment {
+      id: 0,
+      what: "Pixel Studio",
+      amount: 1299,
+      exchange: dollars,
+      date: ago(19, today),
+      source: :trial,
+    },
   ]
 }
 

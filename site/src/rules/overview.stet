@@ -3,9 +3,10 @@ import fields
 import time { Date }
 import ./dispute
 import ./interview { Interview }
+import ./wording
 
 pub table Status | label: Str            | tone: Literal {
-  not_started    | "Not looked into"     | "plain-tone"
+  not_started    | "Not looked into"     | "untouched"
   in_progress    | "In progress"         | "primary"
   exact          | "Explained exactly"   | "success"
   estimated      | "Explained, estimate" | "warning"
@@ -13,7 +14,8 @@ pub table Status | label: Str            | tone: Literal {
   disputed       | "Dispute drafted"     | "danger"
 }
 
-pub data Line { id: Int, date: Date, name: Text, amount: Int, status: Status }
+// `story` is the explanation that she confirmed, if there is one.
+pub data Line { id: Int, date: Date, name: Text, amount: Int, status: Status, story: Text? }
 pub Line is fields.Fields
 
 // The three parts of the statement's total. Only the disputed part of an overcharge counts as
@@ -36,6 +38,11 @@ pub fn lines(interview: Interview) -> List<Line> {
     name: charge.name,
     amount: charge.amount,
     status: status_of(interview, id),
+    story: if interview.book.findings.get(id) is some(:confirmed(lead)) {
+      wording.title(lead)
+    } else {
+      none
+    },
   })
 }
 

@@ -17,7 +17,9 @@ pub view DisputeCard(id: Int, drafted: Dispute) {
     <p class="eyebrow"><Icon name={icons.file_pen_line}/>"Dispute drafted"</p>
     <Heading>{headline(drafted)}</Heading>
     <p class="lede">
-      "Here's a request to your bank for {reais(drafted.amount())}. Read it through, and send it only if all of it is true."
+      "Here's a request to your bank for "
+      <strong class="unbroken">{reais(drafted.amount())}</strong>
+      ". Read it through, and send it only if all of it is true."
     </p>
     if not @is_contested {
       <NearMisses id={id}/>

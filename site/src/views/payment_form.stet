@@ -126,7 +126,7 @@ view InstallmentsField(edit installments: Int?) {
   <label>
     "Installments"
     <select value={edit @installments}>
-      <option value="">"I don't remember"</option>
+      <option value="">"Not sure"</option>
       <option value="1">"Paid at once"</option>
       for count in 2..=max_installments { <option value="{count}">"{count} installments"</option> }
     </select>

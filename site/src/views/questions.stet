@@ -51,9 +51,9 @@ pub view PurchasesQuestion(id: Int) {
     <p class="lede">
       "Don't worry if the amounts look wrong. Think of small online orders, meals out, prices in dollars, and anything big from months ago."
     </p>
+    <LeadsFound id={id}/>
     <PaymentList charge_id={id} kind={:own} add_label="Add a purchase"/>
     <NearMisses id={id}/>
-    <LeadsFound id={id}/>
     <div class="row answers">
       <button on.click={session.finish_topic(id, :purchases)}>"That's all I remember"</button>
     </div>
@@ -66,9 +66,9 @@ pub view CardholdersQuestion(id: Int) {
     <p class="lede">
       "Count additional cards, and any phone, console or app where yours is saved. Ask what they've bought lately."
     </p>
+    <LeadsFound id={id}/>
     <PaymentList charge_id={id} kind={:cardholder} add_label="Add something they bought"/>
     <NearMisses id={id}/>
-    <LeadsFound id={id}/>
     <div class="row answers">
       <button on.click={session.answer_cardholders(id, :nobody_else)}>"Nobody else uses it"</button>
       <button on.click={session.answer_cardholders(id, :not_theirs)}>
@@ -89,9 +89,9 @@ pub view TrialsQuestion(id: Int) {
     <p class="lede">
       "A trial that asked for your card starts billing by itself, sometimes for a whole year. Search your email for “teste grátis” or “assinatura”, and check your phone's subscriptions."
     </p>
+    <LeadsFound id={id}/>
     <PaymentList charge_id={id} kind={:trial} add_label="Add a trial or subscription"/>
     <NearMisses id={id}/>
-    <LeadsFound id={id}/>
     <div class="row answers">
       <button on.click={session.answer_trials(id, :ruled_out)}>"It isn't a trial of mine"</button>
       <button on.click={session.answer_trials(id, :unsure)}>"I'm not sure"</button>

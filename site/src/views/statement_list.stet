@@ -15,9 +15,9 @@ pub view StatementList() {
   live lines = overview.lines(session.interview)
   live totals = overview.totals(session.interview)
   live columns = [
-    data_table.column("name", "Name on the statement", cell_class: "wrap"),
+    data_table.column("name", "Name on the statement", width: 420, cell_class: "wrap"),
     data_table.column("date", "Date"),
-    data_table.column("amount", "Amount"),
+    data_table.column("amount", "Amount", cell_class: "card-top"),
     data_table.column("status", "Status"),
   ]
   live table = data_table.table(@lines, line => "{line.id}", @columns, is_paged: false)
@@ -64,11 +64,17 @@ pub view StatementList() {
 
 view Cell(line: Line, field: Str) {
   match field {
-    "name" => <button class="plain row-link charge-name" on.click={session.open_charge(line.id)}>
-      {line.name}
-    </button>
+    "name" => {
+      <button class="plain row-link charge-name" on.click={session.open_charge(line.id)}>
+        {line.name}
+      </button>
+      if line.story is some(story) { <small class="charge-story">{story}</small> }
+    }
     "date" => "{dates.short(line.date)}"
     "amount" => "{money.reais(line.amount)}"
-    else => <span class="badge {line.status.tone}">{line.status.label}</span>
+    else => <span class="status-cell">
+      <span class="badge {line.status.tone}">{line.status.label}</span>
+      <Icon name={icons.chevron_right}/>
+    </span>
   }
 }

@@ -1,6 +1,7 @@
 // A lead's arithmetic, drawn and then written out so that anyone can check it.
 import icons { Icon }
 import ../rules/charge { Slot }
+import ../rules/dates
 import ../rules/installments
 import ../rules/lead { Lead, Row }
 import ../rules/money
@@ -39,7 +40,12 @@ view Sum(lead: Lead) {
   <dl class="sum {lead.grade().name}">
     for at, row in lead.rows() key at {
       <div>
-        <dt>{wording.term_label(row.term)}</dt>
+        <dt>
+          {wording.term_label(row.term)}
+          if row.term is :price(payment) and payment.date is some(date) {
+            " " <small>{dates.short(date)}</small>
+          }
+        </dt>
         <dd>"{if is_guess(row) { "≈ " } else { "" }}{money.reais(row.cents)}"</dd>
       </div>
     }
