@@ -81,6 +81,12 @@ fn facts_from(card: Card, answers: Answers) -> List<Fact> {
 
 // The dispute for a charge, if its interview has ended in one.
 pub fn dispute_for(interview: Interview, id: Int) -> Dispute? {
+  // Nobody is handed a dispute for a charge that she has accepted, or while a lead is still open.
+  claim if interview.book.findings.get(id) is some(:confirmed(_) | :recognized) { result is none }
+  claim if result is not none and not interview.book.findings.has(id) {
+    interview.answers_for(id).topic is none and interview.open_leads(id).is_empty()
+  }
+
   charge = try interview.book.charges.get(id)
   ground: Ground = match interview.step(id) {
     :settled(:contested(lead)) => try ground_against(lead)

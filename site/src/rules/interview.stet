@@ -80,21 +80,19 @@ pub fn Interview.open_leads(self, id: Int) -> List<Lead> {
 }
 
 pub fn Interview.step(self, id: Int) -> Step {
-  next_step(@card, @answers_for(id), @book.findings.get(id), @open_leads(id))
-}
+  // A charge is only settled by a finding, and the search never records one.
+  claim (result is :settled(_)) == @book.findings.has(id)
 
-fn next_step(card: Card, answers: Answers, finding: read Finding?, leads: [Lead]) -> Step {
-  // A lead is never taken as the answer until she has confirmed it.
-  claim (result is :settled(_)) == (finding is not none)
+  // A charge is given up on just when every question has been answered and every lead ruled out.
+  spec is_all_asked = @card != :unasked and @answers_for(id).topic is none
+  claim (result is :unexplained) == (is_all_asked and not @book.findings.has(id) and @open_leads(id).is_empty())
 
-  // A charge is only given up on after every question has been asked and every lead ruled out.
-  claim (result is :unexplained)
-    == (finding is none and card != :unasked and answers.topic is none and leads.is_empty())
+  if @book.findings.get(id) is some(finding) { return :settled(finding) }
+  if @card == :unasked { return :ask_card }
 
-  if finding is some(found) { return :settled(found) }
-  if card == :unasked { return :ask_card }
-  if leads.first() is some(lead) and (answers.is_checking_leads or answers.topic is none) {
-    return :confirm(lead)
+  answers = @answers_for(id)
+  if answers.is_checking_leads or answers.topic is none {
+    if @open_leads(id).first() is some(lead) { return :confirm(lead) }
   }
 
   if answers.topic is some(topic) { :ask(topic) } else { :unexplained }

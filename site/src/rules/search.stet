@@ -4,7 +4,7 @@ import ./charge { Charge, Count, Slot, max_installments }
 import ./fit
 import ./lead { Lead, Theory, TipPercent }
 import ./payment { Payment }
-import ./subsets { Target }
+import ./subsets { Span }
 
 // With many orders, a great many groups can reach one amount, and nobody could check them all.
 const max_exact_groups = 10
@@ -111,7 +111,7 @@ fn combined_orders(charge: Charge, payments: [Payment]) -> List<Lead> {
 }
 
 // The whole prices that could have led to this amount.
-fn total_behind(charge: Charge) -> Target {
-  slot = charge.slot else return Target { low: charge.amount, high: charge.amount }
-  Target { low: (charge.amount - slot.count) * slot.count, high: (charge.amount + 1) * slot.count }
+fn total_behind(charge: Charge) -> Span {
+  slot = charge.slot else return Span { low: charge.amount, high: charge.amount }
+  Span { low: (charge.amount - slot.count) * slot.count, high: (charge.amount + 1) * slot.count }
 }

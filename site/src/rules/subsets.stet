@@ -4,55 +4,59 @@ import ./payment { Payment }
 
 pub const max_orders = 6
 
-// The least and the most that a group may add up to.
-pub data Target { low: Int, high: Int }
+// The least and the most that something may add up to.
+pub data Span { low: Int, high: Int }
 
-data Search { target: Target, size: Int, wanted: Int, found: List<List<Payment>> = [] }
+// `spans` has what each payment may have cost, from the smallest up, and a group holds positions in
+// it. `highest` is the most that any one of them may have cost.
+data Search {
+  spans: List<Span>,
+  highest: Int,
+  wanted: Int,
+  group: List<Int> = [],
+  found: List<List<Int>> = [],
+}
 
 // Returns up to `wanted` groups of two or more payments that can reach the target and that `accept`
 // allows. The smaller groups come first, since a large one is likelier to be a coincidence.
-pub fn find(
-  payments: [Payment],
-  target: Target,
-  wanted: Int,
-  accept: fn([Payment]) -> Bool,
-) -> List<List<Payment>> {
-  sorted = payments.sorted_by(least)
-  var search = Search { target, size: 2, wanted }
-  var group = List<Payment>()
+pub fn find(payments: [Payment], target: Span, wanted: Int, accept: fn([Payment]) -> Bool) -> List<List<Payment>> {
+  sorted = payments.sorted_by(payment => span_of(payment).low)
+  spans = sorted.map(span_of)
+  highest = spans.map(span => span.high).max() else return []
+
+  var search = Search { spans, highest, wanted }
   for size in 2..=max_orders {
-    search.size = size
-    search.extend(edit group, sorted, 0, 0, accept)
+    search.extend(0, size, target.low, target.high, group => accept(members(group, sorted)))
   }
 
-  search.found
+  search.found.map(group => members(group, sorted))
 }
 
-fn least(payment: Payment) -> Int { payment.amount - fit.leeway(payment) }
-fn most(payment: Payment) -> Int { payment.amount + fit.leeway(payment) }
+fn span_of(payment: Payment) -> Span {
+  Span { low: payment.amount - fit.leeway(payment), high: payment.amount + fit.leeway(payment) }
+}
 
-// `low` and `high` are the least and the most that `group` comes to so far.
-fn Search.extend(
-  edit self,
-  edit group: List<Payment>,
-  rest: [Payment],
-  low: Int,
-  high: Int,
-  accept: fn([Payment]) -> Bool,
-) {
-  if group.size == @size {
-    if high >= @target.low and accept(group) { @found.push(group.sorted_by(payment => payment.id)) }
-    return
-  }
+fn members(group: [Int], payments: [Payment]) -> List<Payment> {
+  group.map(at => payments[at]).sorted_by(payment => payment.id)
+}
 
-  for at, payment in rest {
+// Tries each way to add `missing` more payments, from position `start` on, that come to between
+// `low` and `high`.
+fn Search.extend(edit self, start: Int, missing: Int, low: Int, high: Int, accept: fn([Int]) -> Bool) {
+  for at in start..@spans.size {
+    (least, most) = (@spans[at].low, @spans[at].high)
+
     // The rest are in order, so if this one is too large then they all are.
-    if @found.size >= @wanted or low + least(payment) * (@size - group.size) > @target.high {
-      return
+    if @found.size >= @wanted or least * missing > high { return }
+    if most + @highest * (missing - 1) < low { continue }
+
+    @group.push(at)
+    if missing > 1 {
+      @extend(at + 1, missing - 1, low - most, high - least, accept)
+    } else if accept(@group) {
+      @found.push(@group)
     }
 
-    group.push(payment)
-    @extend(edit group, rest[at + 1..], low + least(payment), high + most(payment), accept)
-    group.pop()
+    @group.pop()
   }
 }
