@@ -3,6 +3,7 @@ import ./casebook { Casebook }
 import ./dates
 import ./interview { Interview }
 import ./lead { Lead }
+import ./money
 import ./payment { Payment }
 import ./search
 
@@ -52,7 +53,7 @@ fn outcome_of(leads: [Lead], rejected: [Lead]) -> Outcome {
 
 // Sentences about payments that would explain the charge but for one thing.
 pub fn near_misses(book: Casebook, id: Int) -> List<Text> {
-  [already_used(book, id), wrongly_dated(book, id)].filter_map(sentence => sentence)
+  [already_used(book, id), wrongly_dated(book, id), priced_as_one_installment(book, id)].filter_map(sentence => sentence)
 }
 
 fn already_used(book: Casebook, id: Int) -> Text? {
@@ -85,6 +86,19 @@ fn wrongly_dated(book: Casebook, id: Int) -> Text? {
   )
   names = missed.payments.map(payment => "“{payment.what}”").join(" + ")
   "{names} would match to the centavo, but the dates don't fit. Check the date, or leave it blank if you aren't sure."
+}
+
+// People often remember "10 × R$ 189,99", and not the price that it came from.
+fn priced_as_one_installment(book: Casebook, id: Int) -> Text? {
+  charge = try book.charges.get(id)
+  for payment in book.free_payments() {
+    if payment.amount != charge.amount or payment.exchange is not none { continue }
+    count = if payment.split is :into(number) { number } else { charge.slot?.count else continue }
+    whole = money.reais(payment.amount * count)
+    return "“{payment.what}” costs the same as this one installment. If that was the price of each of the {count}, change it to the whole price, which is about {whole}."
+  }
+
+  none
 }
 
 fn ids(lead: Lead) -> List<Int> { lead.payments.map(payment => payment.id) }
