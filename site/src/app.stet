@@ -45,6 +45,6 @@ view Page() {
 view ExampleNotice() {
   <p class="notice example">
     <span>"This is a made-up example, with its purchases already filled in."</span>
-    <button class="link" on.click={session.erase()}>"Use my own statement"</button>
+    <button class="link" on.click={session.leave_example()}>"Use my own statement"</button>
   </p>
 }

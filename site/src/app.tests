@@ -1,5 +1,5 @@
 import test_tabs { BrowserTab, css, open_tab }
-import ./steps { deny_everything, heading, look_into, statuses, tab_with, totals }
+import ./steps { add_purchase, heading, look_into, statuses, tab_with, totals }
 
 with test_tabs
 
@@ -91,7 +91,10 @@ test "the example shows every disguise, and ends with one dispute" {
   }
 
   look_into(tab, "TRX DIGITAL SERV SP")
-  deny_everything(tab)
+  for answer in ["That's all I remember", "I asked, and it isn't theirs", "I'm not sure"] {
+    tab.click(answer)
+  }
+
   tab.click("Back to my statement")
   expect heading(tab) == "Every charge has an answer."
   (exact, estimate) = ("Explained exactly", "Explained, estimate")
@@ -125,4 +128,64 @@ test "a phone shows each screen whole, with its heading in view" {
     expect fits_window(tab) and tab.is_focused(css("h1"))
     expect 0.0 <= tab.bounding_box(css("h1")).y < 600.0
   }
+}
+
+test "leaving the example doesn't drop the warning about a missing card" {
+  tab = open_tab("/")
+  for step in [
+    "Try an example",
+    "My card is missing",
+    "I can't block it yet",
+    "Use my own statement",
+  ] {
+    tab.click(step)
+  }
+
+  expect tab.is_visible("Try an example") and tab.count(css(".notice.urgent")) == 1
+}
+
+test "two tabs can't spend one payment twice" {
+  first = tab_with("12/12/2026 UM 50,00\n13/12/2026 DOIS 50,00")
+  look_into(first, "UM")
+  add_purchase(first, "Hat", "50")
+  second = open_tab("/")
+  first.click("Take a look")
+  second.click("Yes, that's it")
+  look_into(first, "DOIS")
+  expect not first.is_visible("Take a look") and not second.is_visible("Take a look")
+  expect second.is_visible("Already accounts for UM")
+}
+
+test "the interview still works when the browser won't save it" {
+  tab = open_tab("/")
+  tab.set_storage_full(true)
+  tab.click("My card is missing")
+  expect heading(tab) == "Block the card now."
+  for step in [
+    "It isn't missing after all",
+    "Try an example",
+    "EBN*XSOLLA",
+    "Keep looking",
+    "Take a look",
+    "Yes, that's it",
+  ] {
+    tab.click(step)
+  }
+
+  expect heading(tab) == "Mystery solved."
+}
+
+test "a damaged save starts afresh" {
+  tab = open_tab("/")
+  tab.store(:local, "interview", `{"book": 5}`)
+  tab.reload()
+  expect tab.is_visible("Try an example")
+}
+
+test "clicking at random never breaks the page" {
+  set_time_limit(120s)
+  tab = open_tab("/")
+  tab.click("Try an example")
+  look_into(tab, "MP*3PRODUTOS")
+  tab.run_random_steps(80)
 }

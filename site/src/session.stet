@@ -72,13 +72,19 @@ pub fn reopen(id: Int) { @saved.change(it => it.book.reopen(id)) }
 
 pub fn today() -> Date { locale.local_date(Clock.now()) else time.date(Clock.now()) }
 
-// A warning about a missing card carries on into the example.
+// A warning about a missing card carries on into the example, and out of it.
 pub fn start_example() {
   sample = example.interview(today())
   @saved.change(it => it = Interview { ..sample, card: it.card })
 }
 
-pub fn erase() {
+pub fn leave_example() {
+  is_still_at_risk = @interview.card == :not_yet_blocked
+  erase()
+  if is_still_at_risk { set_card(:not_yet_blocked) }
+}
+
+fn erase() {
   // An Undo that's still showing mustn't bring anything back.
   forget.stop()
   @saved.set(Interview {})

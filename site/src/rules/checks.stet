@@ -53,7 +53,9 @@ fn outcome_of(leads: [Lead], rejected: [Lead]) -> Outcome {
 
 // Sentences about payments that would explain the charge but for one thing.
 pub fn near_misses(book: Casebook, id: Int) -> List<Text> {
-  [already_used(book, id), wrongly_dated(book, id), priced_as_one_installment(book, id)].filter_map(sentence => sentence)
+  [already_used(book, id), wrongly_dated(book, id), priced_as_one_installment(book, id)].filter_map(
+    sentence => sentence
+  )
 }
 
 fn already_used(book: Casebook, id: Int) -> Text? {

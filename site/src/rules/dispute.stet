@@ -1,5 +1,5 @@
 // What a dispute is about, and which facts it may state. It goes to a bank in the person's name, so
-// it says nothing that she hasn't said.
+// what it says about the card, its other users and trials is only what she has said.
 import time
 import ./casebook { Casebook }
 import ./charge { Charge }

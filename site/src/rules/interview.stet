@@ -85,7 +85,8 @@ pub fn Interview.step(self, id: Int) -> Step {
 
   // A charge is given up on just when every question has been answered and every lead ruled out.
   spec is_all_asked = @card != :unasked and @answers_for(id).topic is none
-  claim (result is :unexplained) == (is_all_asked and not @book.findings.has(id) and @open_leads(id).is_empty())
+  claim (result is :unexplained)
+    == (is_all_asked and not @book.findings.has(id) and @open_leads(id).is_empty())
 
   if @book.findings.get(id) is some(finding) { return :settled(finding) }
   if @card == :unasked { return :ask_card }

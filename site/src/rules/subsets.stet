@@ -19,7 +19,12 @@ data Search {
 
 // Returns up to `wanted` groups of two or more payments that can reach the target and that `accept`
 // allows. The smaller groups come first, since a large one is likelier to be a coincidence.
-pub fn find(payments: [Payment], target: Span, wanted: Int, accept: fn([Payment]) -> Bool) -> List<List<Payment>> {
+pub fn find(
+  payments: [Payment],
+  target: Span,
+  wanted: Int,
+  accept: fn([Payment]) -> Bool,
+) -> List<List<Payment>> {
   sorted = payments.sorted_by(payment => span_of(payment).low)
   spans = sorted.map(span_of)
   highest = spans.map(span => span.high).max() else return []
@@ -42,7 +47,14 @@ fn members(group: [Int], payments: [Payment]) -> List<Payment> {
 
 // Tries each way to add `missing` more payments, from position `start` on, that come to between
 // `low` and `high`.
-fn Search.extend(edit self, start: Int, missing: Int, low: Int, high: Int, accept: fn([Int]) -> Bool) {
+fn Search.extend(
+  edit self,
+  start: Int,
+  missing: Int,
+  low: Int,
+  high: Int,
+  accept: fn([Int]) -> Bool,
+) {
   for at in start..@spans.size {
     (least, most) = (@spans[at].low, @spans[at].high)
 

@@ -23,7 +23,7 @@ pub view DisputeCard(id: Int, drafted: Dispute) {
     </p>
     if not @is_contested {
       <NearMisses id={id}/>
-      <LooseEnds id={id}/>
+      <LooseEnds id={id} drafted={drafted}/>
     }
     <SignerFields/>
     <Letter drafted={drafted}/>
@@ -50,10 +50,15 @@ fn headline(drafted: Dispute) -> Text {
   }
 }
 
-view LooseEnds(id: Int) {
+view LooseEnds(id: Int, drafted: Dispute) {
   live answers = session.interview.answers_for(id)
 
   <ul class="clues loose-ends">
+    if drafted.ground is :duplicate(_) {
+      <LooseEnd action_label="I did buy it twice" on.follow={session.settle(id, :recognized)}>
+        "You've accounted for another line just like this one, so the letter says that you only bought it once."
+      </LooseEnd>
+    }
     if @answers.cardholders == :not_asked {
       <LooseEnd action_label="Answer that now" on.follow={session.revisit(id, :cardholders)}>
         "You haven't asked the other cardholders. A bank may turn down a dispute over one of their purchases."

@@ -106,6 +106,10 @@ test "one purchase that's billed twice explains one line, and the other is dispu
   expect heading(tab) == "It looks as if you were charged twice."
   tab.click("Back to my statement")
   expect totals(tab) == ["R$ 50,00", "R$ 50,00", "R$ 0,00"]
+
+  tab.click(css("tbody tr:not(:has(.success)) .charge-name"))
+  tab.click("I did buy it twice")
+  expect heading(tab) == "You recognized this charge."
 }
 
 test "a lead that was ruled out can be looked at again" {

@@ -72,3 +72,18 @@ test "a line can be removed" {
   tab.click("Remove")
   expect tab.texts(css(".charge-name")) == ["PAG*JRSILVA 03/10"]
 }
+
+test "another cardholder's purchase is a lead, and she can no longer say that there's nobody else" {
+  tab = tab_with(lines)
+  look_into(tab, "BAR")
+  tab.click("That's all I remember")
+  expect tab.is_visible("Nobody else uses it")
+  tab.click("Add something they bought")
+  tab.type("Who bought it?", "Pedro")
+  tab.type("What was it?", "Snack")
+  tab.type("Whole price", "20")
+  tab.click("Save")
+  expect not tab.is_visible("Nobody else uses it")
+  tab.click("Take a look")
+  expect tab.is_visible("Does Pedro agree that this is their purchase?")
+}

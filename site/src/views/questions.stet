@@ -61,6 +61,10 @@ pub view PurchasesQuestion(id: Int) {
 }
 
 pub view CardholdersQuestion(id: Int) {
+  // Once she has named someone, her letter mustn't say that nobody else uses the card.
+  live has_named_someone =
+    session.interview.book.payments.any((_, payment) => payment.source is :cardholder(_))
+
   <section class="sheet">
     <Heading>"Does anyone else use this card?"</Heading>
     <p class="lede">
@@ -70,7 +74,11 @@ pub view CardholdersQuestion(id: Int) {
     <PaymentList charge_id={id} kind={:cardholder} add_label="Add something they bought"/>
     <NearMisses id={id}/>
     <div class="row answers">
-      <button on.click={session.answer_cardholders(id, :nobody_else)}>"Nobody else uses it"</button>
+      if not @has_named_someone {
+        <button on.click={session.answer_cardholders(id, :nobody_else)}>
+          "Nobody else uses it"
+        </button>
+      }
       <button on.click={session.answer_cardholders(id, :not_theirs)}>
         "I asked, and it isn't theirs"
       </button>
