@@ -16,6 +16,8 @@ pub type Finding =
 pub Finding is Json
 
 pub fn Finding.payments(self) -> [Payment] {
+  claim if self is :confirmed(lead) | :contested(lead) { result == lead.payments }
+
   match self {
     :confirmed(lead) | :contested(lead) => lead.payments
     :recognized => []
@@ -55,7 +57,9 @@ pub type Casebook {
   // allow(slow-guard): each finding takes an interview, so there are only ever a few.
   claim every id, finding in @findings {
     every other_id, other in @findings {
-      id == other_id or finding.payments().all(payment => not other.uses(payment.id))
+      id == other_id or every one in finding.payments() {
+        every another in other.payments() { one.id != another.id }
+      }
     }
   }
   claim every _, finding in @findings { has_no_repeats(finding.payments()) }
