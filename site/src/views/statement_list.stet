@@ -15,10 +15,10 @@ pub view StatementList() {
   live lines = overview.lines(session.interview)
   live totals = overview.totals(session.interview)
   live columns = [
-    data_table.column("name", "Name on the statement", width: 420, cell_class: "wrap"),
-    data_table.column("date", "Date"),
-    data_table.column("amount", "Amount", cell_class: "card-top"),
-    data_table.column("status", "Status"),
+    data_table.column("name", "Charge", cell_class: "wrap"),
+    data_table.column("date", "Date", width: 120),
+    data_table.column("amount", "Amount", width: 130, cell_class: "card-top"),
+    data_table.column("status", "Status", width: 225),
   ]
   live table = data_table.table(@lines, line => "{line.id}", @columns, is_paged: false)
 
