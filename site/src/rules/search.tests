@@ -147,3 +147,17 @@ test "every installment of any cart is found, and is exact" (first: u16, second:
 test "no payment makes the search panic" (charge: Charge, first: Payment, second: Payment) {
   for lead in find_leads(charge, [first, second]) { _ = lead.rows() }
 }
+
+test "a purchase may be from 35 days before the charge to 5 days after it" {
+  for (date, count) in [
+    ("2026-11-06", 0), ("2026-11-07", 1), ("2026-12-17", 1), ("2026-12-18", 0),
+  ] {
+    expect theories(charge_of(5000), [on(date, paid(1, 5000))]).size == count
+  }
+}
+
+test "a converted price may be 15% from its estimate of R$ 118,40" {
+  for (charged, count) in [(10_063, 0), (10_064, 1), (13_616, 1), (13_617, 0)] {
+    expect theories(charge_of(charged), [in_dollars(1, 2000)]).size == count
+  }
+}

@@ -73,6 +73,7 @@ test "a tip that wasn't agreed to is disputed without the meal" {
   tab.click("That's all I remember")
   tab.click("It's mine, but I was overcharged")
   expect letter_says(tab, "Valor contestado: R$ 8,60")
+  expect tab.texts(css(".disputed .lede strong")) == ["R$ 8,60"]
   tab.click("Back to my statement")
   expect totals(tab) == ["R$ 86,00", "R$ 8,60", "R$ 0,00"]
 }

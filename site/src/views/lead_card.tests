@@ -29,6 +29,8 @@ test "an uneven first installment is exact, and its plan is drawn" {
   expect tab.texts(css(".plan li span")) == ["33,34", "33,33", "33,33"]
   expect tab.texts(css(".plan .this b")) == ["1"]
   expect tab.texts(css("figcaption")) == ["R$ 33,34 + 2 × R$ 33,33 = R$ 100,00"]
+  expect tab.has_text(css(".notes"), "the first installment is 1 centavo more than the rest")
+  expect tab.texts(css(".checks .exact dt")) == ["Installment"]
   tab.click("Yes, that's it")
   expect tab.texts(css(".next-up")) == ["Expect 2 more installments of about R$ 33,33."]
 }
@@ -88,6 +90,8 @@ test "a trial in dollars is converted at the rate that was given" {
     "Charged more by | R$ 2,36",
   ]
   expect tab.is_visible("With any fees, this charge works out at R$ 5,50 for US$ 1.")
+  expect tab.texts(css(".checks .estimate dt")) == ["Foreign price"]
+  expect tab.attribute(css(".bar .charged"), "style") == "width: 100%;"
 }
 
 test "each lead is asked about in turn, and a double click only rules out one" {
@@ -117,4 +121,27 @@ test "a payment is locked by the charge that it explains, until that's reopened"
   tab.click("All charges")
   tab.click("DOIS")
   expect heading(tab) == "“Hat”, under this name"
+}
+
+test "a rough price, or a name without its amount, is shown as an estimate" {
+  tab = lead_for("PAG*PADARIA", "40,00", [("Padaria", "50")])
+  expect heading(tab) == "“Padaria”, at another price" and stamp(tab) == "Estimate"
+  expect sum(tab).last() == "Charged less by | R$ 10,00"
+  expect tab.attribute(css(".bar .charged"), "style") == "width: 80%;"
+
+  tab.click("Purchases")
+  tab.click("Change Padaria")
+  tab.type("Whole price", "40")
+  tab.click("I only know the price roughly")
+  tab.click("Save")
+  tab.click("Take a look")
+  expect sum(tab)[0] == "Padaria | ≈ R$ 40,00" and stamp(tab) == "Estimate"
+}
+
+test "a later installment says how much more the first one was" {
+  tab = lead_for("LOJA 03/10", "189,99", [("Fridge", "1.899,97")])
+  expect tab.texts(css(".plan .this span")) == ["189,99"]
+    and tab.texts(css(".plan .this b")) == ["3"]
+  expect tab.has_text(css(".notes"), "the first installment is 7 centavos more than the rest")
+  expect sum(tab)[1] == "The other 9 installments | − R$ 1.709,98"
 }
