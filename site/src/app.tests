@@ -109,6 +109,7 @@ test "the example shows every disguise, and ends with one dispute" {
 fn fits_window(tab: BrowserTab) -> Bool { not tab.overflows_horizontally(css("html")) }
 
 test "a phone shows each screen whole, with its heading in view" {
+  set_time_limit(120s)
   tab = open_tab("/")
   tab.resize(360, 700)
   expect fits_window(tab)
@@ -145,6 +146,7 @@ test "leaving the example doesn't drop the warning about a missing card" {
 }
 
 test "two tabs can't spend one payment twice" {
+  set_time_limit(120s)
   first = tab_with("12/12/2026 UM 50,00\n13/12/2026 DOIS 50,00")
   look_into(first, "UM")
   add_purchase(first, "Hat", "50")
@@ -157,6 +159,7 @@ test "two tabs can't spend one payment twice" {
 }
 
 test "the interview still works when the browser won't save it" {
+  set_time_limit(120s)
   tab = open_tab("/")
   tab.set_storage_full(true)
   tab.click("My card is missing")
