@@ -54,6 +54,19 @@ pub fn accounted_twin(book: Casebook, id: Int) -> Charge? {
   none
 }
 
+// Whether she has said this of her card, or in her answers about this very charge.
+spec fn has_said(interview: Interview, id: Int, fact: Fact) -> Bool {
+  answers = interview.answers.get(id)
+  match fact {
+    :card_at_hand => interview.card == :at_hand
+    :card_missing => interview.card is :missing | :blocked | :not_yet_blocked
+    :card_blocked => interview.card == :blocked
+    :sole_cardholder => answers?.cardholders == :nobody_else
+    :cardholders_deny => answers?.cardholders == :not_theirs
+    :no_trial => answers?.trials == :ruled_out
+  }
+}
+
 fn facts_from(card: Card, answers: Answers) -> List<Fact> {
   claim result.has(:card_at_hand) == (card == :at_hand)
   claim result.has(:card_missing) == (card is :missing | :blocked | :not_yet_blocked)
@@ -85,6 +98,18 @@ pub fn dispute_for(interview: Interview, id: Int) -> Dispute? {
   claim if interview.book.findings.get(id) is some(:confirmed(_) | :recognized) { result is none }
   claim if result is not none and not interview.book.findings.has(id) {
     interview.answers_for(id).topic is none and interview.open_leads(id).is_empty()
+  }
+
+  // The bank is told about this line, and only what she has said about it.
+  claim if result is some(drafted) { interview.book.charges.get(id) == drafted.charge }
+  claim if result is some(drafted) {
+    every fact: Fact {
+      drafted.facts.has(fact) == (drafted.ground is :unrecognized and has_said(interview, id, fact))
+    }
+  }
+
+  claim if result is some(drafted) {
+    drafted.asks_for_block == (interview.card == :not_yet_blocked)
   }
 
   charge = try interview.book.charges.get(id)

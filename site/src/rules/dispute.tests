@@ -50,3 +50,11 @@ test "an overcharge isn't worked out from a guess" {
       is none
   }
 }
+
+test "each charge's dispute has that charge's own answers" {
+  var interview = finished([charge_of(5000), charge_of(100)])
+  interview.answer_cardholders(2, :not_theirs)
+  interview.answer_trials(2, :ruled_out)
+  expect dispute_for(interview, 1)?.facts == [:card_at_hand]
+  expect dispute_for(interview, 2)?.facts == [:card_at_hand, :cardholders_deny, :no_trial]
+}

@@ -128,3 +128,24 @@ test "a lead that was ruled out can be looked at again" {
   tab.click("Look again")
   expect heading(tab) == "“Hat”, under this name"
 }
+
+test "each of two letters has its own charge, and what she said about that one" {
+  set_time_limit(120s)
+  tab = tab_with("12/12/2026 UM 50,00\n13/12/2026 DOIS 70,00")
+  look_into(tab, "UM")
+  deny_everything(tab)
+  look_into(tab, "DOIS")
+  for answer in ["That's all I remember", "I asked, and it isn't theirs", "I'm not sure"] {
+    tab.click(answer)
+  }
+
+  expect letter_says(tab, "Descrição: DOIS") and letter_says(tab, "o estorno de R$ 70,00")
+  expect letter_says(tab, "Consultei") and not letter_says(tab, "Ninguém mais")
+  expect not letter_says(tab, "teste grátis")
+
+  tab.click("Back to my statement")
+  tab.click("UM")
+  expect letter_says(tab, "Descrição: UM") and letter_says(tab, "o estorno de R$ 50,00")
+  expect letter_says(tab, "Ninguém mais") and not letter_says(tab, "Consultei")
+  expect letter_says(tab, "teste grátis")
+}
