@@ -25,15 +25,35 @@ pub type Fact =
   | no_trial
 
 pub data Dispute { charge: Charge, ground: Ground, facts: List<Fact>, asks_for_block: Bool }
+  where if ground is :overcharged(agreed) { agreed < charge.amount } else { true }
 
+// What the letter asks back.
 pub fn Dispute.amount(self) -> Int {
+  // The bank is never asked for nothing, or for more than it charged.
+  claim 0 < result <= @charge.amount
+
+  // She still pays what she agreed to, and nothing else.
+  claim @charge.amount - result == if @ground is :overcharged(agreed) { agreed } else { 0 }
+
   if @ground is :overcharged(agreed) { @charge.amount - agreed } else { @charge.amount }
+}
+
+// An agreed price is one that she knows to the centavo, and what she canceled is her own trial.
+spec fn rests_on(ground: Ground, lead: Lead) -> Bool {
+  [payment] = lead.payments else return false
+  match ground {
+    :overcharged(agreed) =>
+      agreed == payment.amount and not payment.is_rough and payment.exchange is none
+    :canceled(subscription) => subscription == payment.what and payment.source is :trial
+    :unrecognized | :duplicate(_) => false
+  }
 }
 
 // The ground on which a lead could be the right purchase, and still be disputed.
 pub fn ground_against(lead: Lead) -> Ground? {
   // What's asked back for an overcharge is more than nothing, and less than the charge.
   claim if result is some(:overcharged(agreed)) { 0 < agreed < lead.charge.amount }
+  claim if result is some(ground) { rests_on(ground, lead) }
 
   [payment] = lead.payments else return none
   if payment.source is :trial { return :canceled(payment.what) }
@@ -42,8 +62,22 @@ pub fn ground_against(lead: Lead) -> Ground? {
   if is_more and lead.theory is :tip(_) | :same_name { :overcharged(payment.amount) } else { none }
 }
 
+spec fn is_twin(book: Casebook, id: Int, other_id: Int) -> Bool {
+  (some(charge), some(other)) = (book.charges.get(id), book.charges.get(other_id)) else return false
+  other_id != id
+    and book.findings.has(other_id)
+    and (other.name, other.amount) == (charge.name, charge.amount)
+    and -3 <= time.days_between(other.date, charge.date) <= 3
+}
+
 // Another line just like this one, which the person has accounted for.
 pub fn accounted_twin(book: Casebook, id: Int) -> Charge? {
+  claim if result is some(twin) {
+    any other_id, other in book.charges { other == twin and is_twin(book, id, other_id) }
+  } else {
+    every other_id, _ in book.charges { not is_twin(book, id, other_id) }
+  }
+
   charge = try book.charges.get(id)
   for other_id, other in book.charges {
     is_alike = other.name == charge.name and other.amount == charge.amount
@@ -110,6 +144,17 @@ pub fn dispute_for(interview: Interview, id: Int) -> Dispute? {
 
   claim if result is some(drafted) {
     drafted.asks_for_block == (interview.card == :not_yet_blocked)
+  }
+
+  // Its ground is the lead that she contested, or else that the line has a twin or is unknown.
+  claim if result is some(drafted) {
+    if interview.book.findings.get(id) is some(:contested(lead)) {
+      rests_on(drafted.ground, lead)
+    } else if accounted_twin(interview.book, id) is some(twin) {
+      drafted.ground == :duplicate(twin)
+    } else {
+      drafted.ground is :unrecognized
+    }
   }
 
   charge = try interview.book.charges.get(id)

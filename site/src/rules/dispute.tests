@@ -58,3 +58,13 @@ test "each charge's dispute has that charge's own answers" {
   expect dispute_for(interview, 1)?.facts == [:card_at_hand]
   expect dispute_for(interview, 2)?.facts == [:card_at_hand, :cardholders_deny, :no_trial]
 }
+
+test "a twin may be three days before or after, but not four" {
+  for (date, is_duplicate) in [
+    ("2026-12-08", false), ("2026-12-09", true), ("2026-12-15", true), ("2026-12-16", false),
+  ] {
+    var interview = finished([charge_of(5000), Charge { ..charge_of(5000), date: day(date) }])
+    interview.book.settle(2, :recognized)
+    expect (dispute_for(interview, 1)?.ground is some(:duplicate(_))) == is_duplicate
+  }
+}

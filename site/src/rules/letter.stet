@@ -101,6 +101,16 @@ fn fact_sentence(fact: Fact, language: Language) -> Text {
 }
 
 fn requests(dispute: Dispute, language: Language) -> List<Text> {
+  // The refund that it asks for is the disputed amount.
+  spec figure = reais(dispute.amount())
+  claim result.has(
+    if language == :portuguese {
+      "o estorno de {figure} e dos encargos sobre esse valor"
+    } else {
+      "a refund of {figure}, and of any fees on that amount"
+    }
+  )
+
   var list = List<Text>()
   if dispute.asks_for_block {
     list.push(

@@ -49,3 +49,51 @@ test "an unknown plan's other installments are disputed too, but not a duplicate
   expect not write(Dispute { ..dispute_on(:duplicate(charge)), charge }, Signer {}, :portuguese)
     .contains("demais parcelas")
 }
+
+// What follows `label` on its line, up to the next word.
+fn figure_after(letter: Str, label: Str) -> Int? {
+  (_, rest) = letter.cut_text("\n{label} R$ ")
+  figure = try (try rest).words().list().first()
+  money.read_amount(figure.strip_suffix(",") else figure)
+}
+
+test "every letter prints the charge, and asks back just the disputed amount" (
+  dispute: Dispute,
+  language: Language,
+) {
+  letter = write(dispute, Signer {}, language)
+  kept = if dispute.ground is :overcharged(agreed) { agreed } else { 0 }
+  expect figure_after(letter, language.pick("Valor cobrado:", "Amount charged:"))
+    == dispute.charge.amount
+  for label in [
+    language.pick("Valor contestado:", "Amount disputed:"),
+    language.pick("- o estorno de", "- a refund of"),
+  ] {
+    expect figure_after(letter, label) == dispute.charge.amount - kept
+  }
+}
+
+// The words that give each fact away, in Portuguese and in English.
+table telltale(fact: Fact) -> (Str, Str) {
+  :card_at_hand     => ("cartão está comigo", "have the card with me")
+  :card_missing     => ("foi perdido ou furtado", "has been lost or stolen")
+  :card_blocked     => ("Já fiz o bloqueio", "have already blocked")
+  :sole_cardholder  => ("Ninguém mais usa", "Nobody else uses")
+  :cardholders_deny => ("Consultei as outras pessoas", "have asked the other people")
+  :no_trial         => ("não corresponde a nenhum teste", "doesn't match any free trial")
+}
+
+test "a letter states just its facts, and asks for a block just when that's due" (
+  facts: List<Fact>,
+  asks_for_block: Bool,
+  language: Language,
+) {
+  letter =
+    write(Dispute { ..dispute_on(:unrecognized), facts, asks_for_block }, Signer {}, language)
+  for fact in Fact.all {
+    (portuguese, english) = telltale(fact)
+    expect letter.contains(language.pick(portuguese, english)) == facts.has(fact)
+  }
+
+  expect letter.contains(language.pick("bloqueio imediato", "blocked at once")) == asks_for_block
+}
