@@ -35,6 +35,11 @@ fn Finding.is_about(self, charge: Charge) -> Bool {
   }
 }
 
+// With nothing to ask the bank for, a contested charge would end with no letter.
+fn Finding.has_grounds(self) -> Bool {
+  if self is :contested(lead) { lead.can_be_contested() } else { true }
+}
+
 fn has_no_repeats(payments: [Payment]) -> Bool {
   claim result == every later in 0..payments.size {
     every earlier in 0..later { payments[earlier].id != payments[later].id }
@@ -70,6 +75,7 @@ pub type Casebook {
   claim every _, finding in @findings {
     finding.payments().all(payment => @payments.get(payment.id) == payment)
   }
+  claim every _, finding in @findings { finding.has_grounds() }
   claim every id, _ in @charges { id < @next_id }
   claim every id, payment in @payments { id == payment.id and id < @next_id }
 
@@ -127,7 +133,7 @@ pub fn Casebook.forget(edit self, payment_id: Int) -> ignorable Bool {
   true
 }
 
-// Records a finding, unless it's out of date or would use a payment a second time.
+// Records a finding, unless it's out of date, has no grounds or would use a payment a second time.
 pub fn Casebook.settle(edit self, id: Int, finding: Finding) -> ignorable Bool {
   spec is_open =
     old @charges.get(id) is some(charge) and finding.is_about(charge) and not old @findings.has(id)
@@ -135,12 +141,12 @@ pub fn Casebook.settle(edit self, id: Int, finding: Finding) -> ignorable Bool {
     old @payments.get(payment.id) == payment and old @is_free(payment.id)
   }
 
-  claim result == (is_open and is_fair)
+  claim result == (is_open and is_fair and finding.has_grounds())
   claim if result { @findings.get(id) == finding } else { identical(self, old self) }
   claim every other_id, other in old @findings { @findings.get(other_id) == other }
 
   charge = @charges.get(id) else return false
-  if @findings.has(id) or not finding.is_about(charge) { return false }
+  if @findings.has(id) or not finding.is_about(charge) or not finding.has_grounds() { return false }
 
   used = finding.payments()
   if not has_no_repeats(used) { return false }

@@ -24,6 +24,23 @@ test "a payment explains a second charge only after the first is reopened" {
   expect book.settle(2, :confirmed(lead))
 }
 
+test "a lead is only contested if there's something to ask back" {
+  var book = twins()
+  book.remember(paid(0, 4500))
+  expect not book.settle(1, :contested(lead_from([book.payments[3]])))
+  tipped = Lead { ..lead_from([book.payments[4]]), theory: :tip(11) }
+  expect book.settle(1, :contested(tipped))
+  expect not book.settle(2, :contested(tipped)) and not book.settle(2, :confirmed(tipped))
+}
+
+test "a finding needs a charge that's there, is still open, and is the lead's own" {
+  var book = twins()
+  lead = lead_from(book.payments.values())
+  expect not book.settle(9, :recognized)
+  expect not book.settle(1, :confirmed(Lead { ..lead, charge: charge_of(5000, name: "OUTRA") }))
+  expect book.settle(1, :recognized) and not book.settle(1, :confirmed(lead))
+}
+
 test "removing a charge frees its payments" {
   var book = twins()
   book.settle(1, :confirmed(lead_from(book.payments.values())))

@@ -53,13 +53,11 @@ spec fn rests_on(ground: Ground, lead: Lead) -> Bool {
 pub fn ground_against(lead: Lead) -> Ground? {
   // What's asked back for an overcharge is more than nothing, and less than the charge.
   claim if result is some(:overcharged(agreed)) { 0 < agreed < lead.charge.amount }
-  claim if result is some(ground) { rests_on(ground, lead) }
+  claim if result is some(ground) { rests_on(ground, lead) } else { not lead.can_be_contested() }
 
-  [payment] = lead.payments else return none
-  if payment.source is :trial { return :canceled(payment.what) }
-
-  is_more = payment.is_known_in_reais() and payment.amount < lead.charge.amount
-  if is_more and lead.theory is :tip(_) | :same_name { :overcharged(payment.amount) } else { none }
+  if not lead.can_be_contested() { return none }
+  payment = lead.payments[0]
+  if payment.source is :trial { :canceled(payment.what) } else { :overcharged(payment.amount) }
 }
 
 spec fn is_twin(book: Casebook, id: Int, other_id: Int) -> Bool {
@@ -132,6 +130,12 @@ pub fn dispute_for(interview: Interview, id: Int) -> Dispute? {
   claim if interview.book.findings.get(id) is some(:confirmed(_) | :recognized) { result is none }
   claim if result is not none and not interview.book.findings.has(id) {
     interview.answers_for(id).topic is none and interview.open_leads(id).is_empty()
+  }
+
+  // A charge that she has contested, or that nothing is left to explain, always gets its letter.
+  claim if interview.book.findings.get(id) is some(:contested(_)) { result is not none }
+  claim if interview.book.charges.has(id) and interview.step(id) is :unexplained {
+    result is not none
   }
 
   // The bank is told about this line, and only what she has said about it.

@@ -103,6 +103,14 @@ pub fn Lead.grade(self) -> Grade {
   if is_plain_sum and is_known and @gap() == 0 { :exact } else { :estimate }
 }
 
+// Whether it could be the right purchase, and still have been billed wrongly: a trial that she may
+// have canceled, or a known price that the shop added to.
+pub fn Lead.can_be_contested(self) -> Bool {
+  [payment] = @payments else return false
+  is_more = payment.is_known_in_reais() and payment.amount < @charge.amount
+  payment.source is :trial or (is_more and @theory is :tip(_) | :same_name)
+}
+
 pub fn Lead.uses(self, payment_id: Int) -> Bool {
   @payments.any(payment => payment.id == payment_id)
 }

@@ -23,6 +23,16 @@ pub Line is fields.Fields
 pub data Totals { explained: Int = 0, disputed: Int = 0, open: Int = 0 }
 
 pub fn status_of(interview: Interview, id: Int) -> Status {
+  spec finding = interview.book.findings.get(id)
+  claim (result == :exact) == (finding is some(:confirmed(lead)) and lead.grade() == :exact)
+  claim (result == :estimated) == (finding is some(:confirmed(lead)) and lead.grade() == :estimate)
+  claim (result == :recognized) == (finding is some(:recognized))
+
+  // The list only says that a dispute is drafted when there's a letter to read.
+  claim if interview.book.charges.has(id) {
+    (result == :disputed) == (dispute.dispute_for(interview, id) is not none)
+  }
+
   match interview.step(id) {
     :settled(:confirmed(lead)) => if lead.grade() == :exact { :exact } else { :estimated }
     :settled(:recognized) => :recognized
@@ -47,6 +57,11 @@ pub fn lines(interview: Interview) -> List<Line> {
 }
 
 pub fn totals(interview: Interview) -> Totals {
+  // Every centavo of the statement is in just one part.
+  claim result.explained + result.disputed + result.open
+    == interview.book.charges.values().sum(charge => charge.amount)
+  claim result.explained >= 0 and result.disputed >= 0 and result.open >= 0
+
   var sums = Totals {}
   for id, charge in interview.book.charges {
     if dispute.dispute_for(interview, id) is some(drafted) {
