@@ -6,8 +6,21 @@ import widgets/toasts
 import ./session
 import ./views/inquiry { Inquiry }
 import ./views/missing_card { BlockCard, CardNotice }
+import ./views/questions { CardQuestion }
 import ./views/start { Start }
 import ./views/statement_list { StatementList }
+
+// Whichever handler runs, the card's state changes only by her own word about it, or when she
+// leaves the example or agrees to erase everything. `session.change` is proved to leave it alone.
+claim never uses Storage.set except [
+  session.change, session.report_card_missing, session.confirm_card_at_hand, session.answer_advice,
+  session.leave_example, session.erase,
+]
+
+claim never uses session.confirm_card_at_hand except [CardQuestion]
+claim never uses session.answer_advice except [BlockCard]
+claim never uses session.leave_example except [ExampleNotice]
+claim before session.erase() { dialog.confirm returned true }
 
 const config = site.Config { base: "./" }
 

@@ -145,6 +145,34 @@ test "leaving the example doesn't drop the warning about a missing card" {
   expect tab.is_visible("Try an example") and tab.count(css(".notice.urgent")) == 1
 }
 
+test "the warning stays through a whole interview, and the letter never says that she has the card" {
+  set_time_limit(120s)
+  tab = open_tab("/")
+  tab.click("My card is missing")
+  tab.click("I can't block it yet")
+  for step in [
+    "Try an example", "EBN*XSOLLA", "Keep looking", "Forget Cookbook", "Undo", "Take a look",
+    "Yes, that's it", "Reopen this charge", "No, that's not it", "All charges",
+    "TRX DIGITAL SERV SP", "Keep looking", "That's all I remember", "I haven't asked yet",
+    "I'm not sure", "Back to my statement", "TRX DIGITAL SERV SP",
+  ] {
+    tab.click(step)
+    expect tab.count(css(".notice.urgent")) == 1
+  }
+
+  expect tab.has_text(css(".letter pre"), "foi perdido ou furtado")
+  expect not tab.has_text(css(".letter pre"), "O cartão está comigo")
+}
+
+test "a tab that's still asking about the card can't undo another tab's report" {
+  tab = tab_with("12/12/2026 LOJA 10,00")
+  tab.click("LOJA")
+  saved = tab.stored(:local, "interview") else ""
+  tab.store(:local, "interview", saved.replace("unasked", "missing"), is_heard: false)
+  tab.click("Yes, I have it")
+  expect heading(tab) == "Block the card now."
+}
+
 test "two tabs can't spend one payment twice" {
   set_time_limit(120s)
   first = tab_with("12/12/2026 UM 50,00\n13/12/2026 DOIS 50,00")

@@ -3,7 +3,8 @@ import ./payment { Payment }
 
 // The interview about charge 1 has run out of questions.
 fn finished(charges: [Charge]) -> Interview {
-  var interview = Interview { card: :at_hand }
+  var interview = Interview()
+  interview.confirm_card_at_hand()
   _ = interview.add_charges(charges)
   interview.answer_trials(1, :unsure)
   interview

@@ -1,8 +1,8 @@
 // A made-up statement and the payments behind it, with one charge for each disguise and one that
 // nothing explains. Its dates follow today's, so that it never looks old.
 import time { Date }
+import ./casebook { Casebook }
 import ./charge { Charge, Slot }
-import ./interview { Interview }
 import ./payment { Exchange, Payment }
 
 fn ago(days: Int, today: Date) -> Date {
@@ -51,9 +51,9 @@ fn payments(today: Date) -> List<Payment> {
   ]
 }
 
-pub fn interview(today: Date) -> Interview {
-  var example = Interview { is_example: true }
-  _ = example.add_charges(charges(today))
-  for payment in payments(today) { example.book.remember(payment) }
-  example
+pub fn casebook(today: Date) -> Casebook {
+  var book = Casebook()
+  for charge in charges(today) { book.add_charge(charge) }
+  for payment in payments(today) { book.remember(payment) }
+  book
 }

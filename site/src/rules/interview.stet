@@ -14,6 +14,9 @@ pub type Card =
   | blocked
   | not_yet_blocked
 
+// What she may answer to the advice to block her card.
+pub type Reply = has_blocked | cannot_block_yet | has_found
+
 pub table Topic | label: Str    | next: Topic? {
   shop_name     | "The name"    | :purchases
   purchases     | "Purchases"   | :cardholders
@@ -33,15 +36,28 @@ pub data Answers {
   trials: Trials = :unsure,
 }
 
-pub data Interview {
-  book: Casebook = Casebook(),
-  card: Card = :unasked,
-  open_charge: Int? = none,
-  answers: Map<Int, Answers> = Map(),
-  is_example: Bool = false,
+pub type Interview {
+  pub book: Casebook = Casebook(),
+  pub readonly card: Card = :unasked,
+  pub open_charge: Int? = none,
+  pub readonly answers: Map<Int, Answers> = Map(),
+  pub is_example: Bool = false,
 }
+  // The card's state is what she last said of it. Each exception says how it changes that.
+  claim every method except [
+    confirm_card_at_hand,
+    report_card_missing,
+    answer_advice,
+    leave_example,
+  ] { @card == old @card }
 
 pub Interview is Json
+
+pub fn Interview.new() -> Interview {
+  claim result.card == :unasked and result.answers.is_empty()
+
+  Interview {}
+}
 
 // Where the interview about one charge stands.
 pub type Step = ask_card | ask(Topic) | confirm(Lead) | settled(Finding) | unexplained
@@ -64,6 +80,37 @@ pub fn Interview.report_card_missing(edit self) {
   claim @screen() is :block_card
 
   @card = :missing
+}
+
+// Answers the first question. A tab that's still showing it can't undo a report from another tab.
+pub fn Interview.confirm_card_at_hand(edit self) {
+  claim @card == if old @card == :unasked { :at_hand } else { old @card }
+
+  if @card == :unasked { @card = :at_hand }
+}
+
+pub fn Interview.answer_advice(edit self, reply: Reply) {
+  claim (@card == :blocked) == (reply == :has_blocked)
+  claim (@card == :not_yet_blocked) == (reply == :cannot_block_yet)
+  claim (@card == :at_hand) == (reply == :has_found)
+
+  @card = match reply {
+    :has_blocked => :blocked
+    :cannot_block_yet => :not_yet_blocked
+    :has_found => :at_hand
+  }
+}
+
+// Puts a made-up casebook in place of hers. What she has said of her card carries on into it.
+pub fn Interview.start_example(edit self, book: Casebook) {
+  self = Interview { book, card: @card, is_example: true }
+}
+
+// What she said of the card may have been play, so it's asked again, unless the card is at risk.
+pub fn Interview.leave_example(edit self) {
+  claim @card == if old @card is :missing | :not_yet_blocked { old @card } else { :unasked }
+
+  self = Interview { card: if @card is :missing | :not_yet_blocked { @card } else { :unasked } }
 }
 
 pub fn Interview.answers_for(self, id: Int) -> Answers { @answers.get(id) else Answers {} }

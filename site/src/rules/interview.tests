@@ -19,6 +19,15 @@ test "the card is asked about first, and then each topic in turn" {
   expect interview.step(1) == :unexplained
 }
 
+test "a late yes to the first question doesn't undo a report" (reply: Reply?) {
+  var interview = Interview()
+  interview.report_card_missing()
+  if reply is some(given) { interview.answer_advice(given) }
+  card = copy interview.card
+  interview.confirm_card_at_hand()
+  expect interview.card == card
+}
+
 test "leads wait for the end of a topic, and come one at a time" {
   var interview = begun()
   interview.finish_topic(1, :shop_name)

@@ -29,9 +29,11 @@ pub view BlockCard() {
       </li>
     </ol>
     <div class="row">
-      <button class="primary" on.click={session.set_card(:blocked)}>"I've blocked it"</button>
-      <button on.click={session.set_card(:not_yet_blocked)}>"I can't block it yet"</button>
-      <button class="ghost" on.click={session.set_card(:at_hand)}>
+      <button class="primary" on.click={session.answer_advice(:has_blocked)}>
+        "I've blocked it"
+      </button>
+      <button on.click={session.answer_advice(:cannot_block_yet)}>"I can't block it yet"</button>
+      <button class="ghost" on.click={session.answer_advice(:has_found)}>
         "It isn't missing after all"
       </button>
     </div>

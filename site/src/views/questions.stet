@@ -13,7 +13,7 @@ pub view CardQuestion() {
     <Heading>"Do you have the card with you?"</Heading>
     <p class="lede">"Take a moment to look, even if you usually pay with your phone."</p>
     <div class="row">
-      <button class="primary" on.click={session.set_card(:at_hand)}>"Yes, I have it"</button>
+      <button class="primary" on.click={session.confirm_card_at_hand()}>"Yes, I have it"</button>
       <button on.click={session.report_card_missing()}>"No, I can't find it"</button>
     </div>
   </section>
