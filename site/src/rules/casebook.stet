@@ -95,6 +95,10 @@ pub fn Casebook.remove_charge(edit self, id: Int) {
 
 pub fn Casebook.is_full(self) -> Bool { @payments.size >= max_payments }
 
+pub fn Casebook.names_a_cardholder(self) -> Bool {
+  @payments.any((_, payment) => payment.source is :cardholder(_))
+}
+
 // Adds the payment under a new id, unless there's no room.
 pub fn Casebook.remember(edit self, payment: Payment) -> ignorable Bool {
   if @is_full() { return false }

@@ -3,7 +3,7 @@
 import time
 import ./casebook { Casebook }
 import ./charge { Charge }
-import ./interview { Answers, Card, Interview }
+import ./interview { Card, Cardholders, Interview, Trials }
 import ./lead { Lead }
 import ./money { Cents }
 
@@ -86,7 +86,8 @@ pub fn accounted_twin(book: Casebook, id: Int) -> Charge? {
   none
 }
 
-// Whether she has said this of her card, or in her answers about this very charge.
+// Whether she has said this of her card, or in her answers about this very charge, and hasn't
+// contradicted it since.
 spec fn has_said(interview: Interview, id: Int, fact: Fact) -> Bool {
   answers = interview.answers.get(id)
   match fact {
@@ -94,18 +95,19 @@ spec fn has_said(interview: Interview, id: Int, fact: Fact) -> Bool {
     :card_missing => interview.card is :missing | :blocked | :not_yet_blocked
     :card_blocked => interview.card == :blocked
     :sole_cardholder => answers?.cardholders == :nobody_else
+      and every _, payment in interview.book.payments { payment.source is not :cardholder(_) }
     :cardholders_deny => answers?.cardholders == :not_theirs
     :no_trial => answers?.trials == :ruled_out
   }
 }
 
-fn facts_from(card: Card, answers: Answers) -> List<Fact> {
+fn facts_from(card: Card, cardholders: Cardholders, trials: Trials) -> List<Fact> {
   claim result.has(:card_at_hand) == (card == :at_hand)
   claim result.has(:card_missing) == (card is :missing | :blocked | :not_yet_blocked)
   claim result.has(:card_blocked) == (card == :blocked)
-  claim result.has(:sole_cardholder) == (answers.cardholders == :nobody_else)
-  claim result.has(:cardholders_deny) == (answers.cardholders == :not_theirs)
-  claim result.has(:no_trial) == (answers.trials == :ruled_out)
+  claim result.has(:sole_cardholder) == (cardholders == :nobody_else)
+  claim result.has(:cardholders_deny) == (cardholders == :not_theirs)
+  claim result.has(:no_trial) == (trials == :ruled_out)
 
   var facts: List<Fact> = match card {
     :unasked => []
@@ -114,13 +116,13 @@ fn facts_from(card: Card, answers: Answers) -> List<Fact> {
     :blocked => [:card_missing, :card_blocked]
   }
 
-  match answers.cardholders {
+  match cardholders {
     :not_asked => {}
     :nobody_else => facts.push(:sole_cardholder)
     :not_theirs => facts.push(:cardholders_deny)
   }
 
-  if answers.trials == :ruled_out { facts.push(:no_trial) }
+  if trials == :ruled_out { facts.push(:no_trial) }
   facts
 }
 
@@ -174,7 +176,7 @@ pub fn dispute_for(interview: Interview, id: Int) -> Dispute? {
 
   // Who had the card only matters if she doesn't know the purchase.
   facts = if ground is :unrecognized {
-    facts_from(interview.card, interview.answers_for(id))
+    facts_from(interview.card, interview.cardholders_for(id), interview.answers_for(id).trials)
   } else {
     []
   }

@@ -115,6 +115,12 @@ pub fn Interview.leave_example(edit self) {
 
 pub fn Interview.answers_for(self, id: Int) -> Answers { @answers.get(id) else Answers {} }
 
+// "Nobody else" doesn't stand while she lists someone else's purchase, even for another charge.
+pub fn Interview.cardholders_for(self, id: Int) -> Cardholders {
+  answer = @answers_for(id).cardholders
+  if answer == :nobody_else and @book.names_a_cardholder() { :not_asked } else { answer }
+}
+
 // The leads from the payments that aren't accounted for, including any that she has ruled out.
 pub fn Interview.leads(self, id: Int) -> List<Lead> {
   charge = @book.charges.get(id) else return []

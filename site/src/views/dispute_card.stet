@@ -59,7 +59,7 @@ view LooseEnds(id: Int, drafted: Dispute) {
         "You've accounted for another line just like this one, so the letter says that you only bought it once."
       </LooseEnd>
     }
-    if @answers.cardholders == :not_asked {
+    if session.interview.cardholders_for(id) == :not_asked {
       <LooseEnd action_label="Answer that now" on.follow={session.revisit(id, :cardholders)}>
         "You haven't asked the other cardholders. A bank may turn down a dispute over one of their purchases."
       </LooseEnd>

@@ -149,3 +149,28 @@ test "each of two letters has its own charge, and what she said about that one" 
   expect letter_says(tab, "Ninguém mais") and not letter_says(tab, "Consultei")
   expect letter_says(tab, "teste grátis")
 }
+
+test "once she names another cardholder, an earlier letter stops saying that there's none" {
+  set_time_limit(120s)
+  tab = tab_with("12/12/2026 UM 50,00\n13/12/2026 DOIS 70,00")
+  look_into(tab, "UM")
+  deny_everything(tab)
+  expect letter_says(tab, "Ninguém mais")
+
+  look_into(tab, "DOIS")
+  tab.click("That's all I remember")
+  tab.click("Add something they bought")
+  tab.type("Who bought it?", "Pedro")
+  tab.type("What was it?", "Game")
+  tab.type("Whole price", "70")
+  tab.click("Save")
+  tab.click("All charges")
+  tab.click("UM")
+  expect not letter_says(tab, "Ninguém mais") and not letter_says(tab, "Consultei")
+
+  for answer in ["Answer that now", "I asked, and it isn't theirs", "I'm not sure"] {
+    tab.click(answer)
+  }
+
+  expect letter_says(tab, "Consultei")
+}

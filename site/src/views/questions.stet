@@ -62,8 +62,7 @@ pub view PurchasesQuestion(id: Int) {
 
 pub view CardholdersQuestion(id: Int) {
   // Once she has named someone, her letter mustn't say that nobody else uses the card.
-  live has_named_someone =
-    session.interview.book.payments.any((_, payment) => payment.source is :cardholder(_))
+  live has_named_someone = session.interview.book.names_a_cardholder()
 
   <section class="sheet">
     <Heading>"Does anyone else use this card?"</Heading>
