@@ -78,6 +78,8 @@ pub type Casebook {
   claim every _, finding in @findings { finding.has_grounds() }
   claim every id, _ in @charges { id < @next_id }
   claim every id, payment in @payments { id == payment.id and id < @next_id }
+  // Nothing but her own answer settles a charge, and a finding stays until she takes it back.
+  claim every method except [settle, reopen, remove_charge] { identical(@findings, old @findings) }
 
 pub Casebook is Json
 
@@ -101,6 +103,13 @@ pub fn Casebook.names_a_cardholder(self) -> Bool {
 
 // Adds the payment under a new id, unless there's no room.
 pub fn Casebook.remember(edit self, payment: Payment) -> ignorable Bool {
+  claim result == (old @payments.size < 30)
+  claim if result {
+    @payments.get(old @next_id) == Payment { ..payment, id: old @next_id }
+  }
+
+  claim every id, other in old @payments { @payments.get(id) == other }
+
   if @is_full() { return false }
   @payments[@next_id] = Payment { ..payment, id: @next_id }
   @next_id += 1
@@ -126,6 +135,9 @@ pub fn Casebook.free_payments(self) -> List<Payment> {
 
 // A payment that accounts for a charge can't be changed or forgotten until that charge is reopened.
 pub fn Casebook.correct(edit self, payment: Payment) -> ignorable Bool {
+  claim result == old (@payments.has(payment.id) and @is_free(payment.id))
+  claim if result { @payments.get(payment.id) == payment }
+
   if not @payments.has(payment.id) or not @is_free(payment.id) { return false }
   @payments[payment.id] = payment
   true
@@ -165,6 +177,9 @@ pub fn Casebook.settle(edit self, id: Int, finding: Finding) -> ignorable Bool {
 // Takes back a charge's finding, which frees its payments.
 pub fn Casebook.reopen(edit self, id: Int) {
   claim not @findings.has(id)
+  claim every other_id, other in old @findings {
+    other_id == id or @findings.get(other_id) == other
+  }
 
   _ = @findings.swap_remove(id)
 }

@@ -50,6 +50,25 @@ pub type Interview {
     answer_advice,
     leave_example,
   ] { @card == old @card }
+  // Nothing answers a question for her, or rules out a lead.
+  claim every method except [answer_cardholders] {
+    every id, now in @answers {
+      now.cardholders == (old @answers.get(id)?.cardholders else :not_asked)
+    }
+  }
+  claim every method except [answer_trials] {
+    every id, now in @answers { now.trials == (old @answers.get(id)?.trials else :unsure) }
+  }
+  claim every method except [reject] {
+    every id, now in @answers {
+      every lead in now.rejected { old @answers.get(id) is some(was) and was.rejected.has(lead) }
+    }
+  }
+  claim every method except [finish_topic, answer_trials] {
+    every id, now in @answers {
+      if now.topic is none { old @answers.get(id) is some(was) and was.topic is none }
+    }
+  }
 
 pub Interview is Json
 
@@ -152,51 +171,71 @@ pub fn Interview.step(self, id: Int) -> Step {
   if answers.topic is some(topic) { :ask(topic) } else { :unexplained }
 }
 
-fn Interview.update(edit self, id: Int, change: fn(edit Answers)) {
-  change(edit @answers.get_or_insert(id, Answers {}))
+fn update(edit answers: Map<Int, Answers>, id: Int, change: fn(edit Answers)) {
+  change(edit answers.get_or_insert(id, Answers {}))
+}
+
+spec fn differ_only_at(id: Int, was: Map<Int, Answers>, now: Map<Int, Answers>) -> Bool {
+  every other: Int { other == id or now.get(other) == was.get(other) }
 }
 
 // Moves on from a topic, by way of any leads. The name comes before there's anything to test.
 pub fn Interview.finish_topic(edit self, id: Int, topic: Topic) {
-  @update(id, answers => {
+  // No topic is skipped, and the questions end only with the last.
+  claim if @answers_for(id).topic is some(next) {
+    Int(next) == Int(topic) + 1
+  } else {
+    topic == :trials
+  }
+
+  claim differ_only_at(id, old @answers, @answers)
+
+  update(edit @answers, id, answers => {
     answers.topic = topic.next
     answers.is_checking_leads = topic != :shop_name
   })
 }
 
 pub fn Interview.answer_cardholders(edit self, id: Int, answer: Cardholders) {
-  @update(id, answers => answers.cardholders = answer)
+  claim @answers_for(id).cardholders == answer and differ_only_at(id, old @answers, @answers)
+
+  update(edit @answers, id, answers => answers.cardholders = answer)
   @finish_topic(id, :cardholders)
 }
 
 pub fn Interview.answer_trials(edit self, id: Int, answer: Trials) {
-  @update(id, answers => answers.trials = answer)
+  claim @answers_for(id).trials == answer and differ_only_at(id, old @answers, @answers)
+
+  update(edit @answers, id, answers => answers.trials = answer)
   @finish_topic(id, :trials)
 }
 
 pub fn Interview.revisit(edit self, id: Int, topic: Topic) {
-  @update(id, answers => {
+  update(edit @answers, id, answers => {
     answers.topic = topic
     answers.is_checking_leads = false
   })
 }
 
 pub fn Interview.check_leads(edit self, id: Int) {
-  @update(id, answers => answers.is_checking_leads = true)
+  update(edit @answers, id, answers => answers.is_checking_leads = true)
 }
 
 pub fn Interview.reject(edit self, id: Int, lead: Lead) {
-  @update(id, answers => answers.rejected.push(lead))
+  claim @answers_for(id).rejected == old @answers_for(id).rejected + [lead]
+  claim differ_only_at(id, old @answers, @answers)
+
+  update(edit @answers, id, answers => answers.rejected.push(lead))
 }
 
 pub fn Interview.restore_leads(edit self, id: Int) {
-  @update(id, answers => answers.rejected.clear())
+  update(edit @answers, id, answers => answers.rejected.clear())
   @check_leads(id)
 }
 
 // Adds or corrects a payment. Its leads wait until she has finished listing what she remembers.
 pub fn Interview.save_payment(edit self, id: Int, payment: Payment, is_new: Bool) -> Bool {
-  @update(id, answers => answers.is_checking_leads = false)
+  update(edit @answers, id, answers => answers.is_checking_leads = false)
   if is_new { @book.remember(payment) } else { @book.correct(payment) }
 }
 
