@@ -61,6 +61,20 @@ pub fn Entry.of(payment: Payment) -> Entry {
 // Entering one payment twice would let it explain two charges, so a repeat of one that's `known`
 // has to be confirmed as a second payment.
 pub fn Entry.read(self, known: [Payment], today: Date) -> Payment {
+  // The search is given the price and the plan that she typed, and a guess stays a guess.
+  claim if succeeds {
+    money.read_amount(@amount) == result.amount
+      and (result.is_rough, result.exchange?.currency, result.date) == (@is_rough, @currency, @date)
+  }
+
+  claim if succeeds and @currency is none {
+    match result.split {
+      :unknown => @installments is none
+      :at_once => @installments is some(number) and not (2 <= number <= 24)
+      :into(count) => @installments == count
+    }
+  }
+
   if @what.is_blank() { fail Problem.no_name }
   if @kind == :cardholder and @who.is_blank() { fail Problem.no_cardholder }
   if @date is some(date) and date > today { fail Problem.future_date }

@@ -24,15 +24,7 @@ pub fn is_plausible(lead: Lead) -> Bool {
 // Whether the theory agrees with the statement line, and with how the payment was made.
 pub fn suits(lead: Lead, payment: Payment) -> Bool {
   if (payment.exchange is not none) != (lead.theory is :converted) { return false }
-
-  if lead.theory is :installment(slot) {
-    agrees_with_line = lead.charge.slot is none or lead.charge.slot == slot
-    return agrees_with_line and (payment.split is :unknown or payment.split == :into(slot.count))
-  }
-
-  // If a whole price matched a line marked "03/10", the shop would be billing it ten times.
-  if lead.charge.slot is not none or payment.split is :into(_) { return false }
-  not (lead.theory is :tip(_) and payment.source is :trial)
+  lead.agrees_with(payment) and not (lead.theory is :tip(_) and payment.source is :trial)
 }
 
 pub fn is_timely(lead: Lead, payment: Payment) -> Bool {

@@ -90,16 +90,40 @@ spec fn adds_up_to_the_centavo(lead: Lead) -> Bool {
   }
 }
 
+// A mark on the line says which installment it is, and she may have said how many there were.
+pub spec fn keeps_to_the_plan(lead: Lead) -> Bool {
+  slot: Slot? = if lead.theory is :installment(own) { own } else { none }
+  (lead.charge.slot is none or lead.charge.slot == slot) and every payment in lead.payments {
+    match payment.split {
+      :unknown => true
+      :at_once => slot is none
+      :into(count) => slot?.count == count
+    }
+  }
+}
+
+// Whether the theory agrees with the line's mark, and with how this payment was split.
+pub fn Lead.agrees_with(self, payment: Payment) -> Bool {
+  if @theory is :installment(slot) {
+    agrees_with_line = @charge.slot is none or @charge.slot == slot
+    return agrees_with_line and (payment.split is :unknown or payment.split == :into(slot.count))
+  }
+
+  // If a whole price matched a line marked "03/10", the shop would be billing it ten times.
+  @charge.slot is none and payment.split is not :into(_)
+}
+
 pub fn Lead.grade(self) -> Grade {
   spec has_no_guess = @payments.all(payment => not payment.is_rough and payment.exchange is none)
-  claim (result == :exact) == (has_no_guess and adds_up_to_the_centavo(self))
+  claim (result == :exact)
+    == (has_no_guess and keeps_to_the_plan(self) and adds_up_to_the_centavo(self))
 
   // Nobody is told that a match is exact while the sum beside it shows a difference.
   claim if result == :exact { @rows().sum(row => row.cents) == @charge.amount }
 
   // A tip or an exchange rate is a guess, even when it happens to land on the centavo.
   is_plain_sum = @theory is :as_paid | :installment(_)
-  is_known = @payments.all(payment => payment.is_known_in_reais())
+  is_known = @payments.all(payment => payment.is_known_in_reais() and @agrees_with(payment))
   if is_plain_sum and is_known and @gap() == 0 { :exact } else { :estimate }
 }
 

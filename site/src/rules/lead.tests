@@ -21,6 +21,25 @@ test "the first installment has the odd centavo, and the others don't" {
   expect lead_for(3334, [paid(1, 10_000)], second).grade() == :estimate
 }
 
+test "a sum isn't exact if the line is marked as another installment" {
+  marked = Charge { ..charge_of(5000), slot: Slot { number: 2, count: 4 } }
+  for (price, theory, grade) in [
+    (20_000, Theory.installment(Slot { number: 2, count: 4 }), Grade.exact),
+    (20_000, :installment(Slot { number: 3, count: 4 }), :estimate),
+    (15_000, :installment(Slot { number: 2, count: 3 }), :estimate),
+    (5000, :as_paid, :estimate),
+  ] {
+    lead = Lead { charge: marked, payments: [paid(1, price)], theory }
+    expect lead.gap() == 0 and lead.grade() == grade
+  }
+}
+
+test "a sum isn't exact if she gave another number of installments" (split: payment.Split) {
+  third = Theory.installment(Slot { number: 2, count: 3 })
+  expect (lead_for(5000, [Payment { ..paid(1, 15_000), split }], third).grade() == :exact)
+    == (split is :unknown | :into(3))
+}
+
 test "a guess is an estimate even when it lands on the centavo" {
   rough = Payment { ..paid(1, 5000), is_rough: true }
   for lead in [

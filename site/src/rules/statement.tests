@@ -93,3 +93,14 @@ test "any date and amount read back" (date: Date, amount: Cents) {
 test "no text makes the reader panic" (front: Text, middle: Text, back: Text) {
   _ = read("{front}\n12/12 {middle} 5,00\n12/12,{back}\n12 {front} {back}", today())
 }
+
+test "any installment's mark reads back" (slot: Slot) {
+  (number, count) = (slot.number, slot.count)
+  for mark in [
+    "{number}/{count}",
+    "{number.zero_pad(2)}/{count.zero_pad(2)}",
+    "Parcela {number} de {count}",
+  ] {
+    expect only_charge("12/12 LOJA {mark} 50,00").slot == slot
+  }
+}
