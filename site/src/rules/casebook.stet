@@ -3,7 +3,7 @@
 import json { Json }
 import ./charge { Charge }
 import ./lead { Lead }
-import ./payment { Payment }
+import ./payment { Payment, are_distinct }
 
 // The search for combined orders grows quickly with the number of payments.
 pub const max_payments = 30
@@ -117,6 +117,12 @@ pub fn Casebook.remember(edit self, payment: Payment) -> ignorable Bool {
 }
 
 pub fn Casebook.is_free(self, payment_id: Int) -> Bool {
+  claim result == every _, finding in @findings {
+    if finding is :confirmed(lead) | :contested(lead) {
+      every payment in lead.payments { payment.id != payment_id }
+    }
+  }
+
   not @findings.any((_, finding) => finding.uses(payment_id))
 }
 
@@ -130,6 +136,15 @@ pub fn Casebook.charge_using(self, payment_id: Int) -> Charge? {
 }
 
 pub fn Casebook.free_payments(self) -> List<Payment> {
+  claim are_distinct(result)
+  claim every payment in result {
+    @payments.get(payment.id) == payment and @is_free(payment.id)
+  }
+
+  claim every _, payment in @payments {
+    if @is_free(payment.id) { result.has(payment) }
+  }
+
   @payments.values().filter(payment => @is_free(payment.id))
 }
 

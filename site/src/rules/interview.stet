@@ -3,8 +3,8 @@
 import json { Json }
 import ./casebook { Casebook, Finding }
 import ./charge { Charge }
-import ./lead { Lead }
-import ./payment { Payment }
+import ./lead { Lead, keeps_to_the_plan }
+import ./payment { Payment, are_distinct }
 import ./search
 
 pub type Card =
@@ -160,6 +160,17 @@ pub fn Interview.step(self, id: Int) -> Step {
   claim (result is :unexplained)
     == (is_all_asked and not @book.findings.has(id) and @open_leads(id).is_empty())
 
+  // Whatever she's asked to confirm is about this line, agrees with its mark, and uses only
+  // payments that she remembers and that explain nothing else.
+  claim if result is :confirm(lead) {
+    @book.charges.get(id) == lead.charge
+      and keeps_to_the_plan(lead)
+      and are_distinct(lead.payments)
+      and every payment in lead.payments {
+        @book.payments.get(payment.id) == payment and @book.is_free(payment.id)
+      }
+  }
+
   if @book.findings.get(id) is some(finding) { return :settled(finding) }
   if @card == :unasked { return :ask_card }
 
@@ -169,6 +180,22 @@ pub fn Interview.step(self, id: Int) -> Step {
   }
 
   if answers.topic is some(topic) { :ask(topic) } else { :unexplained }
+}
+
+// "Yes, that's it" is always accepted, and so is contesting a lead where that's offered. Nothing
+// calls this: it's here for its claim, which is about two calls.
+pub fn accepts_what_it_offers(interview: Interview, id: Int, is_contested: Bool) -> Bool {
+  claim result
+
+  :confirm(lead) = interview.step(id) else return true
+  finding: Finding = if is_contested and lead.can_be_contested() {
+    :contested(lead)
+  } else {
+    :confirmed(lead)
+  }
+
+  var book = copy interview.book
+  book.settle(id, finding)
 }
 
 fn update(edit answers: Map<Int, Answers>, id: Int, change: fn(edit Answers)) {

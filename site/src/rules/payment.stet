@@ -27,6 +27,18 @@ pub Payment is Json
 
 pub fn Payment.is_known_in_reais(self) -> Bool { not @is_rough and @exchange is none }
 
+pub spec fn are_distinct(payments: [Payment]) -> Bool {
+  every later in 0..payments.size {
+    every earlier in 0..later { payments[earlier].id != payments[later].id }
+  }
+}
+
+// A group has only payments from the list, and has none of them a second time.
+pub spec fn is_drawn_from(group: [Payment], payments: [Payment]) -> Bool {
+  (every member in group { payments.has(member) })
+    and if are_distinct(payments) { are_distinct(group) }
+}
+
 // The price as it was remembered, such as "about US$ 20,00".
 pub fn Payment.price(self) -> Text {
   figure = if @exchange is some(exchange) {

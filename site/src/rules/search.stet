@@ -2,8 +2,8 @@
 // fit.stet decides what's worth asking about, and lead.stet decides what's exact.
 import ./charge { Charge, Count, Slot, max_installments }
 import ./fit
-import ./lead { Lead, Theory, TipPercent }
-import ./payment { Payment }
+import ./lead { Lead, Theory, TipPercent, keeps_to_the_plan }
+import ./payment { Payment, is_drawn_from }
 import ./subsets { Span }
 
 // With many orders, a great many groups can reach one amount, and nobody could check them all.
@@ -12,8 +12,14 @@ const max_rough_groups = 3
 
 const usual_tip = 10
 
+pub spec fn is_sound(lead: Lead, charge: Charge, payments: [Payment]) -> Bool {
+  lead.charge == charge and is_drawn_from(lead.payments, payments) and keeps_to_the_plan(lead)
+}
+
 // The best leads come first.
 pub fn find_leads(charge: Charge, payments: [Payment]) -> List<Lead> {
+  claim every lead in result { is_sound(lead, charge, payments) }
+
   var leads = payments.flat_map(payment => leads_from(charge, payment))
   leads.append(combined_orders(charge, payments))
 
@@ -48,6 +54,10 @@ fn tried(charge: Charge, payment: Payment, theory: Theory) -> Lead? {
 }
 
 fn leads_from(charge: Charge, payment: Payment) -> List<Lead> {
+  claim every lead in result {
+    lead.charge == charge and lead.payments == [payment] and keeps_to_the_plan(lead)
+  }
+
   var leads = List<Lead>()
   if tried(charge, payment, :as_paid) is some(lead) {
     leads.push(lead)
@@ -70,6 +80,10 @@ fn with_tip(charge: Charge, payment: Payment) -> Lead? {
 }
 
 fn likeliest_installment(charge: Charge, payment: Payment, count: Count) -> Lead? {
+  claim if result is some(lead) {
+    lead.charge == charge and lead.payments == [payment] and keeps_to_the_plan(lead)
+  }
+
   var leads = List<Lead>()
   for number in 1..=count {
     if tried(charge, payment, :installment(Slot { number, count })) is some(lead) {
@@ -83,6 +97,8 @@ fn likeliest_installment(charge: Charge, payment: Payment, count: Count) -> Lead
 // A cart of several orders can be paid in installments too, but that's only tried if the line says
 // so.
 fn combined_orders(charge: Charge, payments: [Payment]) -> List<Lead> {
+  claim every lead in result { is_sound(lead, charge, payments) }
+
   theory = if charge.slot is some(slot) { Theory.installment(slot) } else { Theory.as_paid }
   blank = Lead { charge, payments: [], theory }
   usable = payments.filter(payment => fit.suits(blank, payment) and fit.is_timely(blank, payment))

@@ -1,6 +1,6 @@
 // Finds groups of orders that could have been billed together.
 import ./fit
-import ./payment { Payment }
+import ./payment { Payment, is_drawn_from }
 
 pub const max_orders = 6
 
@@ -25,12 +25,17 @@ pub fn find(
   wanted: Int,
   accept: fn([Payment]) -> Bool,
 ) -> List<List<Payment>> {
+  claim every group in result { is_drawn_from(group, payments) }
+
   sorted = payments.sorted_by(payment => span_of(payment).low)
   spans = sorted.map(span_of)
   highest = spans.map(span => span.high).max() else return []
 
   var search = Search { spans, highest, wanted }
   for size in 2..=max_orders {
+    invariant search.spans.size == sorted.size and search.group.is_empty()
+    invariant every group in search.found { ascends_below(group, sorted.size) }
+
     search.extend(0, size, target.low, target.high, group => accept(members(group, sorted)))
   }
 
@@ -41,7 +46,15 @@ fn span_of(payment: Payment) -> Span {
   Span { low: payment.amount - fit.leeway(payment), high: payment.amount + fit.leeway(payment) }
 }
 
+spec fn ascends_below(group: [Int], end: Int) -> Bool {
+  every later in 0..group.size {
+    0 <= group[later] < end and every earlier in 0..later { group[earlier] < group[later] }
+  }
+}
+
 fn members(group: [Int], payments: [Payment]) -> List<Payment> {
+  claim if ascends_below(group, payments.size) { is_drawn_from(result, payments) }
+
   group.map(at => payments[at]).sorted_by(payment => payment.id)
 }
 
@@ -55,7 +68,15 @@ fn Search.extend(
   high: Int,
   accept: fn([Int]) -> Bool,
 ) {
+  proved require start >= 0 and ascends_below(@group, start)
+  proved require every group in @found { ascends_below(group, @spans.size) }
+  claim @spans == old @spans and @group == old @group
+  claim every group in @found { ascends_below(group, @spans.size) }
+
   for at in start..@spans.size {
+    invariant @spans == old @spans and @group == old @group
+    invariant every group in @found { ascends_below(group, @spans.size) }
+
     (least, most) = (@spans[at].low, @spans[at].high)
 
     // The rest are in order, so if this one is too large then they all are.
