@@ -83,8 +83,14 @@ pub action forget(payment: Payment) {
 pub fn check_leads(id: Int) { change(it => it.check_leads(id)) }
 pub fn reject(id: Int, lead: Lead) { change(it => it.reject(id, lead)) }
 pub fn restore_leads(id: Int) { change(it => it.restore_leads(id)) }
-pub fn settle(id: Int, finding: Finding) { _ = change(it => it.book.settle(id, finding)) }
 pub fn reopen(id: Int) { change(it => it.book.reopen(id)) }
+
+// What this tab offers is only refused if another tab has changed the casebook since it was drawn.
+pub fn settle(id: Int, finding: Finding) {
+  if not change(it => it.book.settle(id, finding)) {
+    toasts.show("That wasn't recorded, because something changed in another tab.", kind: :error)
+  }
+}
 
 pub fn today() -> Date { locale.local_date(Clock.now()) else time.date(Clock.now()) }
 

@@ -1,4 +1,6 @@
+import json
 import test_tabs { BrowserTab, css }
+import ../rules/interview { Interview }
 import ../steps { add_purchase, heading, look_into, statuses, tab_with }
 
 with test_tabs
@@ -32,6 +34,7 @@ test "an uneven first installment is exact, and its plan is drawn" {
   expect tab.has_text(css(".notes"), "the first installment is 1 centavo more than the rest")
   expect tab.texts(css(".checks .exact dt")) == ["Installment"]
   tab.click("Yes, that's it")
+  expect not tab.screen().contains("wasn't recorded")
   expect tab.texts(css(".next-up")) == ["Expect 2 more installments of about R$ 33,33."]
 }
 
@@ -144,4 +147,23 @@ test "a later installment says how much more the first one was" {
     and tab.texts(css(".plan .this b")) == ["3"]
   expect tab.has_text(css(".notes"), "the first installment is 7 centavos more than the rest")
   expect sum(tab)[1] == "The other 9 installments | − R$ 1.709,98"
+}
+
+test "a yes to a lead whose payment another tab has just used is refused, and she's told" {
+  set_time_limit(120s)
+  tab = tab_with("12/12/2026 UM 50,00\n13/12/2026 DOIS 50,00")
+  look_into(tab, "UM")
+  add_purchase(tab, "Hat", "50")
+  tab.click("That's all I remember")
+
+  var elsewhere = json.try_decode<Interview>(tab.stored(:local, "interview") else "")
+    else panic("the interview has been saved")
+  expect elsewhere.book.settle(2, :confirmed(elsewhere.open_leads(2)[0]))
+  tab.store(:local, "interview", json.encode(elsewhere), is_heard: false)
+
+  tab.click("Yes, that's it")
+  expect tab.is_visible("That wasn't recorded, because something changed in another tab.")
+  expect heading(tab) == "Does anyone else use this card?"
+  tab.click("All charges")
+  expect statuses(tab) == ["In progress", "Explained exactly"]
 }
