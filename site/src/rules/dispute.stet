@@ -3,6 +3,7 @@
 import time
 import ./casebook { Casebook }
 import ./charge { Charge }
+import ./exact_match { is_covered }
 import ./interview { Card, Cardholders, Interview, Trials }
 import ./lead { Lead }
 import ./money { Cents }
@@ -132,6 +133,15 @@ pub fn dispute_for(interview: Interview, id: Int) -> Dispute? {
   claim if interview.book.findings.get(id) is some(:confirmed(_) | :recognized) { result is none }
   claim if result is not none and not interview.book.findings.has(id) {
     interview.answers_for(id).topic is none and interview.open_leads(id).is_empty()
+  }
+
+  // Nor while a free payment matches it to the centavo, unless she has said that it isn't that one.
+  claim if result is some(drafted) and not interview.book.findings.has(id) {
+    every _, payment in interview.book.payments {
+      if interview.book.is_free(payment.id) {
+        is_covered(drafted.charge, payment, interview.answers_for(id).rejected)
+      }
+    }
   }
 
   // A charge that she has contested, or that nothing is left to explain, always gets its letter.

@@ -3,6 +3,7 @@
 import json { Json }
 import ./casebook { Casebook, Finding }
 import ./charge { Charge }
+import ./exact_match { is_covered }
 import ./lead { Lead, keeps_to_the_plan }
 import ./payment { Payment, are_distinct }
 import ./search
@@ -142,13 +143,32 @@ pub fn Interview.cardholders_for(self, id: Int) -> Cardholders {
 
 // The leads from the payments that aren't accounted for, including any that she has ruled out.
 pub fn Interview.leads(self, id: Int) -> List<Lead> {
+  claim if @book.charges.get(id) is some(charge) {
+    every _, payment in @book.payments {
+      if @book.is_free(payment.id) { is_covered(charge, payment, result) }
+    }
+  }
+
   charge = @book.charges.get(id) else return []
   search.find_leads(charge, @book.free_payments())
 }
 
 pub fn Interview.open_leads(self, id: Int) -> List<Lead> {
+  // With none left, she has said no to each way that a free payment matches to the centavo.
+  claim if result.is_empty() and @book.charges.get(id) is some(charge) {
+    every _, payment in @book.payments {
+      if @book.is_free(payment.id) { is_covered(charge, payment, @answers_for(id).rejected) }
+    }
+  }
+
   rejected = @answers_for(id).rejected
-  @leads(id).filter(lead => not rejected.has(lead))
+  leads = @leads(id)
+  open = leads.filter(lead => not rejected.has(lead))
+  prove if open.is_empty() {
+    every lead in leads { rejected.has(lead) }
+  }
+
+  open
 }
 
 pub fn Interview.step(self, id: Int) -> Step {

@@ -113,10 +113,13 @@ pub fn Lead.agrees_with(self, payment: Payment) -> Bool {
   @charge.slot is none and payment.split is not :into(_)
 }
 
+pub spec fn is_exact(lead: Lead) -> Bool {
+  has_no_guess = lead.payments.all(payment => not payment.is_rough and payment.exchange is none)
+  has_no_guess and keeps_to_the_plan(lead) and adds_up_to_the_centavo(lead)
+}
+
 pub fn Lead.grade(self) -> Grade {
-  spec has_no_guess = @payments.all(payment => not payment.is_rough and payment.exchange is none)
-  claim (result == :exact)
-    == (has_no_guess and keeps_to_the_plan(self) and adds_up_to_the_centavo(self))
+  claim (result == :exact) == is_exact(self)
 
   // Nobody is told that a match is exact while the sum beside it shows a difference.
   claim if result == :exact { @rows().sum(row => row.cents) == @charge.amount }

@@ -1,8 +1,11 @@
 // Tries every way that the remembered payments could have become a charge. It only proposes:
 // fit.stet decides what's worth asking about, and lead.stet decides what's exact.
 import ./charge { Charge, Count, Slot, max_installments }
+import ./exact_match {
+  covers_plans_below, covers_whole, is_covered, is_exact_plan, matches_installment, stays_covered,
+}
 import ./fit
-import ./lead { Lead, Theory, TipPercent, keeps_to_the_plan }
+import ./lead { Lead, Theory, TipPercent, is_exact, keeps_to_the_plan }
 import ./payment { Payment, is_drawn_from }
 import ./subsets { Span }
 
@@ -20,16 +23,31 @@ pub spec fn is_sound(lead: Lead, charge: Charge, payments: [Payment]) -> Bool {
 pub fn find_leads(charge: Charge, payments: [Payment]) -> List<Lead> {
   claim every lead in result { is_sound(lead, charge, payments) }
 
+  // No payment that matches to the centavo is left out, whole or as an installment.
+  claim every payment in payments { is_covered(charge, payment, result) }
+
   var leads = payments.flat_map(payment => leads_from(charge, payment))
+  spec singles = leads
+  prove every payment in payments { is_covered(charge, payment, singles) } by {
+    stays_covered(charge, payment, leads_from(charge, payment), singles)
+  }
+
   leads.append(combined_orders(charge, payments))
 
   // A name is the last resort, for a payment that no arithmetic could use.
   unused = payments.filter(payment => not leads.any(lead => lead.uses(payment.id)))
   for payment in unused {
+    invariant every lead in singles { leads.has(lead) }
+
     if tried(charge, payment, :same_name) is some(lead) { leads.push(lead) }
   }
 
-  leads.sorted_by(rank)
+  ranked = leads.sorted_by(rank)
+  prove every payment in payments { is_covered(charge, payment, ranked) } by {
+    stays_covered(charge, payment, singles, ranked)
+  }
+
+  ranked
 }
 
 fn rank(lead: Lead) -> (Bool, Bool, Bool, Int, Int) {
@@ -49,6 +67,16 @@ fn rank(lead: Lead) -> (Bool, Bool, Bool, Int, Int) {
 }
 
 fn tried(charge: Charge, payment: Payment, theory: Theory) -> Lead? {
+  claim if result is some(lead) {
+    (lead.charge, lead.theory) == (charge, theory)
+      and lead.payments == [payment]
+      and keeps_to_the_plan(lead)
+  }
+
+  claim if theory is :installment(slot) and matches_installment(charge, payment, slot) {
+    result is some(lead) and is_exact(lead)
+  }
+
   lead = Lead { charge, payments: [payment], theory }
   if fit.is_plausible(lead) { lead } else { none }
 }
@@ -57,6 +85,8 @@ fn leads_from(charge: Charge, payment: Payment) -> List<Lead> {
   claim every lead in result {
     lead.charge == charge and lead.payments == [payment] and keeps_to_the_plan(lead)
   }
+
+  claim is_covered(charge, payment, result)
 
   var leads = List<Lead>()
   if tried(charge, payment, :as_paid) is some(lead) {
@@ -67,6 +97,9 @@ fn leads_from(charge: Charge, payment: Payment) -> List<Lead> {
 
   if tried(charge, payment, :converted) is some(lead) { leads.push(lead) }
   for count in 2..=max_installments {
+    invariant covers_whole(charge, payment, leads)
+    invariant covers_plans_below(count, charge, payment, leads)
+
     if likeliest_installment(charge, payment, count) is some(lead) { leads.push(lead) }
   }
 
@@ -84,8 +117,30 @@ fn likeliest_installment(charge: Charge, payment: Payment, count: Count) -> Lead
     lead.charge == charge and lead.payments == [payment] and keeps_to_the_plan(lead)
   }
 
+  claim every slot: Slot {
+    if slot.count == count and matches_installment(charge, payment, slot) {
+      result is some(lead) and is_exact_plan(lead, payment, count)
+    }
+  }
+
   var leads = List<Lead>()
   for number in 1..=count {
+    invariant every lead in leads {
+      lead.charge == charge
+        and lead.payments == [payment]
+        and keeps_to_the_plan(lead)
+        and lead.theory is :installment(slot)
+        and slot.count == count
+    }
+
+    invariant every slot: Slot {
+      if slot.count == count
+          and slot.number < number
+          and matches_installment(charge, payment, slot) {
+        any lead in leads { is_exact(lead) }
+      }
+    }
+
     if tried(charge, payment, :installment(Slot { number, count })) is some(lead) {
       leads.push(lead)
     }

@@ -1,0 +1,77 @@
+// When one payment matches a charge to the centavo, as the README words it. The search's claims are
+// judged by this, so it takes no limit or helper from the search.
+import time
+import ./charge { Charge, Slot, max_installments }
+import ./lead { Lead, is_exact }
+import ./payment { Payment }
+
+spec fn is_in_time(charge: Charge, payment: Payment, number: Int) -> Bool {
+  bought = payment.date else return true
+  days = time.days_between(bought, charge.date)
+  if payment.source is :trial { return days >= -5 }
+  if number == 1 { return -5 <= days <= 35 }
+  -20 <= days - 30 * (number - 1) <= 35 or (charge.slot is not none and -5 <= days <= 35)
+}
+
+pub spec fn matches_whole(charge: Charge, payment: Payment) -> Bool {
+  not payment.is_rough
+    and payment.exchange is none
+    and charge.slot is none
+    and payment.split is :unknown | :at_once
+    and charge.amount == payment.amount
+    and is_in_time(charge, payment, 1)
+}
+
+pub spec fn matches_installment(charge: Charge, payment: Payment, slot: Slot) -> Bool {
+  regular = payment.amount / slot.count
+  due = if slot.number == 1 { payment.amount - regular * (slot.count - 1) } else { regular }
+  not payment.is_rough
+    and payment.exchange is none
+    and (charge.slot is none or charge.slot == slot)
+    and (payment.split is :unknown or payment.split == :into(slot.count))
+    and charge.amount == due
+    and is_in_time(charge, payment, slot.number)
+}
+
+// Equal installments can't be told apart, so any exact one of the same plan will do.
+pub spec fn is_exact_plan(lead: Lead, payment: Payment, count: Int) -> Bool {
+  lead.payments == [payment]
+    and lead.theory is :installment(slot)
+    and slot.count == count
+    and is_exact(lead)
+}
+
+// Each way in which the payment matches is among the leads.
+pub spec fn is_covered(charge: Charge, payment: Payment, leads: [Lead]) -> Bool {
+  opaque
+
+  covers_whole(charge, payment, leads)
+    and covers_plans_below(max_installments + 1, charge, payment, leads)
+}
+
+pub spec fn covers_whole(charge: Charge, payment: Payment, leads: [Lead]) -> Bool {
+  if matches_whole(charge, payment) {
+    any lead in leads {
+      lead.payments == [payment] and lead.theory is :as_paid and is_exact(lead)
+    }
+  } else {
+    true
+  }
+}
+
+pub spec fn covers_plans_below(end: Int, charge: Charge, payment: Payment, leads: [Lead]) -> Bool {
+  every slot: Slot {
+    if slot.count < end and matches_installment(charge, payment, slot) {
+      any lead in leads { is_exact_plan(lead, payment, slot.count) }
+    }
+  }
+}
+
+pub proof fn stays_covered(charge: Charge, payment: Payment, some_leads: [Lead], more: [Lead]) {
+  about is_covered(charge, payment, some_leads), is_covered(charge, payment, more)
+
+  require is_covered(charge, payment, some_leads)
+  require every lead in some_leads { more.has(lead) }
+
+  claim is_covered(charge, payment, more)
+}
