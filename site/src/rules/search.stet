@@ -26,6 +26,11 @@ pub fn find_leads(charge: Charge, payments: [Payment]) -> List<Lead> {
   // No payment that matches to the centavo is left out, whole or as an installment.
   claim every payment in payments { is_covered(charge, payment, result) }
 
+  // She's never asked about an estimate while an exact match is waiting.
+  claim every later in 0..result.size {
+    every earlier in 0..later { is_exact(result[earlier]) or not is_exact(result[later]) }
+  }
+
   var leads = payments.flat_map(payment => leads_from(charge, payment))
   spec singles = leads
   prove every payment in payments { is_covered(charge, payment, singles) } by {
@@ -51,6 +56,8 @@ pub fn find_leads(charge: Charge, payments: [Payment]) -> List<Lead> {
 }
 
 fn rank(lead: Lead) -> (Bool, Bool, Bool, Int, Int) {
+  claim result.0 == not is_exact(lead)
+
   is_long_shot = match lead.theory {
     :tip(percent) => percent != usual_tip
     :same_name => true

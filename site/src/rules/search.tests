@@ -128,6 +128,109 @@ test "the exact groups are those that trying every subset finds" (
   expect found.all(group => model.has(group))
 }
 
+type Kind = plain | rough | foreign | too_old | paid_at_once | in_three
+type SmallCount = Int where 2 <= it <= 4
+data Order { price: Price, kind: Kind?, is_in_cart: Bool }
+
+// The prices are close together, so that many groups come near the charge.
+fn payment_for(id: Int, order: Order) -> Payment {
+  usual = paid(id, order.price + 20)
+  match order.kind else :plain {
+    :plain => usual
+    :rough => Payment { ..usual, is_rough: true }
+    :foreign => in_dollars(id, usual.amount)
+    :too_old => on("2025-01-01", usual)
+    :paid_at_once => Payment { ..usual, split: :at_once }
+    :in_three => Payment { ..usual, split: :into(3) }
+  }
+}
+
+// The positions in every group of two to six of the seven orders.
+fn every_group() -> List<List<Int>> {
+  List
+    .filled_by(128, mask => List.filled_by(7, at => at).filter(at => (mask >> at) & 1 == 1))
+    .filter(group => 2 <= group.size <= 6)
+}
+
+fn price_of(group: [Int], orders: [Order]) -> Int { group.sum(at => orders[at].price + 20) }
+
+fn cart_price(orders: [Order]) -> Int {
+  max(price_of(List.filled_by(7, at => at).filter(at => orders[at].is_in_cart), orders), 42)
+}
+
+fn groups_found(charge: Charge, orders: [Order], grade: lead.Grade) -> List<List<Int>> {
+  find_leads(charge, List.filled_by(7, at => payment_for(at, orders[at])))
+    .filter(found => found.payments.size > 1 and found.grade() == grade)
+    .map(ids)
+}
+
+// Whether `found` has as many of the model's groups as it may, once each, and skips no smaller one.
+fn is_best_of(found: [List<Int>], model: [List<Int>], limit: Int) -> Bool {
+  smallest = model.map(group => group.size).sorted()[..min(model.size, limit)]
+  found.map(group => group.size).sorted() == smallest
+    and Set.of(found).size == found.size
+    and found.all(group => model.has(group))
+}
+
+test "among orders of every kind, the groups are those that trying every subset finds" (
+  orders: [Order; 7],
+) {
+  charged = cart_price(orders)
+  usable = every_group()
+    .filter(group => group.all(at => orders[at].kind is not some(:foreign | :too_old | :in_three)))
+  slack = List.filled_by(7, at => if orders[at].kind == :rough {
+    (orders[at].price + 20) / 10
+  } else {
+    0
+  })
+
+  exact =
+    usable.filter(group => group.all(at => slack[at] == 0) and price_of(group, orders) == charged)
+  rough = usable.filter(
+    group => group.any(at => slack[at] > 0)
+      and (price_of(group, orders) - charged).abs() <= group.sum(at => slack[at])
+  )
+  expect is_best_of(groups_found(charge_of(charged), orders, :exact), exact, 10)
+  expect is_best_of(groups_found(charge_of(charged), orders, :estimate), rough, 3)
+}
+
+fn installment_of(price: Int, count: Int, is_first: Bool) -> Int {
+  if is_first { price - price / count * (count - 1) } else { price / count }
+}
+
+test "on a marked line, the exact carts are those that trying every subset finds" (
+  orders: [Order; 7],
+  count: SmallCount,
+  is_first: Bool,
+) {
+  charged = installment_of(cart_price(orders), count, is_first)
+  exact = every_group().filter(
+    group => installment_of(price_of(group, orders), count, is_first) == charged
+      and group.all(at => match orders[at].kind else :plain {
+        :plain => true
+        :in_three => count == 3
+        else => false
+      })
+  )
+  charge = marked(charged, if is_first { 1 } else { count }, count)
+  expect is_best_of(groups_found(charge, orders, :exact), exact, 10)
+}
+
+test "six orders are found in a full casebook, but not seven" {
+  // Each has a bit of its own, so only one group can reach any total.
+  orders = List.filled_by(30, at => paid(at, 1 << at))
+  six: List<Int> = [0, 7, 13, 21, 28, 29]
+  total = six.sum(at => 1 << at)
+  expect find_leads(charge_of(total), orders).map(ids).filter(group => group.size > 1) == [six]
+  expect find_leads(charge_of(total + 4), orders).all(lead => lead.payments.size == 1)
+}
+
+test "any tip from 1% to 25% is offered" (extra: u16, percent: TipPercent) {
+  bill = Int(extra) + 1000
+  expect theories(charge_of((bill * (100 + percent) + 50) / 100), [paid(1, bill)])
+    == [:tip(percent)]
+}
+
 test "every installment of any cart is found, and is exact" (first: u16, second: u16, slot: Slot) {
   total = Int(first) + second + 200
   regular = total / slot.count
