@@ -1,5 +1,5 @@
 import test_tabs { BrowserTab, css, open_tab }
-import ./steps { add_purchase, heading, look_into, statuses, tab_with, totals }
+import ./steps { add_purchase, heading, look_into, statuses, stored_text, tab_with, totals }
 
 with test_tabs
 
@@ -211,6 +211,23 @@ test "a damaged save starts afresh" {
   tab.store(:local, "interview", `{"book": 5}`)
   tab.reload()
   expect tab.is_visible("Try an example")
+}
+
+test "erasing everything also erases what was set aside from an odd save" {
+  set_time_limit(120s)
+  for odd_start in [`{"book": 5, "was":`, `{"from_a_later_version": "LOJA", "book":`] {
+    tab = tab_with("12/12/2026 LOJA 10,00")
+    saved = tab.stored(:local, "interview") else ""
+    tab.store(:local, "interview", saved.replace(`{"book":`, odd_start))
+    tab.reload()
+    tab.click("My card is missing")
+    expect tab.stored_keys(:local).size > 1
+
+    tab.click("Erase everything")
+    tab.click("Erase")
+    expect not stored_text(tab).contains("LOJA")
+    tab.close()
+  }
 }
 
 test "clicking at random never breaks the page" {

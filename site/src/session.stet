@@ -107,6 +107,9 @@ pub fn leave_example() {
 fn erase() {
   clear_unsaved()
   @saved.set(Interview())
+
+  // The slot keeps a copy of any save that it couldn't read in full.
+  for key in ["interview.unread", "interview.replaced"] { _ = Storage.set(:local, key, none) }
 }
 
 fn clear_unsaved() {

@@ -36,3 +36,10 @@ pub fn deny_everything(tab: BrowserTab) {
     tab.click(answer)
   }
 }
+
+// All that the page has put in the browser's storage.
+pub fn stored_text(tab: BrowserTab) -> Text {
+  [test_tabs.TabStorageArea.local, :session, :device, :tab, :unsent]
+    .flat_map(area => tab.stored_keys(area).filter_map(key => tab.stored(area, key)))
+    .join("\n")
+}

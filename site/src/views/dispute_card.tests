@@ -1,5 +1,7 @@
 import test_tabs { BrowserTab, css }
-import ../steps { add_purchase, deny_everything, heading, look_into, statuses, tab_with, totals }
+import ../steps {
+  add_purchase, deny_everything, heading, look_into, statuses, stored_text, tab_with, totals,
+}
 
 with test_tabs
 
@@ -29,7 +31,9 @@ test "an unexplained charge ends in a letter that can be signed, copied and read
     "O cartão está comigo. Ninguém mais usa o cartão. A cobrança não corresponde"
   )
   expect copied.ends_with("Ana Lima")
-  expect not (tab.stored(:local, "interview") else "").contains("Ana Lima")
+  for private in ["Ana Lima", "Banco Azul", "4321"] {
+    expect not stored_text(tab).contains(private)
+  }
 
   tab.click("Download")
   expect tab.downloads().map(file => file.name) == ["contestacao-2026-12-12.txt"]
