@@ -67,6 +67,7 @@ pub spec fn covers_plans_below(end: Int, charge: Charge, payment: Payment, leads
   }
 }
 
+// Adding leads, or putting them in another order, loses no match.
 pub proof fn stays_covered(charge: Charge, payment: Payment, some_leads: [Lead], more: [Lead]) {
   about is_covered(charge, payment, some_leads), is_covered(charge, payment, more)
 

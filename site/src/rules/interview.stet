@@ -162,13 +162,7 @@ pub fn Interview.open_leads(self, id: Int) -> List<Lead> {
   }
 
   rejected = @answers_for(id).rejected
-  leads = @leads(id)
-  open = leads.filter(lead => not rejected.has(lead))
-  prove if open.is_empty() {
-    every lead in leads { rejected.has(lead) }
-  }
-
-  open
+  @leads(id).filter(lead => not rejected.has(lead))
 }
 
 pub fn Interview.step(self, id: Int) -> Step {

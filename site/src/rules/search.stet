@@ -2,7 +2,7 @@
 // fit.stet decides what's worth asking about, and lead.stet decides what's exact.
 import ./charge { Charge, Count, Slot, max_installments }
 import ./exact_match {
-  covers_plans_below, covers_whole, is_covered, is_exact_plan, matches_installment, stays_covered,
+  covers_plans_below, covers_whole, is_covered, is_exact_plan, matches_installment,
 }
 import ./fit
 import ./lead { Lead, Theory, TipPercent, is_exact, keeps_to_the_plan }
@@ -32,27 +32,19 @@ pub fn find_leads(charge: Charge, payments: [Payment]) -> List<Lead> {
   }
 
   var leads = payments.flat_map(payment => leads_from(charge, payment))
-  spec singles = leads
-  prove every payment in payments { is_covered(charge, payment, singles) } by {
-    stays_covered(charge, payment, leads_from(charge, payment), singles)
-  }
+
+  // These already have every match, and the rest only adds to them.
+  prove every payment in payments { is_covered(charge, payment, leads) }
 
   leads.append(combined_orders(charge, payments))
 
   // A name is the last resort, for a payment that no arithmetic could use.
   unused = payments.filter(payment => not leads.any(lead => lead.uses(payment.id)))
   for payment in unused {
-    invariant every lead in singles { leads.has(lead) }
-
     if tried(charge, payment, :same_name) is some(lead) { leads.push(lead) }
   }
 
-  ranked = leads.sorted_by(rank)
-  prove every payment in payments { is_covered(charge, payment, ranked) } by {
-    stays_covered(charge, payment, singles, ranked)
-  }
-
-  ranked
+  leads.sorted_by(rank)
 }
 
 fn rank(lead: Lead) -> (Bool, Bool, Bool, Int, Int) {

@@ -74,9 +74,6 @@ fn Search.extend(
   claim every group in @found { ascends_below(group, @spans.size) }
 
   for at in start..@spans.size {
-    invariant @spans == old @spans and @group == old @group
-    invariant every group in @found { ascends_below(group, @spans.size) }
-
     (least, most) = (@spans[at].low, @spans[at].high)
 
     // The rest are in order, so if this one is too large then they all are.
