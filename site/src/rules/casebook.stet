@@ -91,6 +91,13 @@ pub fn Casebook.add_charge(edit self, charge: Charge) {
 }
 
 pub fn Casebook.remove_charge(edit self, id: Int) {
+  claim not @charges.has(id)
+  claim every other: Int {
+    other == id
+      or (@charges.get(other), @findings.get(other))
+        == old (@charges.get(other), @findings.get(other))
+  }
+
   @reopen(id)
   @charges.retain((other, _) => other != id)
 }
@@ -159,6 +166,11 @@ pub fn Casebook.correct(edit self, payment: Payment) -> ignorable Bool {
 }
 
 pub fn Casebook.forget(edit self, payment_id: Int) -> ignorable Bool {
+  claim result == old (@payments.has(payment_id) and @is_free(payment_id))
+  claim every id: Int {
+    @payments.get(id) == if result and id == payment_id { none } else { old @payments.get(id) }
+  }
+
   if not @payments.has(payment_id) or not @is_free(payment_id) { return false }
   @payments.retain((id, _) => id != payment_id)
   true
@@ -175,6 +187,7 @@ pub fn Casebook.settle(edit self, id: Int, finding: Finding) -> ignorable Bool {
   claim result == (is_open and is_fair and finding.has_grounds())
   claim if result { @findings.get(id) == finding } else { identical(self, old self) }
   claim every other_id, other in old @findings { @findings.get(other_id) == other }
+  claim every other_id, _ in @findings { other_id == id or old @findings.has(other_id) }
 
   charge = @charges.get(id) else return false
   if @findings.has(id) or not finding.is_about(charge) or not finding.has_grounds() { return false }

@@ -276,6 +276,10 @@ pub fn Interview.restore_leads(edit self, id: Int) {
 
 // Adds or corrects a payment. Its leads wait until she has finished listing what she remembers.
 pub fn Interview.save_payment(edit self, id: Int, payment: Payment, is_new: Bool) -> Bool {
+  claim if result {
+    any saved_id, saved in @book.payments { saved == Payment { ..payment, id: saved_id } }
+  }
+
   update(edit @answers, id, answers => answers.is_checking_leads = false)
   if is_new { @book.remember(payment) } else { @book.correct(payment) }
 }
@@ -297,6 +301,8 @@ pub fn Interview.add_charges(edit self, charges: [Charge]) -> Int {
 }
 
 pub fn Interview.remove_charge(edit self, id: Int) {
+  claim not @answers.has(id) and differ_only_at(id, old @answers, @answers)
+
   @book.remove_charge(id)
   _ = @answers.swap_remove(id)
 }

@@ -62,6 +62,11 @@ pub fn totals(interview: Interview) -> Totals {
     == interview.book.charges.values().sum(charge => charge.amount)
   claim result.explained >= 0 and result.disputed >= 0 and result.open >= 0
 
+  // "Every charge has an answer" is only said when each has a finding or a letter.
+  claim (result.open == 0) == every id, _ in interview.book.charges {
+    interview.book.findings.has(id) or dispute.dispute_for(interview, id) is not none
+  }
+
   var sums = Totals {}
   for id, charge in interview.book.charges {
     if dispute.dispute_for(interview, id) is some(drafted) {
