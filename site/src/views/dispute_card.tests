@@ -37,6 +37,7 @@ test "an unexplained charge ends in a letter that can be signed, copied and read
 
   tab.click("Download")
   expect tab.downloads().map(file => file.name) == ["contestacao-2026-12-12.txt"]
+  expect tab.downloads()[0].text() == copied
   tab.click("English")
   expect letter_says(tab, "a refund of R$ 347,15")
   tab.click("Back to my statement")
@@ -177,4 +178,33 @@ test "once she names another cardholder, an earlier letter stops saying that the
   }
 
   expect letter_says(tab, "Consultei")
+}
+
+test "a second line's lead is ruled out, restored, contested and reopened, and the first is untouched" {
+  set_time_limit(120s)
+  tab = tab_with("12/12/2026 UM 7,77\n13/12/2026 PAG*PADARIA 80,00")
+  look_into(tab, "PAG*PADARIA")
+  add_purchase(tab, "Padaria", "50")
+  lead = "“Padaria”, at another price"
+  for (answer, next) in [
+    ("Take a look", lead),
+    ("No, that's not it", "What do you remember buying?"),
+    ("That's all I remember", "Does anyone else use this card?"),
+    ("I haven't asked yet", "Have you started any free trials?"),
+    ("I'm not sure", "Nothing you remember explains it."),
+    ("Go back to trials", "Have you started any free trials?"),
+    ("It isn't a trial of mine", "Nothing you remember explains it."),
+    ("Look again", lead),
+    ("It's mine, but I was overcharged", "You were charged more than you agreed to."),
+    ("Reopen this charge", lead),
+    ("It's mine, but I was overcharged", "You were charged more than you agreed to."),
+  ] {
+    tab.click(answer)
+    expect heading(tab) == next
+  }
+
+  expect letter_says(tab, "o estorno de R$ 30,00") and letter_says(tab, "foi de R$ 50,00")
+  tab.click("Back to my statement")
+  expect statuses(tab) == ["Not looked into", "Dispute drafted"]
+  expect totals(tab) == ["R$ 50,00", "R$ 30,00", "R$ 7,77"]
 }
