@@ -3,10 +3,12 @@ import icons { Icon }
 import site
 import widgets/dialog
 import widgets/toasts
+import ./rules/interview { Interview }
 import ./session
 import ./views/inquiry { Inquiry }
+import ./views/lead_card { LeadCard }
 import ./views/missing_card { BlockCard, CardNotice }
-import ./views/questions { CardQuestion }
+import ./views/questions { CardQuestion, CardholdersQuestion, TrialsQuestion }
 import ./views/start { Start }
 import ./views/statement_list { StatementList }
 
@@ -17,10 +19,16 @@ claim never uses Storage.set except [
   session.leave_example, session.erase,
 ]
 
-claim never uses session.confirm_card_at_hand except [CardQuestion]
-claim never uses session.answer_advice except [BlockCard]
-claim never uses session.leave_example except [ExampleNotice]
+claim never uses Interview.confirm_card_at_hand except [CardQuestion]
+claim never uses Interview.answer_advice except [BlockCard]
+claim never uses Interview.leave_example except [ExampleNotice]
+claim never uses Interview.new except [session.saved, session.erase]
 claim before session.erase() { dialog.confirm returned true }
+
+// An answer is only given from the screen that asks for it.
+claim never uses Interview.answer_cardholders except [CardholdersQuestion]
+claim never uses Interview.answer_trials except [TrialsQuestion]
+claim never uses Interview.reject except [LeadCard]
 
 const config = site.Config { base: "./" }
 
