@@ -50,26 +50,21 @@ test "an unknown plan's other installments are disputed too, but not a duplicate
     .contains("demais parcelas")
 }
 
-// What follows `label` on its line, up to the next word.
-fn figure_after(letter: Str, label: Str) -> Int? {
-  (_, rest) = letter.cut_text("\n{label} R$ ")
-  figure = try (try rest).words().list().first()
-  money.read_amount(figure.strip_suffix(",") else figure)
-}
-
 test "every letter prints the charge, and asks back just the disputed amount" (
   dispute: Dispute,
   language: Language,
 ) {
   letter = write(dispute, Signer {}, language)
   kept = if dispute.ground is :overcharged(agreed) { agreed } else { 0 }
-  expect figure_after(letter, language.pick("Valor cobrado:", "Amount charged:"))
-    == dispute.charge.amount
-  for label in [
-    language.pick("Valor contestado:", "Amount disputed:"),
-    language.pick("- o estorno de", "- a refund of"),
+  (charged, asked) = (reais(dispute.charge.amount), reais(dispute.charge.amount - kept))
+  for lines in [
+    language.pick(
+      "\nValor cobrado: {charged}\nValor contestado: {asked}\n",
+      "\nAmount charged: {charged}\nAmount disputed: {asked}\n",
+    ),
+    language.pick("\n- o estorno de {asked} e ", "\n- a refund of {asked}, and "),
   ] {
-    expect figure_after(letter, label) == dispute.charge.amount - kept
+    expect letter.contains(lines)
   }
 }
 
