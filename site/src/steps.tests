@@ -1,10 +1,20 @@
 // What a person does on the page, for the page tests to share.
+import json
 import test_tabs { BrowserTab, css, open_tab }
+import ./rules/interview { Interview }
 
 pub fn tab_with(lines: Str) -> BrowserTab {
   tab = open_tab("/")
   tab.type("Lines from your statement", lines)
   tab.click("Read these lines")
+  tab
+}
+
+// A tab that opens on a saved interview.
+pub fn tab_holding(interview: Interview) -> BrowserTab {
+  tab = open_tab("/")
+  tab.store(:local, "interview", json.encode(interview))
+  tab.reload()
   tab
 }
 

@@ -1,5 +1,7 @@
-import test_tabs { css }
-import ../steps { look_into, tab_with }
+import test_tabs { BrowserTab, css }
+import ../rules/helpers { charge_of }
+import ../rules/interview { Interview }
+import ../steps { look_into, tab_holding, tab_with }
 
 with test_tabs
 
@@ -19,4 +21,53 @@ test "finding another cardholder's card doesn't say that hers has turned up" {
   expect tab.count(css(".notice.urgent")) == 1
   expect tab.has_text(css(".letter pre"), "o bloqueio imediato")
   expect not tab.has_text(css(".letter pre"), "O cartão está comigo")
+}
+
+type Whose = hers | theirs
+type Answer = blocked | not_yet | found
+
+table button_for(answer: Answer) -> Str {
+  :blocked => "I've blocked it"
+  :not_yet => "I can't block it yet"
+  :found   => "It isn't missing after all"
+}
+
+// She has her card, and has reached the question about other cardholders.
+fn at_cardholders() -> BrowserTab {
+  var interview = Interview()
+  interview.confirm_card_at_hand()
+  _ = interview.add_charges([charge_of(1000)])
+  interview.open_charge = 1
+  interview.finish_topic(1, :purchases)
+  tab_holding(interview)
+}
+
+test "the warnings and the letter follow the last word about each card" (
+  reports: [(Whose, Answer); 3],
+) {
+  set_time_limit(120s)
+  tab = at_cardholders()
+  var last = Map<Whose, Answer>()
+  for (whose, answer) in reports {
+    tab.click(if whose == :hers { "My card is missing" } else { "Their card is missing" })
+    tab.click(button_for(answer))
+    last[whose] = answer
+    expect tab.count(css(".notice.urgent")) == last.count((_, said) => said == :not_yet)
+  }
+
+  is_theirs_lost = last.get(:theirs) is some(:blocked | :not_yet)
+  expect tab.is_visible("Nobody else uses it") == not is_theirs_lost
+  tab.click("I haven't asked yet")
+  tab.click("I'm not sure")
+
+  is_any_lost = last.any((_, said) => said != :found)
+  is_any_unblocked = last.any((_, said) => said == :not_yet)
+  for (words, is_true) in [
+    ("O cartão está comigo", not is_any_lost),
+    ("Um cartão desta conta foi perdido", is_any_lost),
+    ("Já fiz o bloqueio", is_any_lost and not is_any_unblocked),
+    ("o bloqueio imediato", is_any_unblocked),
+  ] {
+    expect tab.has_text(css(".letter pre"), words) == is_true
+  }
 }
