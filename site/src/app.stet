@@ -12,7 +12,7 @@ import ./views/questions { CardQuestion, CardholdersQuestion, TrialsQuestion }
 import ./views/start { Start }
 import ./views/statement_list { StatementList }
 
-// Whichever handler runs, the card's state changes only by her own word about it, or when she
+// Whichever handler runs, a card's state changes only by her own word about it, or when she
 // leaves the example or agrees to erase everything. `session.change` is proved to leave it alone.
 claim never uses Storage.set except [
   session.change, session.report_card_missing, session.confirm_card_at_hand, session.answer_advice,
@@ -38,17 +38,17 @@ view Page() {
   <div class="page">
     <header class="masthead">
       <span class="wordmark"><Icon name={icons.receipt_text}/>"What is this charge?"</span>
-      if @screen is not :block_card {
-        <button class="missing" on.click={session.report_card_missing()}>
+      if @screen != :block_card(:own) {
+        <button class="missing" on.click={session.report_card_missing(:own)}>
           <Icon name={icons.shield_alert}/>"My card is missing"
         </button>
       }
     </header>
     <main>
       <CardNotice/>
-      if session.interview.is_example and @screen is not :block_card { <ExampleNotice/> }
+      if session.interview.is_example and @screen is not :block_card(_) { <ExampleNotice/> }
       match @screen {
-        :block_card => <BlockCard/>
+        :block_card(holder) => <BlockCard key={holder.name} holder={holder}/>
         :paste => <Start/>
         :statement => <StatementList/>
         :inquiry(id, charge) => <Inquiry key={id} id={id} charge={charge}/>

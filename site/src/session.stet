@@ -8,7 +8,7 @@ import widgets/toasts
 import ./rules/casebook { Finding }
 import ./rules/charge { Charge }
 import ./rules/example
-import ./rules/interview { Card, Cardholders, Interview, Reply, Topic, Trials }
+import ./rules/interview { Card, Cardholders, Holder, Interview, Reply, Topic, Trials }
 import ./rules/lead { Lead }
 import ./rules/letter { Signer }
 import ./rules/payment { Payment }
@@ -28,18 +28,18 @@ pub fn set_pasted(text: Str) { @pasted = text }
 
 pub fn set_signer(new_signer: Signer) { @signer = new_signer }
 
-// Every change that isn't about the card goes through here, so each has to be proved to leave the
-// card alone. The claims in app.stet rule out other ways to save.
+// Every change that isn't about a card goes through here, so each has to be proved to leave the
+// cards alone. The claims in app.stet rule out other ways to save.
 fn change<R: Owned>(make_change: pure fn(edit Interview) -> R) -> R {
   @saved.change(it => {
-    card = copy it.card
+    cards = it.cards()
     outcome = make_change(edit it)
-    card_is_unchanged(card, it.card)
+    cards_are_unchanged(cards, it.cards())
     outcome
   })
 }
 
-fn card_is_unchanged(was: Card, now: Card) {
+fn cards_are_unchanged(was: (Card, Card), now: (Card, Card)) {
   proved require now == was
 }
 
@@ -52,9 +52,12 @@ pub fn add_charges(charges: [Charge]) -> Int {
 pub fn open_charge(id: Int?) { change(it => it.open_charge = id) }
 pub fn remove_charge(id: Int) { change(it => it.remove_charge(id)) }
 
-pub fn report_card_missing() { @saved.change(it => it.report_card_missing()) }
+pub fn report_card_missing(holder: Holder) { @saved.change(it => it.report_card_missing(holder)) }
 pub fn confirm_card_at_hand() { @saved.change(it => it.confirm_card_at_hand()) }
-pub fn answer_advice(reply: Reply) { @saved.change(it => it.answer_advice(reply)) }
+
+pub fn answer_advice(holder: Holder, reply: Reply) {
+  @saved.change(it => it.answer_advice(holder, reply))
+}
 
 pub fn finish_topic(id: Int, topic: Topic) { change(it => it.finish_topic(id, topic)) }
 pub fn revisit(id: Int, topic: Topic) { change(it => it.revisit(id, topic)) }

@@ -87,15 +87,19 @@ pub fn accounted_twin(book: Casebook, id: Int) -> Charge? {
   none
 }
 
-// Whether she has said this of her card, or in her answers about this very charge, and hasn't
+// Whether she has said this of the cards, or in her answers about this very charge, and hasn't
 // contradicted it since.
 spec fn has_said(interview: Interview, id: Int, fact: Fact) -> Bool {
   answers = interview.answers.get(id)
+  (hers, theirs) = (interview.card, interview.other_card)
+  is_theirs_lost = theirs is :missing | :blocked | :not_yet_blocked
+  is_any_unblocked = hers is :missing | :not_yet_blocked or theirs is :missing | :not_yet_blocked
   match fact {
-    :card_at_hand => interview.card == :at_hand
-    :card_missing => interview.card is :missing | :blocked | :not_yet_blocked
-    :card_blocked => interview.card == :blocked
+    :card_at_hand => hers == :at_hand and not is_theirs_lost
+    :card_missing => hers is :missing | :blocked | :not_yet_blocked or is_theirs_lost
+    :card_blocked => (hers == :blocked or theirs == :blocked) and not is_any_unblocked
     :sole_cardholder => answers?.cardholders == :nobody_else
+      and not is_theirs_lost
       and every _, payment in interview.book.payments { payment.source is not :cardholder(_) }
     :cardholders_deny => answers?.cardholders == :not_theirs
     :no_trial => answers?.trials == :ruled_out
@@ -159,7 +163,8 @@ pub fn dispute_for(interview: Interview, id: Int) -> Dispute? {
   }
 
   claim if result is some(drafted) {
-    drafted.asks_for_block == (interview.card == :not_yet_blocked)
+    drafted.asks_for_block
+      == (interview.card == :not_yet_blocked or interview.other_card == :not_yet_blocked)
   }
 
   // Its ground is the lead that she contested, or else that the line has a twin or is unknown.
@@ -184,12 +189,14 @@ pub fn dispute_for(interview: Interview, id: Int) -> Dispute? {
     else => return none
   }
 
+  card = interview.worst_card()
+
   // Who had the card only matters if she doesn't know the purchase.
   facts = if ground is :unrecognized {
-    facts_from(interview.card, interview.cardholders_for(id), interview.answers_for(id).trials)
+    facts_from(card, interview.cardholders_for(id), interview.answers_for(id).trials)
   } else {
     []
   }
 
-  Dispute { charge, ground, facts, asks_for_block: interview.card == :not_yet_blocked }
+  Dispute { charge, ground, facts, asks_for_block: card == :not_yet_blocked }
 }

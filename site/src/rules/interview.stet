@@ -15,7 +15,12 @@ pub type Card =
   | blocked
   | not_yet_blocked
 
-// What she may answer to the advice to block her card.
+pub fn Card.is_lost(self) -> Bool { self is :missing | :blocked | :not_yet_blocked }
+
+// Whose card it is. Additional cards are on the same statement, and are kept track of as one.
+pub type Holder = own | other
+
+// What she may answer to the advice to block a card.
 pub type Reply = has_blocked | cannot_block_yet | has_found
 
 pub table Topic | label: Str    | next: Topic? {
@@ -40,17 +45,18 @@ pub data Answers {
 pub type Interview {
   pub book: Casebook = Casebook(),
   pub readonly card: Card = :unasked,
+  pub readonly other_card: Card = :unasked,
   pub open_charge: Int? = none,
   pub readonly answers: Map<Int, Answers> = Map(),
   pub is_example: Bool = false,
 }
-  // The card's state is what she last said of it. Each exception says how it changes that.
+  // Each card's state is what she last said of it. Each exception says how it changes that.
   claim every method except [
     confirm_card_at_hand,
     report_card_missing,
     answer_advice,
     leave_example,
-  ] { @card == old @card }
+  ] { @card == old @card and @other_card == old @other_card }
   // Nothing answers a question for her, or rules out a lead.
   claim every method except [answer_cardholders] {
     every id, now in @answers {
@@ -74,7 +80,7 @@ pub type Interview {
 pub Interview is Json
 
 pub fn Interview.new() -> Interview {
-  claim result.card == :unasked and result.answers.is_empty()
+  claim result.cards() == (:unasked, :unasked) and result.answers.is_empty()
 
   Interview {}
 }
@@ -82,13 +88,15 @@ pub fn Interview.new() -> Interview {
 // Where the interview about one charge stands.
 pub type Step = ask_card | ask(Topic) | confirm(Lead) | settled(Finding) | unexplained
 
-pub type Screen = block_card | paste | statement | inquiry(id: Int, charge: Charge)
+pub type Screen = block_card(Holder) | paste | statement | inquiry(id: Int, charge: Charge)
 
 pub fn Interview.screen(self) -> Screen {
   // Nothing comes between a missing card and the advice to block it.
-  claim (result is :block_card) == (@card == :missing)
+  claim (result is :block_card(_)) == (@card == :missing or @other_card == :missing)
+  claim if result is :block_card(holder) { @card_of(holder) == :missing }
 
-  if @card == :missing { return :block_card }
+  if @card == :missing { return :block_card(:own) }
+  if @other_card == :missing { return :block_card(:other) }
   if @open_charge is some(id) and @book.charges.get(id) is some(charge) {
     return :inquiry(id, charge)
   }
@@ -96,49 +104,91 @@ pub fn Interview.screen(self) -> Screen {
   if @book.charges.is_empty() { :paste } else { :statement }
 }
 
-pub fn Interview.report_card_missing(edit self) {
-  claim @screen() is :block_card
+pub fn Interview.cards(self) -> (Card, Card) { (@card, @other_card) }
 
-  @card = :missing
+pub fn Interview.card_of(self, holder: Holder) -> Card {
+  if holder == :own { @card } else { @other_card }
+}
+
+// What a letter says of the account: whichever card is most at risk, or else her own.
+pub fn Interview.worst_card(self) -> Card {
+  for state in [Card.not_yet_blocked, :missing, :blocked] {
+    if @card == state or @other_card == state { return state }
+  }
+
+  @card
+}
+
+spec fn keeps_the_other_card(holder: Holder, was: Interview, now: Interview) -> Bool {
+  if holder == :own { now.other_card == was.other_card } else { now.card == was.card }
+}
+
+pub fn Interview.report_card_missing(edit self, holder: Holder) {
+  claim @screen() is :block_card(_) and @card_of(holder) == :missing
+  claim keeps_the_other_card(holder, old self, self)
+
+  if holder == :own { @card = :missing } else { @other_card = :missing }
 }
 
 // Answers the first question. A tab that's still showing it can't undo a report from another tab.
 pub fn Interview.confirm_card_at_hand(edit self) {
   claim @card == if old @card == :unasked { :at_hand } else { old @card }
+  claim @other_card == old @other_card
 
   if @card == :unasked { @card = :at_hand }
 }
 
-pub fn Interview.answer_advice(edit self, reply: Reply) {
-  claim (@card == :blocked) == (reply == :has_blocked)
-  claim (@card == :not_yet_blocked) == (reply == :cannot_block_yet)
-  claim (@card == :at_hand) == (reply == :has_found)
+pub fn Interview.answer_advice(edit self, holder: Holder, reply: Reply) {
+  claim (@card_of(holder) == :blocked) == (reply == :has_blocked)
+  claim (@card_of(holder) == :not_yet_blocked) == (reply == :cannot_block_yet)
+  claim (@card_of(holder) == :at_hand) == (reply == :has_found)
 
-  @card = match reply {
+  // Blocking or finding one card never ends the warning about the other.
+  claim keeps_the_other_card(holder, old self, self)
+
+  state: Card = match reply {
     :has_blocked => :blocked
     :cannot_block_yet => :not_yet_blocked
     :has_found => :at_hand
   }
+
+  if holder == :own { @card = state } else { @other_card = state }
 }
 
-// Puts a made-up casebook in place of hers. What she has said of her card carries on into it.
+// Puts a made-up casebook in place of hers. What she has said of the cards carries on into it.
 pub fn Interview.start_example(edit self, book: Casebook) {
-  self = Interview { book, card: @card, is_example: true }
+  self = Interview { book, card: @card, other_card: @other_card, is_example: true }
 }
 
-// What she said of the card may have been play, so it's asked again, unless the card is at risk.
+// What she said of a card may have been play, so it's dropped, unless that card is at risk.
 pub fn Interview.leave_example(edit self) {
-  claim @card == if old @card is :missing | :not_yet_blocked { old @card } else { :unasked }
+  claim every holder: Holder {
+    @card_of(holder)
+      == if old @card_of(holder) is :missing | :not_yet_blocked {
+        old @card_of(holder)
+      } else {
+        :unasked
+      }
+  }
 
-  self = Interview { card: if @card is :missing | :not_yet_blocked { @card } else { :unasked } }
+  self = Interview { card: kept_if_at_risk(@card), other_card: kept_if_at_risk(@other_card) }
+}
+
+fn kept_if_at_risk(card: Card) -> Card {
+  if card is :missing | :not_yet_blocked { card } else { :unasked }
 }
 
 pub fn Interview.answers_for(self, id: Int) -> Answers { @answers.get(id) else Answers {} }
 
-// "Nobody else" doesn't stand while she lists someone else's purchase, even for another charge.
+pub fn Interview.has_other_cardholder(self) -> Bool {
+  @book.names_a_cardholder() or @other_card.is_lost()
+}
+
+// "Nobody else" doesn't stand while she lists someone else's purchase, even for another charge, or
+// says that their card is lost.
 pub fn Interview.cardholders_for(self, id: Int) -> Cardholders {
   answer = @answers_for(id).cardholders
-  if answer == :nobody_else and @book.names_a_cardholder() { :not_asked } else { answer }
+  if answer == :nobody_else and @has_other_cardholder() { :not_asked } else { answer }
 }
 
 // The leads from the payments that aren't accounted for, including any that she has ruled out.

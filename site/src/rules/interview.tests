@@ -21,8 +21,8 @@ test "the card is asked about first, and then each topic in turn" {
 
 test "a late yes to the first question doesn't undo a report" (reply: Reply?) {
   var interview = Interview()
-  interview.report_card_missing()
-  if reply is some(given) { interview.answer_advice(given) }
+  interview.report_card_missing(:own)
+  if reply is some(given) { interview.answer_advice(:own, given) }
   card = copy interview.card
   interview.confirm_card_at_hand()
   expect interview.card == card

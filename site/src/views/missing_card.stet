@@ -1,11 +1,15 @@
 // The advice for a missing card, which comes before everything else.
 import icons { Icon }
+import ../rules/interview { Holder }
 import ../session
 import ./parts { Heading }
 
-pub view BlockCard() {
+pub view BlockCard(holder: Holder) {
   <section class="sheet block-card">
-    <p class="eyebrow"><Icon name={icons.shield_alert}/>"The charge can wait"</p>
+    <p class="eyebrow">
+      <Icon name={icons.shield_alert}/>
+      if holder == :own { "The charge can wait" } else { "Another cardholder's card" }
+    </p>
     <Heading>"Block the card now."</Heading>
     <p class="lede">
       "Until it's blocked, whoever has it can go on spending, and small contactless payments need no PIN."
@@ -29,11 +33,13 @@ pub view BlockCard() {
       </li>
     </ol>
     <div class="row">
-      <button class="primary" on.click={session.answer_advice(:has_blocked)}>
+      <button class="primary" on.click={session.answer_advice(holder, :has_blocked)}>
         "I've blocked it"
       </button>
-      <button on.click={session.answer_advice(:cannot_block_yet)}>"I can't block it yet"</button>
-      <button class="ghost" on.click={session.answer_advice(:has_found)}>
+      <button on.click={session.answer_advice(holder, :cannot_block_yet)}>
+        "I can't block it yet"
+      </button>
+      <button class="ghost" on.click={session.answer_advice(holder, :has_found)}>
         "It isn't missing after all"
       </button>
     </div>
@@ -42,16 +48,25 @@ pub view BlockCard() {
 
 // Stays above the interview for as long as a card is missing.
 pub view CardNotice() {
-  match session.interview.card {
-    :not_yet_blocked => <p class="notice urgent" role="alert">
-      <span>
-        <strong>"Your missing card still isn't blocked."</strong> " Do that as soon as you can."
-      </span>
-      <button class="link" on.click={session.report_card_missing()}>"How to block it"</button>
-    </p>
-    :blocked => <p class="notice">
+  for holder in Holder.all {
+    if session.interview.card_of(holder) == :not_yet_blocked { <Unblocked holder={holder}/> }
+  }
+  if session.interview.worst_card() == :blocked {
+    <p class="notice">
       "You've blocked the missing card. Now check each charge since you last had it."
     </p>
-    else => {}
   }
+}
+
+view Unblocked(holder: Holder) {
+  live whose = if holder == :own { "Your" } else { "The other cardholder's" }
+
+  <p class="notice urgent" role="alert">
+    <span>
+      <strong>"{@whose} missing card still isn't blocked."</strong> " Do that as soon as you can."
+    </span>
+    <button class="link" on.click={session.report_card_missing(holder)}>
+      if holder == :own { "How to block it" } else { "How to block theirs" }
+    </button>
+  </p>
 }

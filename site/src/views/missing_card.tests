@@ -42,13 +42,16 @@ fn at_cardholders() -> BrowserTab {
   tab_holding(interview)
 }
 
-test "the warnings and the letter follow the last word about each card" (
-  reports: [(Whose, Answer); 3],
-) {
+test "the warnings and the letter follow the last word about each card" {
   set_time_limit(120s)
+  (hers, theirs) = (Answer.all[each(0..3)], Answer.all[each(0..3)])
   tab = at_cardholders()
   var last = Map<Whose, Answer>()
-  for (whose, answer) in reports {
+  for (whose, answer) in [
+    (Whose.theirs, Answer.not_yet),
+    (Whose.hers, hers),
+    (Whose.theirs, theirs),
+  ] {
     tab.click(if whose == :hers { "My card is missing" } else { "Their card is missing" })
     tab.click(button_for(answer))
     last[whose] = answer
@@ -70,4 +73,22 @@ test "the warnings and the letter follow the last word about each card" (
   ] {
     expect tab.has_text(css(".letter pre"), words) == is_true
   }
+}
+
+test "each warning says whose card it is, and leads back to the advice for that card" {
+  set_time_limit(120s)
+  tab = at_cardholders()
+  for step in [
+    "Their card is missing",
+    "I can't block it yet",
+    "My card is missing",
+    "I can't block it yet",
+    "How to block theirs",
+  ] {
+    tab.click(step)
+  }
+
+  expect tab.is_visible("Another cardholder's card")
+  tab.click("I've blocked it")
+  expect tab.texts(css(".notice strong")) == ["Your missing card still isn't blocked."]
 }

@@ -14,7 +14,7 @@ pub view CardQuestion() {
     <p class="lede">"Take a moment to look, even if you usually pay with your phone."</p>
     <div class="row">
       <button class="primary" on.click={session.confirm_card_at_hand()}>"Yes, I have it"</button>
-      <button on.click={session.report_card_missing()}>"No, I can't find it"</button>
+      <button on.click={session.report_card_missing(:own)}>"No, I can't find it"</button>
     </div>
   </section>
 }
@@ -62,7 +62,7 @@ pub view PurchasesQuestion(id: Int) {
 
 pub view CardholdersQuestion(id: Int) {
   // Once she has named someone, her letter mustn't say that nobody else uses the card.
-  live has_named_someone = session.interview.book.names_a_cardholder()
+  live has_named_someone = session.interview.has_other_cardholder()
 
   <section class="sheet">
     <Heading>"Does anyone else use this card?"</Heading>
@@ -85,7 +85,7 @@ pub view CardholdersQuestion(id: Int) {
     </div>
     <p class="muted">
       "Has one of them lost a card? "
-      <button class="link" on.click={session.report_card_missing()}>"Their card is missing"</button>
+      <button class="link" on.click={session.report_card_missing(:other)}>"Their card is missing"</button>
     </p>
   </section>
 }
