@@ -1,4 +1,6 @@
+import json
 import test_tabs { BrowserTab, css, open_tab }
+import ./rules/helpers { charge_of }
 import ./steps { add_purchase, heading, look_into, statuses, stored_text, tab_with, totals }
 
 with test_tabs
@@ -143,6 +145,27 @@ test "leaving the example doesn't drop the warning about a missing card" {
   }
 
   expect tab.is_visible("Try an example") and tab.count(css(".notice.urgent")) == 1
+}
+
+test "the lines that she has typed are still there after a look at the example" {
+  tab = open_tab("/")
+  tab.type("Lines from your statement", "12/12/2026 LOJA 10,00")
+  tab.click("Try an example")
+  tab.click("Use my own statement")
+  expect tab.value("Lines from your statement") == "12/12/2026 LOJA 10,00"
+}
+
+test "a tab that's behind can't wipe her statement by entering or leaving the example" {
+  set_time_limit(120s)
+  var hers = Interview()
+  _ = hers.add_charges([charge_of(1000)])
+
+  tab = open_tab("/")
+  is_leaving = each(false, true)
+  if is_leaving { tab.click("Try an example") }
+  tab.store(:local, "interview", json.encode(hers), is_heard: false)
+  tab.click(if is_leaving { "Use my own statement" } else { "Try an example" })
+  expect tab.texts(css(".charge-name")) == ["LOJA"]
 }
 
 test "the warning stays through a whole interview, and the letter never says that she has the card" {
