@@ -155,13 +155,25 @@ pub fn Interview.answer_advice(edit self, holder: Holder, reply: Reply) {
   if holder == :own { @card = state } else { @other_card = state }
 }
 
+// Whether it has a line or a payment that she entered for her own statement.
+pub fn Interview.holds_her_work(self) -> Bool {
+  not @is_example and not (@book.charges.is_empty() and @book.payments.is_empty())
+}
+
 // Puts a made-up casebook in place of hers. What she has said of the cards carries on into it.
 pub fn Interview.start_example(edit self, book: Casebook) {
+  claim if old @holds_her_work() {
+    identical(self, old self)
+  } else {
+    @is_example and @book == book
+  }
+
   self = Interview { book, card: @card, other_card: @other_card, is_example: true }
 }
 
 // What she said of a card may have been play, so it's dropped, unless that card is at risk.
 pub fn Interview.leave_example(edit self) {
+  claim if old @holds_her_work() { identical(self, old self) }
   claim every holder: Holder {
     @card_of(holder)
       == if old @card_of(holder) is :missing | :not_yet_blocked {

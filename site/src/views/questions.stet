@@ -85,7 +85,9 @@ pub view CardholdersQuestion(id: Int) {
     </div>
     <p class="muted">
       "Has one of them lost a card? "
-      <button class="link" on.click={session.report_card_missing(:other)}>"Their card is missing"</button>
+      <button class="link" on.click={session.report_card_missing(:other)}>
+        "Their card is missing"
+      </button>
     </p>
   </section>
 }
