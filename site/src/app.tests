@@ -47,6 +47,9 @@ test "the statement lasts until it's erased" {
   tab.reload()
   expect heading(tab) == "Which charge looks wrong?"
 
+  tab.click("Add lines")
+  tab.type("Lines from your statement", "13/12/2026 BAR 5,00")
+  tab.click("Cancel")
   tab.click("Erase everything")
   tab.click("Erase")
   expect tab.value("Lines from your statement") == ""

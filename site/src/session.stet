@@ -103,23 +103,23 @@ pub fn start_example() {
 }
 
 pub fn leave_example() {
-  clear_unsaved()
+  drop_signer_and_undo()
   @saved.change(it => it.leave_example())
 }
 
 fn erase() {
-  clear_unsaved()
+  drop_signer_and_undo()
+  @pasted = ""
   @saved.set(Interview())
 
   // The slot keeps a copy of any save that it couldn't read in full.
   for key in ["interview.unread", "interview.replaced"] { _ = Storage.set(:local, key, none) }
 }
 
-fn clear_unsaved() {
+fn drop_signer_and_undo() {
   // An Undo that's still showing mustn't bring anything back.
   forget.stop()
   @signer = Signer {}
-  @pasted = ""
 }
 
 pub action ask_to_erase() {

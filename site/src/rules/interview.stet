@@ -160,7 +160,8 @@ pub fn Interview.holds_her_work(self) -> Bool {
   not @is_example and not (@book.charges.is_empty() and @book.payments.is_empty())
 }
 
-// Puts a made-up casebook in place of hers. What she has said of the cards carries on into it.
+// Opens a made-up casebook, unless that would replace her own. What she has said of the cards
+// carries on into it.
 pub fn Interview.start_example(edit self, book: Casebook) {
   claim if old @holds_her_work() {
     identical(self, old self)
@@ -168,13 +169,14 @@ pub fn Interview.start_example(edit self, book: Casebook) {
     @is_example and @book == book
   }
 
+  if @holds_her_work() { return }
   self = Interview { book, card: @card, other_card: @other_card, is_example: true }
 }
 
 // What she said of a card may have been play, so it's dropped, unless that card is at risk.
 pub fn Interview.leave_example(edit self) {
-  claim if old @holds_her_work() { identical(self, old self) }
-  claim every holder: Holder {
+  claim if old @is_example { not @is_example } else { identical(self, old self) }
+  claim not old @is_example or every holder: Holder {
     @card_of(holder)
       == if old @card_of(holder) is :missing | :not_yet_blocked {
         old @card_of(holder)
@@ -183,6 +185,7 @@ pub fn Interview.leave_example(edit self) {
       }
   }
 
+  if not @is_example { return }
   self = Interview { card: kept_if_at_risk(@card), other_card: kept_if_at_risk(@other_card) }
 }
 

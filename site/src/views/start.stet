@@ -11,7 +11,7 @@ pub view Start() {
       </p>
       <PasteForm on.add={}>
         // The example replaces everything, so it's only offered when there's nothing to lose.
-        if session.interview.book.payments.is_empty() {
+        if not session.interview.holds_her_work() {
           <button type="button" on.click={session.start_example()}>"Try an example"</button>
         }
       </PasteForm>
