@@ -64,6 +64,12 @@ test "payments and refunds aren't charges" {
   }
 }
 
+test "a refund isn't read as a second charge from the same shop" {
+  reading = read("12/12 LOJA R$ 50,00\n13/12 LOJA − R$ 50,00\n13/12 LOJA R$ - 50,00", today())
+  expect reading.charges.size == 1
+  expect reading.skipped.map(skipped => skipped.problem) == [:credit, :credit]
+}
+
 test "a line that can't be read says why" {
   expect problem_with("Data Descrição Valor") == :no_date
   expect problem_with("31/02 LOJA 5,00") == :no_date
