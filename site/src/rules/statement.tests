@@ -70,6 +70,22 @@ test "a refund isn't read as a second charge from the same shop" {
   expect reading.skipped.map(skipped => skipped.problem) == [:credit, :credit]
 }
 
+test "no amount with a minus is a charge, however that's typed or spaced" (amount: Cents) {
+  figure = money.digits(amount)
+  for minus in ["-", "–", "−"] {
+    for signed in ["{minus}{figure}", "{figure}{minus}", "{minus}R$ {figure}"] {
+      expect problem_with("12/12 LOJA {signed}") == :credit
+    }
+  }
+
+  // A dash that stands alone may only part the name from the amount, but these can't.
+  for gap in ["", " ", "\u{a0}", " \t"] {
+    for front in ["R$ -", "R$-", "R$ –", "R$ −", "−", "−{gap}R$"] {
+      expect problem_with("12/12 LOJA {front}{gap}{figure}") == :credit
+    }
+  }
+}
+
 test "a line that can't be read says why" {
   expect problem_with("Data Descrição Valor") == :no_date
   expect problem_with("31/02 LOJA 5,00") == :no_date
