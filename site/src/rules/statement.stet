@@ -56,12 +56,15 @@ fn read_charge(words: [Text], today: Date) -> Charge {
 }
 
 fn words_of(line: Str) -> List<Text> {
-  var spaced = without_csv_commas(line.trim()).replace("−", "-")
+  var spaced = without_csv_commas(line.trim()).replace("–", "-")
   for separator in ["\u{a0}", "\u{feff}", ";", "|", "\""] {
     spaced = spaced.replace(separator, " ")
   }
 
-  spaced.replace("$", "$ ").words().list().map(word => Text(word))
+  // A true minus, or a dash that follows the R$, belongs to the figure however far away it is.
+  single_spaced = spaced.replace("$", "$ ").words().list().join(" ")
+  signed = single_spaced.replace("$ - ", "$ -").replace("− ", "-").replace("−", "-")
+  signed.words().list().map(word => Text(word))
 }
 
 // In a row of a CSV file, the first comma follows the date, and the last one that's outside quotes
