@@ -25,6 +25,18 @@ test "pasted lines are summed as they're typed, and those left out say why" {
   expect totals(tab) == ["R$ 0,00", "R$ 0,00", "R$ 1.020,05"]
 }
 
+test "a line that could be read in two ways says how it was read" {
+  tab = open_tab("/")
+  tab.type(
+    "Lines from your statement",
+    "12/12 LOJA - 50,00\n13/12 PADDLE 118,40 19,99\n14/12 BAR 5,00",
+  )
+  expect tab.texts(css(".doubted li")) == [
+    "Read 12/12 LOJA - 50,00 as a charge of R$ 50,00. If that dash is a minus, it's a refund, so take the line out.",
+    "Read 13/12 PADDLE 118,40 19,99 as a charge of R$ 19,99. It has more than one amount, so check that it ends with the charge in reais.",
+  ]
+}
+
 test "text with no charge in it stays where it was typed" {
   tab = tab_with("what is this")
   expect tab.is_visible("Paste at least one charge, with its date, name and amount.")

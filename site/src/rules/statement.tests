@@ -101,6 +101,12 @@ test "a line that can't be read says why" {
   }
 }
 
+test "a shop isn't taken for a month, or a foreign price for reais" {
+  expect problem_with("10 OUTBACK STEAKHOUSE 150,00") == :no_date
+  expect problem_with("12/12 HOTEL SANTIAGO CLP 15.000") == :no_amount
+  expect problem_with("12/12 SHOP usd 19,99") == :no_amount
+}
+
 test "every line that isn't blank is either a charge or skipped" {
   reading = read("Fatura\r\n\r\n12/12 A 1,00\n   \n13/12 B 2,00\n", today())
   expect reading.charges.map(charge => charge.amount) == [100, 200]
