@@ -12,8 +12,21 @@ pub table Problem | text: Str {
   credit          | "is a payment or a refund, and not a charge"
 }
 
+// Banks differ, so some lines have a second reading that only she can rule out.
+pub table Doubt | text: Str {
+  lone_dash     | "If that dash is a minus, it's a refund, so take the line out."
+  other_amount  | "It has more than one amount, so check that it ends with the charge in reais."
+}
+
 pub data Skipped { line: Text, problem: Problem }
-pub data Reading { charges: List<Charge> = [], skipped: List<Skipped> = [] }
+pub data Doubted { line: Text, amount: Cents, doubt: Doubt }
+
+// A doubted line is among the charges too.
+pub data Reading {
+  charges: List<Charge> = [],
+  skipped: List<Skipped> = [],
+  doubted: List<Doubted> = [],
+}
 
 const credit_names = [
   "ESTORNO",

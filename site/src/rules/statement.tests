@@ -107,6 +107,52 @@ test "a shop isn't taken for a month, or a foreign price for reais" {
   expect problem_with("12/12 SHOP usd 19,99") == :no_amount
 }
 
+fn doubts_about(line: Str) -> List<Doubt> {
+  read(line, today()).doubted.map(doubted => doubted.doubt)
+}
+
+test "a month is its name or the start of that, and not any word that begins alike" {
+  portuguese =
+    "janeiro fevereiro março abril maio junho julho agosto setembro outubro novembro dezembro"
+  for at, name in portuguese.words().list() {
+    for whole in [name, time.month_names[at]] {
+      short = whole.first_bytes(3)
+      for word in [Text(whole), short.upper_ascii(), "{short}."] {
+        expect only_charge("5 {word} LOJA 1,00").date.month == at + 1
+      }
+
+      for word in ["{short}x", "{whole}s"] { expect problem_with("5 {word} LOJA 1,00") == :no_date }
+    }
+  }
+}
+
+test "a line with two amounts is doubted, unless the first is marked as foreign" (
+  first: Cents,
+  last: Cents,
+) {
+  (one, other) = (money.digits(first), money.digits(last))
+  for middle in [one, "R$ {one}", "{one} 13/12 BAR", "R$ 1"] {
+    expect read("12/12 LOJA {middle} {other}", today()).doubted.map(it => (it.amount, it.doubt))
+      == [(last, Doubt.other_amount)]
+  }
+
+  for middle in ["", "R$", "USD {one}", "US$ {one} R$", "03/10", "24"] {
+    expect doubts_about("12/12 LOJA {middle} {other}").is_empty()
+  }
+}
+
+test "a dash before the amount is doubted, unless one parts the date from the name too" (
+  amount: Cents,
+) {
+  for figure in [money.digits(amount), money.reais(amount)] {
+    for dash in ["-", "–"] {
+      expect doubts_about("12/12 LOJA {dash} {figure}") == [:lone_dash]
+      expect doubts_about("12/12 {dash} LOJA {dash} {figure}").is_empty()
+      expect doubts_about("12/12 LOJA {dash} CENTRO {figure}").is_empty()
+    }
+  }
+}
+
 test "every line that isn't blank is either a charge or skipped" {
   reading = read("Fatura\r\n\r\n12/12 A 1,00\n   \n13/12 B 2,00\n", today())
   expect reading.charges.map(charge => charge.amount) == [100, 200]
