@@ -114,7 +114,7 @@ dialog .paste { width: min(36rem, 100%) }
   background: var(--paper);
 }
 .reading { font-size: 0.9rem }
-.skipped {
+.doubted, .skipped {
   max-height: 9rem;
   overflow: auto;
   margin: 0;
@@ -123,7 +123,7 @@ dialog .paste { width: min(36rem, 100%) }
   color: var(--guess);
   overflow-wrap: anywhere;
 }
-.skipped li { margin-top: 0.35rem }
+.doubted li, .skipped li { margin-top: 0.35rem }
 .disguises { rotate: 1.5deg; margin-top: 0.5rem }
 .disguise { margin-top: 1rem; padding-top: 1rem; border-top: 1px dashed var(--rule) }
 .printed {

@@ -1,8 +1,11 @@
 // Dates as statements print them, with the day first.
+import text_search
 import time { Date }
 
-const portuguese_months = "JAN FEV MAR ABR MAI JUN JUL AGO SET OUT NOV DEZ"
-const english_months = "JAN FEB MAR APR MAY JUN JUL AUG SEP OCT NOV DEC"
+const portuguese_months = [
+  "janeiro", "fevereiro", "marco", "abril", "maio", "junho", "julho", "agosto", "setembro", "outubro",
+  "novembro", "dezembro",
+]
 
 // A line may be dated a little after today, as when it posts on the next working day.
 const days_ahead = 7
@@ -57,10 +60,14 @@ fn read_word(word: Str, today: Date) -> Date? {
   }
 }
 
+// A month's name may be cut short, to three letters or more.
 fn month_named(word: Str) -> Int? {
-  start = word.first_bytes(3).upper_ascii()
-  for names in [portuguese_months, english_months] {
-    if names.words().list().find(start) is some(index) { return index + 1 }
+  start = text_search.fold(word.strip_suffix(".") else (word.strip_suffix(",") else word))
+  if start.size < 3 { return none }
+  for at, name in portuguese_months {
+    if name.starts_with(start) or time.month_names[at].lower_ascii().starts_with(start) {
+      return at + 1
+    }
   }
 
   none

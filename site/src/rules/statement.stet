@@ -36,14 +36,21 @@ const credit_names = [
   "PAGAMENTO DE FATURA",
 ]
 
+// The page has no rate for these, but a price in one of them mustn't pass for reais.
+const other_currencies = ["AUD", "CHF", "CLP", "COP", "JPY", "MXN", "PEN", "PYG", "UYU", "¥"]
+
 pub fn read(text: Str, today: Date) -> Reading {
   var reading = Reading {}
   for line in text.lines() {
     words = words_of(line)
     if words.is_empty() { continue }
-    charge = read_charge(words, today) catch problem {
+    (charge, doubt) = read_charge(words, today) catch problem {
       reading.skipped.push(Skipped { line: line.trim(), problem })
       continue
+    }
+
+    if doubt is some(found) {
+      reading.doubted.push(Doubted { line: line.trim(), amount: charge.amount, doubt: found })
     }
 
     reading.charges.push(charge)
@@ -52,20 +59,48 @@ pub fn read(text: Str, today: Date) -> Reading {
   reading
 }
 
-fn read_charge(words: [Text], today: Date) -> Charge {
+fn read_charge(words: [Text], today: Date) -> (Charge, Doubt?) {
   (date, date_size) = dates.read_leading(words, today) else fail Problem.no_date
-  (amount, name_words) = cut_amount(words[date_size..])
+  (amount, middle) = cut_amount(words[date_size..])
+  name_words = without_outer_dashes(middle)
   name = name_words.join(" ")
   if name.is_empty() { fail Problem.no_name }
   if credit_names.any(start => name.upper_ascii().starts_with(start)) { fail Problem.credit }
 
-  Charge {
+  charge = Charge {
     date,
     name,
     amount,
     slot: find_slot(name_words),
     foreign_price: find_foreign_price(name_words),
   }
+
+  (charge, doubt_about(middle))
+}
+
+fn without_outer_dashes(words: [Text]) -> [Text] {
+  rest = if words.last() == "-" { words[..words.size - 1] } else { words }
+  if rest.first() == "-" { rest[1..] } else { rest }
+}
+
+// `middle` has the words between the date and the amount.
+fn doubt_about(middle: [Text]) -> Doubt? {
+  if middle.last() == "-" and middle.first() != "-" { return :lone_dash }
+  for at, word in middle {
+    is_figure = has_mark(word) and money.read_amount(word) is not none
+    is_foreign = at > 0 and is_foreign_sign(middle[at - 1])
+    if word == "R$" or (is_figure and not is_foreign) { return :other_amount }
+  }
+
+  none
+}
+
+fn has_mark(figure: Str) -> Bool { figure.has(',') or figure.has('.') }
+
+fn is_foreign_sign(word: Str) -> Bool {
+  if word.ends_with("$") { return word is not "R$" | "-R$" }
+  code = word.upper_ascii()
+  currency_named(code) is not none or other_currencies.has(code)
 }
 
 fn words_of(line: Str) -> List<Text> {
@@ -99,8 +134,7 @@ fn cut_amount(words: [Text]) -> (Cents, [Text]) {
   last = words.last() else fail Problem.no_amount
   var before = words[..words.size - 1]
   sign = before.last() else ""
-  if sign.ends_with("$") and sign is not "R$" | "-R$" { fail Problem.no_amount }
-  if currency_named(sign) is not none { fail Problem.no_amount }
+  if is_foreign_sign(sign) { fail Problem.no_amount }
 
   amount = money.read_amount(last.replace("-", "")) else fail Problem.no_amount
   if last.has('-') or sign == "-R$" { fail Problem.credit }
@@ -108,13 +142,11 @@ fn cut_amount(words: [Text]) -> (Cents, [Text]) {
   // A bare whole number at the end of a line is more likely a shop's number than its price.
   if sign == "R$" {
     before = before[..before.size - 1]
-  } else if not last.has(',') and not last.has('.') {
+  } else if not has_mark(last) {
     fail Problem.no_amount
   }
 
   if before.last() == "+" { fail Problem.credit }
-  if before.last() == "-" { before = before[..before.size - 1] }
-  if before.first() == "-" { before = before[1..] }
   (amount, before)
 }
 

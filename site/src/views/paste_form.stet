@@ -45,6 +45,14 @@ pub view PasteForm(on.add: Int, children: view()) {
           "One charge to a line: its date, name and amount. No card number needed."
         </p>
       }
+      <ul class="doubted">
+        for at, doubted in @reading.doubted key at {
+          <li>
+            "Read " <code>{doubted.line}</code>
+            " as a charge of {money.reais(doubted.amount)}. {doubted.doubt.text}"
+          </li>
+        }
+      </ul>
       <ul class="skipped">
         for at, skipped in @reading.skipped key at {
           <li>"Left out " <code>{skipped.line}</code> ", which {skipped.problem.text}."</li>
