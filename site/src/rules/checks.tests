@@ -1,0 +1,34 @@
+import ./charge { Charge, Slot }
+import ./helpers { charge_of, day, paid }
+import ./money { Cents }
+
+fn installment(amount: Cents, slot: Slot) -> Charge {
+  Charge { ..charge_of(amount, name: "LOJA {slot.number}/{slot.count}"), slot }
+}
+
+// What she's told about the second charge, once the payment has accounted for the first.
+fn told_about(second: Charge, first: Charge, payment: Payment, is_contested: Bool = false) -> Text {
+  var book = Casebook()
+  book.add_charge(first)
+  book.add_charge(second)
+  book.remember(payment)
+  lead = search.find_leads(first, book.free_payments())[0]
+  expect book.settle(1, if is_contested { :contested(lead) } else { :confirmed(lead) })
+  near_misses(book, 2).join(" ")
+}
+
+fn next_month(charge: Charge) -> Charge { Charge { ..charge, date: day("2027-01-05") } }
+
+test "a plan's next month is pointed out when its price is only known roughly" {
+  third = installment(18_999, Slot { number: 3, count: 10 })
+  fourth = installment(18_999, Slot { number: 4, count: 10 })
+  fridge = Payment { ..paid(0, 190_000), is_rough: true }
+  expect told_about(fourth, third, fridge).contains("another month's payment")
+}
+
+test "she isn't told that there's nothing to dispute in a second bill after she canceled" {
+  bill = charge_of(4490)
+  trial = Payment { ..paid(0, 4490), source: :trial }
+  told = told_about(next_month(bill), bill, trial, is_contested: true)
+  expect told.contains("already accounts for") and not told.contains("nothing to dispute")
+}
