@@ -1,5 +1,5 @@
 import ./charge { Charge, Slot }
-import ./helpers { charge_of, day, paid }
+import ./helpers { charge_of, day, in_dollars, paid }
 import ./money { Cents }
 
 fn installment(amount: Cents, slot: Slot) -> Charge {
@@ -31,4 +31,35 @@ test "she isn't told that there's nothing to dispute in a second bill after she 
   trial = Payment { ..paid(0, 4490), source: :trial }
   told = told_about(next_month(bill), bill, trial, is_contested: true)
   expect told.contains("already accounts for") and not told.contains("nothing to dispute")
+}
+
+test "any other installment of a plan that's explained is pointed out" (
+  extra: u16,
+  slot: Slot,
+  is_rough: Bool,
+  is_last_uneven: Bool,
+) {
+  price = Int(extra) + 1000
+  uneven = if is_last_uneven { slot.count } else { 1 }
+  lines = [slot.number, slot.number % slot.count + 1].map(
+    number => installment(
+      price / slot.count + if number == uneven { price % slot.count } else { 0 },
+      Slot { ..slot, number },
+    )
+  )
+  told = told_about(lines[1], lines[0], Payment { ..paid(0, price), is_rough })
+  expect told.contains("another month's payment")
+}
+
+test "any later bill of a subscription is pointed out, as one that she may accept or dispute" (
+  is_foreign: Bool,
+  is_rough: Bool,
+  is_contested: Bool,
+  is_renamed: Bool,
+) {
+  price = if is_foreign { in_dollars(0, 2000) } else { paid(0, 11_840) }
+  trial = Payment { ..price, is_rough, source: :trial }
+  later = next_month(charge_of(11_840, name: if is_renamed { "LOJA 8812" } else { "LOJA" }))
+  told = told_about(later, charge_of(11_840), trial, is_contested: is_contested)
+  expect told.contains("dispute it if you had canceled") and not told.contains("nothing to dispute")
 }
