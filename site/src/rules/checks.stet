@@ -63,16 +63,20 @@ fn already_used(book: Casebook, id: Int) -> Text? {
   for lead in search.find_leads(charge, book.payments.values()) {
     payment = lead.payments.first_where(payment => not book.is_free(payment.id)) else continue
     other = book.charge_using(payment.id) else continue
-    if lead.grade() != :exact and other.name != charge.name { continue }
+
+    // An estimate often fits by chance, so it takes some other reason to think that it's billed
+    // again.
+    is_repeating = lead.theory is :installment(_) or payment.source is :trial
+    if lead.grade() != :exact and other.name != charge.name and not is_repeating { continue }
 
     rule = "“{payment.what}” would fit, but it already accounts for {other.name} on {dates.short(other.date)}, and one payment can't explain two charges."
-    is_repeating = lead.theory is :installment(_) or payment.source is :trial
     is_same_bill = other.date == charge.date and other.slot == charge.slot
-    if is_repeating and not is_same_bill {
-      return "{rule} If this line is another month's payment for it, there's nothing to dispute, and you can mark it as recognized."
+    if not is_repeating or is_same_bill { return rule }
+    if payment.source is :trial {
+      return "{rule} If this line is another month's bill for it, list the subscription again as a second payment. You can then accept this bill, or dispute it if you had canceled."
     }
 
-    return rule
+    return "{rule} If this line is another month's payment for it, there's nothing to dispute, and you can mark it as recognized."
   }
 
   none

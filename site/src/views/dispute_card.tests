@@ -83,17 +83,27 @@ test "a tip that wasn't agreed to is disputed without the meal" {
   expect totals(tab) == ["R$ 86,00", "R$ 8,60", "R$ 0,00"]
 }
 
-test "a trial that was canceled in time can be disputed" {
-  tab = looking_at("44,90")
-  tab.click("That's all I remember")
-  tab.click("Nobody else uses it")
-  tab.click("Add a trial or subscription")
-  tab.type("Which service?", "Filmes")
-  tab.type("Price after the trial", "44,90")
-  tab.click("Save")
-  tab.click("I'm not sure")
-  tab.click("It's mine, but I canceled in time")
-  expect letter_says(tab, "assinatura “Filmes”, que cancelei")
+test "a trial that was canceled in time can be disputed, and so can its next bill" {
+  set_time_limit(120s)
+  tab = tab_with("12/11/2026 UM 44,90\n12/12/2026 DOIS 44,90")
+  for name in ["UM", "DOIS"] {
+    look_into(tab, name)
+    tab.click("That's all I remember")
+    tab.click("Nobody else uses it")
+    tab.click("Add a trial or subscription")
+    tab.type("Which service?", "Filmes")
+    tab.type("Price after the trial", "44,90")
+    tab.click("Save")
+    if name == "DOIS" {
+      tab.click("It really was paid a second time")
+      tab.click("Save")
+    }
+
+    tab.click("I'm not sure")
+    tab.click("It's mine, but I canceled in time")
+    expect letter_says(tab, "Descrição: {name}")
+    expect letter_says(tab, "assinatura “Filmes”, que cancelei")
+  }
 }
 
 test "one purchase that's billed twice explains one line, and the other is disputed" {
