@@ -104,6 +104,13 @@ test "a trial can bill long after it began, and at a new price" {
   expect theories(charge_of(5990, name: "NETFLIX.COM"), [trial]) == [:same_name]
 }
 
+test "a purchase that the line names is offered, even if it also fits a sum by chance" {
+  charge = charge_of(8000, name: "PAG*PADARIA")
+  bread = Payment { ..paid(1, 5000), what: "Padaria" }
+  expect theories(charge, [bread, paid(2, 3000)]) == [:as_paid, :same_name]
+  expect theories(charge, [Payment { ..bread, amount: 16_000 }]) == [nth(1, 2), :same_name]
+}
+
 test "exact leads come before estimates" {
   leads =
     find_leads(charge_of(11_000), [paid(1, 9500), paid(2, 10_000), paid(3, 4000), paid(4, 7000)])
