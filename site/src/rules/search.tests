@@ -111,6 +111,16 @@ test "a purchase that the line names is offered, even if it also fits a sum by c
   expect theories(charge, [Payment { ..bread, amount: 16_000 }]) == [nth(1, 2), :same_name]
 }
 
+test "a purchase that the line names is offered once as a whole, whatever else she lists" (
+  prices: [Price; 4],
+  charged: Price,
+) {
+  named = Payment { ..paid(0, prices[0] * 100), what: "Padaria" }
+  others = List.filled_by(3, at => paid(at + 1, prices[at + 1] * 100))
+  leads = find_leads(charge_of(charged * 100, name: "PAG*PADARIA"), [named] + others)
+  expect leads.count(lead => lead.payments == [named] and lead.theory is not :installment(_)) == 1
+}
+
 test "exact leads come before estimates" {
   leads =
     find_leads(charge_of(11_000), [paid(1, 9500), paid(2, 10_000), paid(3, 4000), paid(4, 7000)])
