@@ -3,8 +3,8 @@ import text_search
 import time { Date }
 
 const portuguese_months = [
-  "janeiro", "fevereiro", "marco", "abril", "maio", "junho", "julho", "agosto", "setembro", "outubro",
-  "novembro", "dezembro",
+  "janeiro", "fevereiro", "marco", "abril", "maio", "junho", "julho", "agosto", "setembro",
+  "outubro", "novembro", "dezembro",
 ]
 
 // A line may be dated a little after today, as when it posts on the next working day.

@@ -137,7 +137,3 @@ pub fn Lead.can_be_contested(self) -> Bool {
   is_more = payment.is_known_in_reais() and payment.amount < @charge.amount
   payment.source is :trial or (is_more and @theory is :tip(_) | :same_name)
 }
-
-pub fn Lead.uses(self, payment_id: Int) -> Bool {
-  @payments.any(payment => payment.id == payment_id)
-}

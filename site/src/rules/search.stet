@@ -37,13 +37,6 @@ pub fn find_leads(charge: Charge, payments: [Payment]) -> List<Lead> {
   prove every payment in payments { is_covered(charge, payment, leads) }
 
   leads.append(combined_orders(charge, payments))
-
-  // A name is the last resort, for a payment that no arithmetic could use.
-  unused = payments.filter(payment => not leads.any(lead => lead.uses(payment.id)))
-  for payment in unused {
-    if tried(charge, payment, :same_name) is some(lead) { leads.push(lead) }
-  }
-
   leads.sorted_by(rank)
 }
 
@@ -91,6 +84,8 @@ fn leads_from(charge: Charge, payment: Payment) -> List<Lead> {
   if tried(charge, payment, :as_paid) is some(lead) {
     leads.push(lead)
   } else if with_tip(charge, payment) is some(lead) {
+    leads.push(lead)
+  } else if tried(charge, payment, :same_name) is some(lead) {
     leads.push(lead)
   }
 
