@@ -1,4 +1,5 @@
 import ./helpers { charge_of, day, in_dollars, paid }
+import ./letter
 import ./payment { Payment }
 
 // The interview about charge 1 has run out of questions.
@@ -36,6 +37,14 @@ test "a line is a duplicate only if its twin is accounted for, and is days away"
     interview.book.settle(2, :recognized)
     expect dispute_for(interview, 1)?.ground == :unrecognized
   }
+}
+
+test "a third line's letter doesn't deny one of the two purchases that she has accepted" {
+  var interview = finished([charge_of(800), charge_of(800), charge_of(800)])
+  for id in [2, 3] { interview.book.settle(id, :recognized) }
+  drafted = dispute_for(interview, 1) else panic("the third line is unexplained")
+  expect drafted.ground == :duplicate(charge_of(800))
+  expect not letter.write(drafted, letter.Signer {}, :english).contains("only one")
 }
 
 test "an overcharge disputes only the difference" {
