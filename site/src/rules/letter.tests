@@ -1,5 +1,5 @@
 import ./charge { Charge, Slot }
-import ./helpers { charge_of }
+import ./helpers { charge_of, day }
 
 fn dispute_on(ground: Ground) -> Dispute {
   Dispute { charge: charge_of(9460), ground, facts: [], asks_for_block: false }
@@ -65,6 +65,37 @@ test "every letter prints the charge, and asks back just the disputed amount" (
     language.pick("\n- o estorno de {asked} e ", "\n- a refund of {asked}, and "),
   ] {
     expect letter.contains(lines)
+  }
+}
+
+// Each sentence is here in full, so that it can be read against what `dispute_for` proves of its
+// ground. For a duplicate, that's nothing about how many purchases she made.
+test "each ground says just what it rests on" (language: Language) {
+  grounds: List<(Ground, Text, Text)> = [
+    (
+      :unrecognized,
+      "Conferi as compras de que me lembro e não reconheço esta cobrança.",
+      "I have checked the purchases that I remember, and I don't recognize this charge.",
+    ),
+    (
+      :duplicate(Charge { ..charge_of(9460), date: day("2026-12-10") }),
+      "Há outro lançamento com a mesma descrição e o mesmo valor em 10/12/2026. Esta cobrança está em duplicidade, e não corresponde a uma compra separada.",
+      "There is another line with the same description and amount on 10 Dec 2026. This charge is a duplicate, and isn't for a separate purchase.",
+    ),
+    (
+      :overcharged(8600),
+      "Reconheço a compra, mas o valor combinado foi de R$ 86,00. Não autorizei a diferença.",
+      "I recognize the purchase, but the agreed amount was R$ 86,00. I didn't authorize the difference.",
+    ),
+    (
+      :canceled("Filmes"),
+      "A cobrança se refere à assinatura “Filmes”, que cancelei antes de ser cobrada.",
+      "The charge is for the subscription “Filmes”, which I canceled before it was billed.",
+    ),
+  ]
+  for (ground, portuguese, english) in grounds {
+    paragraphs = write(dispute_on(ground), Signer {}, language).split_text("\n\n").list()
+    expect paragraphs[2] == language.pick(portuguese, english)
   }
 }
 
