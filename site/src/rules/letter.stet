@@ -65,8 +65,8 @@ fn ground_sentence(ground: Ground, language: Language) -> Text {
       "I have checked the purchases that I remember, and I don't recognize this charge.",
     )
     :duplicate(twin) => language.pick(
-      "Há outro lançamento com a mesma descrição e o mesmo valor em {dates.numeric(twin.date)}. Fiz apenas uma dessas compras, e esta cobrança está em duplicidade.",
-      "There is another line with the same description and amount on {dates.short(twin.date)}. I made only one of these purchases, and this charge is a duplicate.",
+      "Há outro lançamento com a mesma descrição e o mesmo valor em {dates.numeric(twin.date)}. Esta cobrança está em duplicidade, e não corresponde a uma compra separada.",
+      "There is another line with the same description and amount on {dates.short(twin.date)}. This charge is a duplicate, and isn't for a separate purchase.",
     )
     :overcharged(agreed) => language.pick(
       "Reconheço a compra, mas o valor combinado foi de {reais(agreed)}. Não autorizei a diferença.",

@@ -55,8 +55,8 @@ view LooseEnds(id: Int, drafted: Dispute) {
 
   <ul class="clues loose-ends">
     if drafted.ground is :duplicate(_) {
-      <LooseEnd action_label="I did buy it twice" on.follow={session.settle(id, :recognized)}>
-        "You've accounted for another line just like this one, so the letter says that you only bought it once."
+      <LooseEnd action_label="It was a separate one" on.follow={session.settle(id, :recognized)}>
+        "You've accounted for another line just like this one, so the letter says that this wasn't a separate purchase."
       </LooseEnd>
     }
     if session.interview.cardholders_for(id) == :not_asked {

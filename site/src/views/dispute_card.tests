@@ -124,7 +124,7 @@ test "one purchase that's billed twice explains one line, and the other is dispu
   expect totals(tab) == ["R$ 50,00", "R$ 50,00", "R$ 0,00"]
 
   tab.click(css("tbody tr:not(:has(.success)) .charge-name"))
-  tab.click("I did buy it twice")
+  tab.click("It was a separate one")
   expect heading(tab) == "You recognized this charge."
 }
 
