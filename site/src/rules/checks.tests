@@ -63,3 +63,22 @@ test "any later bill of a subscription is pointed out, as one that she may accep
   told = told_about(later, charge_of(11_840), trial, is_contested: is_contested)
   expect told.contains("dispute it if you had canceled") and not told.contains("nothing to dispute")
 }
+
+// Whether she's either offered this cart, or told that some groups have been left out.
+fn is_offered_or_warned(cart: [Int], prices: [Cents]) -> Bool {
+  var book = Casebook()
+  for price in prices { book.remember(paid(0, price)) }
+  payments = book.free_payments()
+  charge = charge_of(cart.sum(at => prices[at]))
+  book.add_charge(charge)
+
+  search.find_leads(charge, payments).any(lead => lead.payments == cart.map(at => payments[at]))
+    or near_misses(book, prices.size + 1).join(" ").contains("there may be more")
+}
+
+test "a cart isn't left out in silence because ten other groups add up too" {
+  prices: List<Cents> = [
+    1990, 2990, 3990, 4990, 5990, 1490, 2490, 3490, 990, 6990, 7990, 4490, 5490, 8990,
+  ]
+  expect is_offered_or_warned([0, 1, 2, 13], prices)
+}
