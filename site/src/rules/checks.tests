@@ -82,3 +82,23 @@ test "a cart isn't left out in silence because ten other groups add up too" {
   ]
   expect is_offered_or_warned([0, 1, 2, 13], prices)
 }
+
+type Tier = Int where 1 <= it <= 3
+
+test "any cart of up to six orders is offered, or she's told that some are left out" (
+  orders: [(Tier, Bool); 8],
+) {
+  prices: List<Cents> = orders.map(((tier, _)) => tier * 1000)
+  cart = [0, 1] + List.filled_by(4, at => at + 4).filter(at => orders[at].1)
+  expect is_offered_or_warned(cart, prices)
+}
+
+test "she's only told of more groups once ten have been found" {
+  for (count, is_warned) in [(9, false), (10, true)] {
+    var book = Casebook()
+    book.add_charge(charge_of(10_001))
+    book.remember(paid(0, 10_000))
+    for _ in 0..count { book.remember(paid(0, 1)) }
+    expect near_misses(book, 1).size == if is_warned { 1 } else { 0 }
+  }
+}
