@@ -53,9 +53,12 @@ fn outcome_of(leads: [Lead], rejected: [Lead]) -> Outcome {
 
 // Sentences about payments that would explain the charge but for one thing.
 pub fn near_misses(book: Casebook, id: Int) -> List<Text> {
-  [already_used(book, id), wrongly_dated(book, id), priced_as_one_installment(book, id)].filter_map(
-    sentence => sentence
-  )
+  [
+    already_used(book, id),
+    wrongly_dated(book, id),
+    priced_as_one_installment(book, id),
+    too_many_groups(book, id),
+  ].filter_map(sentence => sentence)
 }
 
 fn already_used(book: Casebook, id: Int) -> Text? {
@@ -105,6 +108,14 @@ fn priced_as_one_installment(book: Casebook, id: Int) -> Text? {
   }
 
   none
+}
+
+fn too_many_groups(book: Casebook, id: Int) -> Text? {
+  charge = try book.charges.get(id)
+  groups = search.find_leads(charge, book.free_payments())
+    .count(lead => lead.payments.size > 1 and lead.grade() == :exact)
+  if groups < search.max_exact_groups { return none }
+  "{groups} groups of orders add up to this amount, and there may be more that aren't shown. If yours isn't among them, give the purchases their dates, or forget those that can't be part of it."
 }
 
 fn ids(lead: Lead) -> List<Int> { lead.payments.map(payment => payment.id) }

@@ -10,7 +10,7 @@ import ./payment { Payment, is_drawn_from }
 import ./subsets { Span }
 
 // With many orders, a great many groups can reach one amount, and nobody could check them all.
-const max_exact_groups = 10
+pub const max_exact_groups = 10
 const max_rough_groups = 3
 
 const usual_tip = 10
