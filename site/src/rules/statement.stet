@@ -111,7 +111,7 @@ fn words_of(line: Str) -> List<Text> {
 
   // A true minus, or a dash that follows the R$, belongs to the figure however far away it is.
   single_spaced = spaced.replace("$", "$ ").words().list().join(" ")
-  signed = single_spaced.replace("$ - ", "$ -").replace("− ", "-").replace("−", "-")
+  signed = single_spaced.replace("R$ - ", "R$ -").replace("− ", "-").replace("−", "-")
   signed.words().list().map(word => Text(word))
 }
 

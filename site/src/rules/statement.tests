@@ -86,6 +86,10 @@ test "no amount with a minus is a charge, however that's typed or spaced" (amoun
   }
 }
 
+test "a dash in an empty column of dollars isn't a minus" {
+  expect only_charge("12/12 LOJA US$ - R$ 50,00").amount == 5000
+}
+
 test "a line that can't be read says why" {
   expect problem_with("Data Descrição Valor") == :no_date
   expect problem_with("31/02 LOJA 5,00") == :no_date
