@@ -125,7 +125,11 @@ fn drop_signer_and_undo() {
 pub action ask_to_erase() {
   skip if running
 
-  detail = "Your statement lines, the payments you remembered and your drafts will be removed from this browser."
+  var detail = "Your statement lines, the payments you remembered and your drafts will be removed from this browser."
+  if @interview.worst_card() is :missing | :not_yet_blocked {
+    detail.add(" The warning about the missing card will go too, so block the card first.")
+  }
+
   if await dialog.confirm(
     "Erase everything?",
     detail: detail,

@@ -92,3 +92,26 @@ test "each warning says whose card it is, and leads back to the advice for that 
   tab.click("I've blocked it")
   expect tab.texts(css(".notice strong")) == ["Your missing card still isn't blocked."]
 }
+
+const erase_detail = "Your statement lines, the payments you remembered and your drafts will be removed from this browser."
+const erase_warning = "The warning about the missing card will go too, so block the card first."
+
+test "erasing says that the warning will go too, just while a missing card is unblocked" {
+  set_time_limit(120s)
+  whose = each("My card is missing", "Their card is missing")
+  tab = at_cardholders()
+  stages: List<(List<Text>, Bool)> = [
+    ([], false),
+    ([whose], true),
+    (["I can't block it yet"], true),
+    ([whose, "I've blocked it"], false),
+  ]
+  for (steps, is_unblocked) in stages {
+    for step in steps { tab.click(step) }
+    tab.click("Erase everything")
+    expect tab.is_visible(
+      if is_unblocked { "{erase_detail} {erase_warning}" } else { erase_detail }
+    )
+    tab.click("Cancel")
+  }
+}
