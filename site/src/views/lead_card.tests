@@ -167,3 +167,23 @@ test "a yes to a lead whose payment another tab has just used is refused, and sh
   tab.click("All charges")
   expect statuses(tab) == ["In progress", "Explained exactly"]
 }
+
+test "a date in the shop's name doesn't hide a purchase at the line's own price" {
+  tab = tab_with("05/12/2026 UBER 05/12 23,90")
+  look_into(tab, "UBER 05/12")
+  add_purchase(tab, "Uber ride", "23,90")
+  expect tab.is_visible("1 lead found")
+
+  tab.click("That's all I remember")
+  expect stamp(tab) == "Estimate" and sum(tab).last() == "Difference | R$ 0,00"
+  expect tab.texts(css(".answers button")) == ["Yes, that's it", "No, that's not it"]
+  for words in ["may be a date", "one installment's price", "the whole price several times"] {
+    expect tab.has_text(css(".notes"), words)
+  }
+
+  tab.click("Yes, that's it")
+  expect tab.texts(css(".next-up"))
+    == ["To be sure, compare the charge with a receipt or a confirmation email."]
+  tab.click("Back to my statement")
+  expect statuses(tab) == ["Explained, estimate"]
+}
