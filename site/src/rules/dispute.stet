@@ -3,7 +3,7 @@
 import time
 import ./casebook { Casebook }
 import ./charge { Charge }
-import ./exact_match { is_covered }
+import ./must_offer { is_covered }
 import ./interview { Card, Cardholders, Interview, Trials }
 import ./lead { Lead }
 import ./money { Cents }
@@ -139,7 +139,7 @@ pub fn dispute_for(interview: Interview, id: Int) -> Dispute? {
     interview.answers_for(id).topic is none and interview.open_leads(id).is_empty()
   }
 
-  // Nor while a free payment matches it to the centavo, unless she has said that it isn't that one.
+  // Nor while a free payment matches it or is likely, unless she has said that it isn't that one.
   claim if result is some(drafted) and not interview.book.findings.has(id) {
     every _, payment in interview.book.payments {
       if interview.book.is_free(payment.id) {

@@ -3,7 +3,7 @@
 import json { Json }
 import ./casebook { Casebook, Finding }
 import ./charge { Charge }
-import ./exact_match { is_covered }
+import ./must_offer { is_covered }
 import ./lead { Lead, keeps_to_the_plan }
 import ./payment { Payment, are_distinct }
 import ./search
@@ -219,7 +219,7 @@ pub fn Interview.leads(self, id: Int) -> List<Lead> {
 }
 
 pub fn Interview.open_leads(self, id: Int) -> List<Lead> {
-  // With none left, she has said no to each way that a free payment matches to the centavo.
+  // With none left, she has said no to each likely payment, and to each way that one matches exactly.
   claim if result.is_empty() and @book.charges.get(id) is some(charge) {
     every _, payment in @book.payments {
       if @book.is_free(payment.id) { is_covered(charge, payment, @answers_for(id).rejected) }

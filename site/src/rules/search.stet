@@ -1,7 +1,7 @@
 // Tries every way that the remembered payments could have become a charge. It only proposes:
 // fit.stet decides what's worth asking about, and lead.stet decides what's exact.
 import ./charge { Charge, Count, Slot, max_installments }
-import ./exact_match {
+import ./must_offer {
   covers_plans_below, covers_whole, is_covered, is_exact_plan, matches_installment,
 }
 import ./fit
@@ -23,7 +23,8 @@ pub spec fn is_sound(lead: Lead, charge: Charge, payments: [Payment]) -> Bool {
 pub fn find_leads(charge: Charge, payments: [Payment]) -> List<Lead> {
   claim every lead in result { is_sound(lead, charge, payments) }
 
-  // No payment that matches to the centavo is left out, whole or as an installment.
+  // No payment is left out that's likely, or that matches to the centavo, whole or as an
+  // installment.
   claim every payment in payments { is_covered(charge, payment, result) }
 
   // She's never asked about an estimate while an exact match is waiting.

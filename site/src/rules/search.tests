@@ -281,3 +281,38 @@ test "a converted price may be 15% from its estimate of R$ 118,40" {
     expect theories(charge_of(charged), [in_dollars(1, 2000)]).size == count
   }
 }
+
+type Age = Int where -30 <= it <= 800
+
+fn aged(age: Age?, payment: Payment) -> Payment {
+  Payment {
+    ..payment,
+    date: age.map(days => day("2026-12-12").plus_days(-days) else panic("near")),
+  }
+}
+
+// The line is dated either when the purchase was made, or when this installment is due.
+fn fits_mark(age: Age?, slot: Slot) -> Bool {
+  days = age else return true
+  -5 <= days <= 35 or (slot.number > 1 and -20 <= days - 30 * (slot.number - 1) <= 35)
+}
+
+test "on a marked line, a purchase at the line's own price is one estimate, if its dates fit" (
+  extra: u16,
+  slot: Slot,
+  split: payment.Split,
+  age: Age?,
+  is_rough: Bool,
+  is_named: Bool,
+) {
+  price = Int(extra) + 100
+  ride = aged(age, Payment { ..paid(1, price), what: "Uber ride", split, is_rough })
+  leads = find_leads(
+    Charge { ..charge_of(price, name: if is_named { "UBER" } else { "TRX" }), slot },
+    [ride],
+  )
+  expect leads.size == if fits_mark(age, slot) { 1 } else { 0 }
+  expect leads.all(
+    lead => lead.grade() == :estimate and lead.gap() == 0 and not lead.can_be_contested()
+  )
+}

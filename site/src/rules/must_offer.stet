@@ -1,4 +1,4 @@
-// When one payment matches a charge to the centavo, as the README words it. The search's claims are
+// When one payment has to be offered for a charge, as the README words it. The search's claims are
 // judged by this, so it takes no limit or helper from the search.
 import time
 import ./charge { Charge, Slot, max_installments }
@@ -33,6 +33,19 @@ pub spec fn matches_installment(charge: Charge, payment: Payment, slot: Slot) ->
     and is_in_time(charge, payment, slot.number)
 }
 
+// The mark may be a date or an installment, and the dates may fit either.
+spec fn has_the_marked_price(charge: Charge, payment: Payment) -> Bool {
+  slot = charge.slot else return false
+  payment.exchange is none
+    and payment.amount == charge.amount
+    and (is_in_time(charge, payment, 1) or is_in_time(charge, payment, slot.number))
+}
+
+// It may not add up, but a letter mustn't deny it before she has been asked.
+pub spec fn is_likely(charge: Charge, payment: Payment) -> Bool {
+  has_the_marked_price(charge, payment)
+}
+
 // Equal installments can't be told apart, so any exact one of the same plan will do.
 pub spec fn is_exact_plan(lead: Lead, payment: Payment, count: Int) -> Bool {
   lead.payments == [payment]
@@ -41,12 +54,13 @@ pub spec fn is_exact_plan(lead: Lead, payment: Payment, count: Int) -> Bool {
     and is_exact(lead)
 }
 
-// Each way in which the payment matches is among the leads.
+// Each way in which the payment matches is among the leads, and a likely payment has a lead to itself.
 pub spec fn is_covered(charge: Charge, payment: Payment, leads: [Lead]) -> Bool {
   opaque
 
   covers_whole(charge, payment, leads)
     and covers_plans_below(max_installments + 1, charge, payment, leads)
+    and if is_likely(charge, payment) { any lead in leads { lead.payments == [payment] } }
 }
 
 pub spec fn covers_whole(charge: Charge, payment: Payment, leads: [Lead]) -> Bool {
