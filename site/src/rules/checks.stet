@@ -26,7 +26,7 @@ pub table Outcome | label: Str {
 fn check_behind(lead: Lead) -> Check {
   match lead.theory {
     :as_paid if lead.payments.size > 1 => :combined
-    :as_paid | :same_name => :same_purchase
+    :as_paid | :same_name | :same_price => :same_purchase
     :installment(_) => :installment
     :tip(_) => :tip
     :converted => :conversion

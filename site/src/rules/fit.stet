@@ -24,6 +24,7 @@ pub fn is_plausible(lead: Lead) -> Bool {
 // Whether the theory agrees with the statement line, and with how the payment was made.
 pub fn suits(lead: Lead, payment: Payment) -> Bool {
   if (payment.exchange is not none) != (lead.theory is :converted) { return false }
+  if lead.theory is :same_price { return lead.charge.slot is not none }
   lead.agrees_with(payment) and not (lead.theory is :tip(_) and payment.source is :trial)
 }
 
@@ -34,7 +35,7 @@ pub fn is_timely(lead: Lead, payment: Payment) -> Bool {
   if payment.source is :trial { return days >= -days_early }
 
   is_recent = -days_early <= days <= days_late
-  :installment(slot) = lead.theory else return is_recent
+  slot = lead.slot() else (lead.charge.slot else return is_recent)
   if slot.number == 1 { return is_recent }
 
   // Some banks print the day of the purchase on every installment.
@@ -77,6 +78,7 @@ fn is_close(lead: Lead) -> Bool {
     :tip(_) => gap <= lead.subtotal() / 200 + 1
     :converted => lead.payments.all(payment => is_close_abroad(lead, payment))
     :same_name => is_named(lead)
+    :same_price => gap == 0
   }
 }
 

@@ -4,7 +4,7 @@ import json { Json }
 import ./casebook { Casebook, Finding }
 import ./charge { Charge }
 import ./must_offer { is_covered }
-import ./lead { Lead, keeps_to_the_plan }
+import ./lead { Lead, respects_the_plan }
 import ./payment { Payment, are_distinct }
 import ./search
 
@@ -219,7 +219,8 @@ pub fn Interview.leads(self, id: Int) -> List<Lead> {
 }
 
 pub fn Interview.open_leads(self, id: Int) -> List<Lead> {
-  // With none left, she has said no to each likely payment, and to each way that one matches exactly.
+  // With none left, she has said no to each likely payment, and to each way that one matches
+  // exactly.
   claim if result.is_empty() and @book.charges.get(id) is some(charge) {
     every _, payment in @book.payments {
       if @book.is_free(payment.id) { is_covered(charge, payment, @answers_for(id).rejected) }
@@ -239,11 +240,11 @@ pub fn Interview.step(self, id: Int) -> Step {
   claim (result is :unexplained)
     == (is_all_asked and not @book.findings.has(id) and @open_leads(id).is_empty())
 
-  // Whatever she's asked to confirm is about this line, agrees with its mark, and uses only
+  // Whatever she's asked to confirm is about this line, respects its mark, and uses only
   // payments that she remembers and that explain nothing else.
   claim if result is :confirm(lead) {
     @book.charges.get(id) == lead.charge
-      and keeps_to_the_plan(lead)
+      and respects_the_plan(lead)
       and are_distinct(lead.payments)
       and every payment in lead.payments {
         @book.payments.get(payment.id) == payment and @book.is_free(payment.id)

@@ -79,3 +79,24 @@ test "a finished interview is still finished when it's loaded" {
   interview.answer_trials(1, :ruled_out)
   expect json.try_decode<Interview>(json.encode(interview)) == interview
 }
+
+test "a save from before there were estimates that depart from a plan still opens" {
+  saved = [
+    `{"book":{"charges":[[1,{"date":"2026-12-12","name":"LOJA 02/03","amount":3334,`,
+    `"slot":{"number":2,"count":3}}],[2,{"date":"2026-12-12","name":"LOJA","amount":9460}]],`,
+    `"payments":[[3,{"id":3,"what":"Order 0","amount":10000,"is_rough":false,`,
+    `"split":"unknown","source":"own"}],[4,{"id":4,"what":"Order 0","amount":8600,`,
+    `"is_rough":false,"split":"unknown","source":"own"}]],"findings":[[1,`,
+    `{"confirmed":{"charge":{"date":"2026-12-12","name":"LOJA 02/03","amount":3334,`,
+    `"slot":{"number":2,"count":3}},"payments":[{"id":3,"what":"Order 0","amount":10000,`,
+    `"is_rough":false,"split":"unknown","source":"own"}],"theory":{"installment":{"number":2,`,
+    `"count":3}}}}],[2,{"contested":{"charge":{"date":"2026-12-12","name":"LOJA",`,
+    `"amount":9460},"payments":[{"id":4,"what":"Order 0","amount":8600,"is_rough":false,`,
+    `"split":"unknown","source":"own"}],"theory":{"tip":10}}}]],"next_id":5},"card":"at_hand",`,
+    `"other_card":"unasked","answers":[[1,{"topic":null,"is_checking_leads":true,`,
+    `"rejected":[],"cardholders":"not_asked","trials":"unsure"}]],"is_example":false}`,
+  ].join("")
+  interview = json.try_decode<Interview>(saved) else panic("the save wasn't read")
+  expect interview.step(1) is :settled(:confirmed(lead)) and lead.gap() == 1
+  expect interview.step(2) is :settled(:contested(lead)) and lead.theory == :tip(10)
+}

@@ -18,7 +18,8 @@ pub type Theory =
   | installment(Slot)
   | tip(TipPercent)
   | converted
-  | same_name  // The shop's name fits, and the amount doesn't.
+  | same_name   // The shop's name fits, and the amount doesn't.
+  | same_price  // The line is marked as an installment, and yet it's for the whole price.
 
 pub table Grade | label: Str {
   exact         | "Exact match"
@@ -37,13 +38,18 @@ pub fn in_reais(payment: Payment) -> Size {
   (payment.amount * exchange.rate.units + 5000) / 10_000
 }
 
+// The installment that the sum works out, if it does.
+pub fn Lead.slot(self) -> Slot? {
+  if @theory is :installment(slot) { slot } else { none }
+}
+
 pub fn Lead.subtotal(self) -> Size { @payments.sum(in_reais) }
 
 // What the charge would be if the lead were right.
 pub fn Lead.expected(self) -> Int {
   subtotal = @subtotal()
   match @theory {
-    :as_paid | :same_name => subtotal
+    :as_paid | :same_name | :same_price => subtotal
     :installment(slot) => installments.amount_of(slot, subtotal)
     :tip(percent) => subtotal + money.thousandths_of(subtotal, percent * 10)
     :converted => subtotal + spread_on(subtotal) + iof_on(subtotal + spread_on(subtotal))
@@ -65,7 +71,7 @@ pub fn Lead.rows(self) -> List<Row> {
   added = @expected() - subtotal
   var rows = @payments.map(payment => Row { term: :price(payment), cents: in_reais(payment) })
   match @theory {
-    :as_paid | :same_name => {}
+    :as_paid | :same_name | :same_price => {}
     :installment(slot) => rows.push(Row { term: :other_installments(slot.count - 1), cents: added })
     :tip(percent) => rows.push(Row { term: :tip(percent), cents: added })
     :converted => {
@@ -100,6 +106,12 @@ pub spec fn keeps_to_the_plan(lead: Lead) -> Bool {
       :into(count) => slot?.count == count
     }
   }
+}
+
+// Only an estimate for one purchase on a marked line may depart from the mark, or from her count.
+pub spec fn respects_the_plan(lead: Lead) -> Bool {
+  may_depart = lead.charge.slot is not none and lead.theory is :same_price
+  keeps_to_the_plan(lead) or (may_depart and lead.payments.size == 1)
 }
 
 // Whether the theory agrees with the line's mark, and with how this payment was split.

@@ -54,13 +54,16 @@ pub spec fn is_exact_plan(lead: Lead, payment: Payment, count: Int) -> Bool {
     and is_exact(lead)
 }
 
-// Each way in which the payment matches is among the leads, and a likely payment has a lead to itself.
+// Each way in which the payment matches is among the leads, and a likely payment has a lead to
+// itself.
 pub spec fn is_covered(charge: Charge, payment: Payment, leads: [Lead]) -> Bool {
   opaque
 
   covers_whole(charge, payment, leads)
     and covers_plans_below(max_installments + 1, charge, payment, leads)
-    and if is_likely(charge, payment) { any lead in leads { lead.payments == [payment] } }
+    and if is_likely(charge, payment) {
+      any lead in leads { lead.payments == [payment] }
+    }
 }
 
 pub spec fn covers_whole(charge: Charge, payment: Payment, leads: [Lead]) -> Bool {

@@ -5,7 +5,7 @@ import ./must_offer {
   covers_plans_below, covers_whole, is_covered, is_exact_plan, matches_installment,
 }
 import ./fit
-import ./lead { Lead, Theory, TipPercent, is_exact, keeps_to_the_plan }
+import ./lead { Lead, Theory, TipPercent, is_exact, respects_the_plan }
 import ./payment { Payment, is_drawn_from }
 import ./subsets { Span }
 
@@ -16,7 +16,7 @@ const max_rough_groups = 3
 const usual_tip = 10
 
 pub spec fn is_sound(lead: Lead, charge: Charge, payments: [Payment]) -> Bool {
-  lead.charge == charge and is_drawn_from(lead.payments, payments) and keeps_to_the_plan(lead)
+  lead.charge == charge and is_drawn_from(lead.payments, payments) and respects_the_plan(lead)
 }
 
 // The best leads come first.
@@ -63,7 +63,7 @@ fn tried(charge: Charge, payment: Payment, theory: Theory) -> Lead? {
   claim if result is some(lead) {
     (lead.charge, lead.theory) == (charge, theory)
       and lead.payments == [payment]
-      and keeps_to_the_plan(lead)
+      and respects_the_plan(lead)
   }
 
   claim if theory is :installment(slot) and matches_installment(charge, payment, slot) {
@@ -76,7 +76,7 @@ fn tried(charge: Charge, payment: Payment, theory: Theory) -> Lead? {
 
 fn leads_from(charge: Charge, payment: Payment) -> List<Lead> {
   claim every lead in result {
-    lead.charge == charge and lead.payments == [payment] and keeps_to_the_plan(lead)
+    lead.charge == charge and lead.payments == [payment] and respects_the_plan(lead)
   }
 
   claim is_covered(charge, payment, result)
@@ -98,6 +98,7 @@ fn leads_from(charge: Charge, payment: Payment) -> List<Lead> {
     if likeliest_installment(charge, payment, count) is some(lead) { leads.push(lead) }
   }
 
+  if leads.is_empty() and tried(charge, payment, :same_price) is some(lead) { leads.push(lead) }
   leads
 }
 
@@ -109,7 +110,7 @@ fn with_tip(charge: Charge, payment: Payment) -> Lead? {
 
 fn likeliest_installment(charge: Charge, payment: Payment, count: Count) -> Lead? {
   claim if result is some(lead) {
-    lead.charge == charge and lead.payments == [payment] and keeps_to_the_plan(lead)
+    lead.charge == charge and lead.payments == [payment] and respects_the_plan(lead)
   }
 
   claim every slot: Slot {
@@ -123,7 +124,7 @@ fn likeliest_installment(charge: Charge, payment: Payment, count: Count) -> Lead
     invariant every lead in leads {
       lead.charge == charge
         and lead.payments == [payment]
-        and keeps_to_the_plan(lead)
+        and respects_the_plan(lead)
         and lead.theory is :installment(slot)
         and slot.count == count
     }

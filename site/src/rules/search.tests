@@ -44,8 +44,8 @@ test "an installment that's a few centavos off is only an estimate" {
 }
 
 test "a lead agrees with the line's mark, and with how the purchase was paid" {
-  expect theories(marked(5000, 2, 4), [paid(1, 5000), paid(2, 15_000)]) == [nth(2, 4)]
-  expect theories(marked(5000, 2, 4), [paid(1, 5000)]).is_empty()
+  expect theories(marked(5000, 2, 4), [paid(1, 5000), paid(2, 15_000)]) == [nth(2, 4), :same_price]
+  expect theories(marked(5000, 2, 4), [paid(1, 5001), in_dollars(2, 5000)]).is_empty()
   for split in [payment.Split.at_once, :into(4)] {
     expect theories(charge_of(5000), [Payment { ..paid(1, 15_000), split }]).is_empty()
   }

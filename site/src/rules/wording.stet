@@ -2,9 +2,9 @@
 import ./charge { Count, Slot }
 import ./fit
 import ./installments
-import ./lead { Lead, Term }
+import ./lead { Lead, Term, keeps_to_the_plan }
 import ./money { reais }
-import ./payment { Payment }
+import ./payment { Payment, Split }
 
 pub fn title(lead: Lead) -> Text {
   what = if lead.payments is [payment] { "“{payment.what}”" } else { "{lead.payments.size} orders" }
@@ -17,6 +17,7 @@ pub fn title(lead: Lead) -> Text {
     :tip(_) => "{what}, plus a tip"
     :converted => "{what}, converted to reais"
     :same_name => "{what}, at another price"
+    :same_price => "{what}, at the price that you gave"
   }
 }
 
@@ -37,7 +38,7 @@ pub fn question(lead: Lead) -> Text {
   match lead.theory {
     :as_paid if lead.payments.size > 1 =>
       "Were these from one shop or app, and paid with this card?"
-    :as_paid => "Did you pay for it with this card?"
+    :as_paid | :same_price => "Did you pay for it with this card?"
     :installment(slot) => "Did you pay in {slot.count} installments, with this card?"
     :tip(_) => "Did you agree to a tip or a service charge there?"
     :converted => "Did you pay that foreign price with this card?"
@@ -70,7 +71,9 @@ pub fn plan_sum(total: Size, count: Count) -> Text {
 
 // Why the lead is exact, or what about it is guessed, and then whatever else bears on it.
 pub fn notes(lead: Lead) -> List<Text> {
-  var list = List<Text>()
+  claim every sentence in departures(lead) { result.has(sentence) }
+
+  var list = departures(lead)
   if lead.grade() == :exact { list.push("This adds up to the centavo.") }
   if lead.payments.any(payment => payment.is_rough) {
     list.push("This rests on a price that you only know roughly.")
@@ -84,6 +87,9 @@ pub fn notes(lead: Lead) -> List<Text> {
     )
     :converted => list.append(conversion_notes(lead))
     :same_name => list.push("The amounts don't agree.")
+    :same_price => list.push(
+      "The mark may be a date, or you may have entered one installment's price. Otherwise, you're being billed the whole price several times."
+    )
   }
 
   if fit.is_named(lead) {
@@ -91,6 +97,31 @@ pub fn notes(lead: Lead) -> List<Text> {
   }
 
   list
+}
+
+// Where the sum doesn't keep to the line's mark, or to the number of installments that she gave.
+fn departures(lead: Lead) -> List<Text> {
+  claim result.is_empty() == keeps_to_the_plan(lead)
+
+  var list = lead.payments.filter_map(payment => other_count(payment.split, lead.slot()))
+  if lead.charge.slot is some(mark) and lead.slot() != mark {
+    list.push(
+      "The line is marked as installment {mark.number} of {mark.count}, and this sum doesn't keep to that."
+    )
+  }
+
+  list
+}
+
+fn other_count(split: Split, slot: Slot?) -> Text? {
+  match (split, slot) {
+    (:into(count), none) => "You gave {count} installments, and this sum doesn't divide the price."
+    (:into(count), some(used)) if count != used.count =>
+      "The line has {used.count} installments, and you gave {count}."
+    (:at_once, some(used)) =>
+      "The line has {used.count} installments, and you said that you paid at once."
+    else => none
+  }
 }
 
 fn installment_notes(lead: Lead, slot: Slot) -> List<Text> {

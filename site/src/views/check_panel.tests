@@ -52,11 +52,11 @@ test "a purchase's next installment isn't explained by it again, and she's told 
   expect heading(tab) == "You recognized this charge."
 }
 
-test "the price of one installment isn't taken for the whole price, and she's told what to enter" {
+test "the price of one installment is only an estimate, and she's told what to enter" {
   tab = tab_with("12/12/2026 LOJA 03/10 189,99")
   look_into(tab, "LOJA 03/10")
   add_purchase(tab, "Fridge", "189,99")
-  expect not tab.is_visible("Take a look")
+  expect outcomes(tab) == ["estimate", "no match", "no match", "no match", "no match"]
   expect tab.has_text(css(".near-misses"), "the whole price, which is about R$ 1.899,90.")
 
   tab.click("Change Fridge")

@@ -177,7 +177,12 @@ test "a date in the shop's name doesn't hide a purchase at the line's own price"
   tab.click("That's all I remember")
   expect stamp(tab) == "Estimate" and sum(tab).last() == "Difference | R$ 0,00"
   expect tab.texts(css(".answers button")) == ["Yes, that's it", "No, that's not it"]
-  for words in ["may be a date", "one installment's price", "the whole price several times"] {
+  for words in [
+    "marked as installment 5 of 12",
+    "may be a date",
+    "one installment's price",
+    "the whole price several times",
+  ] {
     expect tab.has_text(css(".notes"), words)
   }
 
