@@ -192,3 +192,22 @@ test "a date in the shop's name doesn't hide a purchase at the line's own price"
   tab.click("Back to my statement")
   expect statuses(tab) == ["Explained, estimate"]
 }
+
+test "a plan with interest is an estimate, which shows the difference and what may be behind it" {
+  tab = lead_for("CASAS BAHIA 03/12", "197,35", [("TV, Casas Bahia", "2.000,00")])
+  expect heading(tab) == "Installment 3 of 12 for “TV, Casas Bahia”" and stamp(tab) == "Estimate"
+  expect tab.is_visible("A lead")
+  expect sum(tab) == [
+    "TV, Casas Bahia | R$ 2.000,00",
+    "The other 11 installments | − R$ 1.833,34",
+    "Estimated total | R$ 166,66",
+    "On your statement | R$ 197,35",
+    "Charged more by | R$ 30,69",
+  ]
+  expect tab.texts(css(".plan .this b")) == ["3"]
+  expect tab.has_text(css(".notes"), "Interest, delivery")
+  expect tab.texts(css(".checks .estimate dt")) == ["Installment"]
+
+  tab.click("Yes, that's it")
+  expect tab.texts(css(".next-up"))[0] == "Expect 9 more installments of about R$ 197,35."
+}
