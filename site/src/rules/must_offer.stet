@@ -3,6 +3,7 @@
 import time
 import ./charge { Charge, Slot, max_installments }
 import ./lead { Lead, is_exact }
+import ./names
 import ./payment { Payment }
 
 spec fn is_in_time(charge: Charge, payment: Payment, number: Int) -> Bool {
@@ -22,14 +23,17 @@ pub spec fn matches_whole(charge: Charge, payment: Payment) -> Bool {
     and is_in_time(charge, payment, 1)
 }
 
+pub spec fn due_at(slot: Slot, price: Int) -> Int {
+  regular = price / slot.count
+  if slot.number == 1 { price - regular * (slot.count - 1) } else { regular }
+}
+
 pub spec fn matches_installment(charge: Charge, payment: Payment, slot: Slot) -> Bool {
-  regular = payment.amount / slot.count
-  due = if slot.number == 1 { payment.amount - regular * (slot.count - 1) } else { regular }
   not payment.is_rough
     and payment.exchange is none
     and (charge.slot is none or charge.slot == slot)
     and (payment.split is :unknown or payment.split == :into(slot.count))
-    and charge.amount == due
+    and charge.amount == due_at(slot, payment.amount)
     and is_in_time(charge, payment, slot.number)
 }
 
@@ -41,9 +45,26 @@ spec fn has_the_marked_price(charge: Charge, payment: Payment) -> Bool {
     and (is_in_time(charge, payment, 1) or is_in_time(charge, payment, slot.number))
 }
 
+// The dates fit the marked installment, or else one of those that she gave, or else a whole price.
+spec fn do_dates_fit(charge: Charge, payment: Payment) -> Bool {
+  if charge.slot is some(slot) { return is_in_time(charge, payment, slot.number) }
+  :into(count) = payment.split else return is_in_time(charge, payment, 1)
+  any number in 1..=count { is_in_time(charge, payment, number) }
+}
+
+spec fn is_a_little_above(charge: Charge, payment: Payment) -> Bool {
+  slot = charge.slot else return false
+  due = due_at(slot, payment.amount)
+  payment.exchange is none
+    and (payment.split is :unknown or payment.split == :into(slot.count))
+    and due <= charge.amount
+    and charge.amount * 4 <= due * 5
+}
+
 // It may not add up, but a letter mustn't deny it before she has been asked.
 pub spec fn is_likely(charge: Charge, payment: Payment) -> Bool {
-  has_the_marked_price(charge, payment)
+  is_suggested = names.mentions(charge.name, payment.what) or is_a_little_above(charge, payment)
+  has_the_marked_price(charge, payment) or (is_suggested and do_dates_fit(charge, payment))
 }
 
 // Equal installments can't be told apart, so any exact one of the same plan will do.

@@ -316,3 +316,46 @@ test "on a marked line, a purchase at the line's own price is one estimate, if i
     lead => lead.grade() == :estimate and lead.gap() == 0 and not lead.can_be_contested()
   )
 }
+
+type Markup = Int where 60 <= it <= 140
+
+test "on a marked line, a purchase is offered once if it's named or at most a quarter below" (
+  extra: u16,
+  markup: Markup,
+  slot: Slot,
+  other_count: Count,
+  age: Age?,
+  is_named: Bool,
+  is_foreign: Bool,
+) {
+  price = Int(extra) + 10_000
+  due = installment_of(price, slot.count, slot.number == 1)
+  charge = Charge {
+    ..charge_of(due * markup / 100, name: if is_named { "MAGALU" } else { "TRX" }),
+    slot,
+  }
+
+  fridge = aged(age, if is_foreign { in_dollars(1, price) } else { paid(1, price) })
+  for split in [payment.Split.unknown, :at_once, :into(slot.count), :into(other_count)] {
+    is_near = due - slot.count < charge.amount and charge.amount * 100 <= due * 125
+    is_her_count = split is :unknown or split == :into(slot.count)
+    is_offered =
+      fits_mark(age, slot) and (is_named or (is_near and is_her_count and not is_foreign))
+    leads = find_leads(charge, [Payment { ..fridge, what: "Geladeira Magalu", split }])
+    expect leads.map(lead => lead.slot()) == List.filled(if is_offered { 1 } else { 0 }, some(slot))
+  }
+}
+
+test "an unmarked line that names a purchase is offered once by her count, while its plan runs" (
+  price: Cents,
+  charged: Cents,
+  count: Count,
+  age: Age?,
+) {
+  fridge = aged(age, Payment { ..paid(1, price), what: "Geladeira Magalu", split: :into(count) })
+  is_running = -5 <= (age else 0) <= 30 * (count - 1) + 35
+  leads = find_leads(charge_of(charged, name: "MAGALU"), [fridge])
+  expect leads.map(lead => lead.slot()?.count else 0)
+    == List.filled(if is_running { 1 } else { 0 }, Int(count))
+  expect not leads.any(lead => lead.can_be_contested())
+}
