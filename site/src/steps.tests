@@ -40,6 +40,15 @@ pub fn add_purchase(tab: BrowserTab, what: Str, price: Str, date: Str = "") {
   tab.click("Save")
 }
 
+// `field` is the label of one more field of the form, and what to put in it.
+pub fn add_purchase_with(tab: BrowserTab, what: Str, price: Str, field: (Str, Str)) {
+  tab.click("Add a purchase")
+  tab.type("What was it?", what)
+  tab.type("Whole price", price)
+  tab.type(field.0, field.1)
+  tab.click("Save")
+}
+
 // Answers every question from the one about purchases on, with nothing to add.
 pub fn deny_everything(tab: BrowserTab) {
   for answer in ["That's all I remember", "Nobody else uses it", "It isn't a trial of mine"] {

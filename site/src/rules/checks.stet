@@ -27,7 +27,7 @@ fn check_behind(lead: Lead) -> Check {
   match lead.theory {
     :as_paid if lead.payments.size > 1 => :combined
     :as_paid | :same_name | :same_price => :same_purchase
-    :installment(_) => :installment
+    :installment(_) | :near_installment(_) => :installment
     :tip(_) => :tip
     :converted => :conversion
   }

@@ -17,12 +17,22 @@ const days_in_month = 30
 const rough_percent = 10
 const exchange_percent = 15
 
+// What interest or delivery may add to an installment.
+const markup_percent = 25
+
 pub fn is_plausible(lead: Lead) -> Bool {
   lead.payments.all(payment => suits(lead, payment) and is_timely(lead, payment)) and is_close(lead)
 }
 
-// Whether the theory agrees with the statement line, and with how the payment was made.
+// Whether the theory agrees with the statement line, and with how the payment was made. A name on
+// the line makes up for a foreign price or another count, but only in an estimate.
 pub fn suits(lead: Lead, payment: Payment) -> Bool {
+  if lead.theory is :near_installment(slot) {
+    if lead.charge.slot is none { return payment.split == :into(slot.count) and is_named(lead) }
+    return lead.charge.slot == slot
+      and ((payment.exchange is none and lead.agrees_with(payment)) or is_named(lead))
+  }
+
   if (payment.exchange is not none) != (lead.theory is :converted) { return false }
   if lead.theory is :same_price { return lead.charge.slot is not none }
   lead.agrees_with(payment) and not (lead.theory is :tip(_) and payment.source is :trial)
@@ -51,7 +61,7 @@ fn days_until(slot: Slot) -> Int { (slot.number - 1) * days_in_month }
 
 // How many days the charge is from when this installment would be due.
 pub fn days_off(lead: Lead) -> Int {
-  :installment(slot) = lead.theory else return 0
+  slot = lead.slot() else return 0
   lead.payments.sum(
     payment => days_since(lead, payment).map(days => (days - days_until(slot)).abs()) else 0
   )
@@ -79,6 +89,8 @@ fn is_close(lead: Lead) -> Bool {
     :converted => lead.payments.all(payment => is_close_abroad(lead, payment))
     :same_name => is_named(lead)
     :same_price => gap == 0
+    :near_installment(_) =>
+      0 <= lead.gap() * 100 <= lead.expected() * markup_percent or is_named(lead)
   }
 }
 

@@ -18,8 +18,9 @@ pub type Theory =
   | installment(Slot)
   | tip(TipPercent)
   | converted
-  | same_name   // The shop's name fits, and the amount doesn't.
+  | same_name  // The shop's name fits, and the amount doesn't.
   | same_price  // The line is marked as an installment, and yet it's for the whole price.
+  | near_installment(Slot)  // The plan is off by more than its rounding, or isn't the one she gave.
 
 pub table Grade | label: Str {
   exact         | "Exact match"
@@ -40,19 +41,30 @@ pub fn in_reais(payment: Payment) -> Size {
 
 // The installment that the sum works out, if it does.
 pub fn Lead.slot(self) -> Slot? {
-  if @theory is :installment(slot) { slot } else { none }
+  if @theory is :installment(slot) | :near_installment(slot) { slot } else { none }
 }
 
 pub fn Lead.subtotal(self) -> Size { @payments.sum(in_reais) }
 
+pub fn Lead.is_converted(self) -> Bool {
+  is_foreign = @payments.any(payment => payment.exchange is not none)
+  @theory is :converted or (@theory is :near_installment(_) and is_foreign)
+}
+
+// The price in reais, with the bank's fees if it's converted.
+pub fn Lead.whole_price(self) -> Size {
+  subtotal = @subtotal()
+  if not @is_converted() { return subtotal }
+  subtotal + spread_on(subtotal) + iof_on(subtotal + spread_on(subtotal))
+}
+
 // What the charge would be if the lead were right.
 pub fn Lead.expected(self) -> Int {
-  subtotal = @subtotal()
+  price = @whole_price()
   match @theory {
-    :as_paid | :same_name | :same_price => subtotal
-    :installment(slot) => installments.amount_of(slot, subtotal)
-    :tip(percent) => subtotal + money.thousandths_of(subtotal, percent * 10)
-    :converted => subtotal + spread_on(subtotal) + iof_on(subtotal + spread_on(subtotal))
+    :as_paid | :same_name | :same_price | :converted => price
+    :installment(slot) | :near_installment(slot) => installments.amount_of(slot, price)
+    :tip(percent) => price + money.thousandths_of(price, percent * 10)
   }
 }
 
@@ -67,17 +79,19 @@ pub fn Lead.rows(self) -> List<Row> {
   // Anyone who adds up the rows gets the total that's printed under them.
   claim result.sum(row => row.cents) == @expected()
 
-  subtotal = @subtotal()
-  added = @expected() - subtotal
   var rows = @payments.map(payment => Row { term: :price(payment), cents: in_reais(payment) })
+  if @is_converted() {
+    spread = spread_on(@subtotal())
+    rows.push(Row { term: :spread, cents: spread })
+    rows.push(Row { term: :iof, cents: @whole_price() - @subtotal() - spread })
+  }
+
+  added = @expected() - @whole_price()
   match @theory {
-    :as_paid | :same_name | :same_price => {}
-    :installment(slot) => rows.push(Row { term: :other_installments(slot.count - 1), cents: added })
+    :as_paid | :same_name | :same_price | :converted => {}
+    :installment(slot) | :near_installment(slot) =>
+      rows.push(Row { term: :other_installments(slot.count - 1), cents: added })
     :tip(percent) => rows.push(Row { term: :tip(percent), cents: added })
-    :converted => {
-      rows.push(Row { term: :spread, cents: spread_on(subtotal) })
-      rows.push(Row { term: :iof, cents: added - spread_on(subtotal) })
-    }
   }
 
   rows
@@ -98,7 +112,7 @@ spec fn adds_up_to_the_centavo(lead: Lead) -> Bool {
 
 // A mark on the line says which installment it is, and she may have said how many there were.
 pub spec fn keeps_to_the_plan(lead: Lead) -> Bool {
-  slot: Slot? = if lead.theory is :installment(own) { own } else { none }
+  slot: Slot? = if lead.theory is :installment(own) | :near_installment(own) { own } else { none }
   (lead.charge.slot is none or lead.charge.slot == slot) and every payment in lead.payments {
     match payment.split {
       :unknown => true
@@ -108,15 +122,17 @@ pub spec fn keeps_to_the_plan(lead: Lead) -> Bool {
   }
 }
 
-// Only an estimate for one purchase on a marked line may depart from the mark, or from her count.
+// Only an estimate for one purchase on a marked line may depart from her count, and only one at the
+// line's own price may depart from the mark.
 pub spec fn respects_the_plan(lead: Lead) -> Bool {
-  may_depart = lead.charge.slot is not none and lead.theory is :same_price
+  may_depart = lead.charge.slot is some(mark)
+    and (lead.theory is :same_price or lead.theory == :near_installment(mark))
   keeps_to_the_plan(lead) or (may_depart and lead.payments.size == 1)
 }
 
 // Whether the theory agrees with the line's mark, and with how this payment was split.
 pub fn Lead.agrees_with(self, payment: Payment) -> Bool {
-  if @theory is :installment(slot) {
+  if @slot() is some(slot) {
     agrees_with_line = @charge.slot is none or @charge.slot == slot
     return agrees_with_line and (payment.split is :unknown or payment.split == :into(slot.count))
   }

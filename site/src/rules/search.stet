@@ -46,7 +46,7 @@ fn rank(lead: Lead) -> (Bool, Bool, Bool, Int, Int) {
 
   is_long_shot = match lead.theory {
     :tip(percent) => percent != usual_tip
-    :same_name => true
+    :same_name | :near_installment(_) => true
     else => false
   }
 
@@ -98,8 +98,28 @@ fn leads_from(charge: Charge, payment: Payment) -> List<Lead> {
     if likeliest_installment(charge, payment, count) is some(lead) { leads.push(lead) }
   }
 
-  if leads.is_empty() and tried(charge, payment, :same_price) is some(lead) { leads.push(lead) }
+  if leads.is_empty() and last_resort(charge, payment) is some(lead) { leads.push(lead) }
   leads
+}
+
+// One estimate for a payment that nothing else fits, if the line or she speaks of a plan.
+fn last_resort(charge: Charge, payment: Payment) -> Lead? {
+  if charge.slot is some(slot) {
+    if tried(charge, payment, :same_price) is some(lead) { return lead }
+    return tried(charge, payment, :near_installment(slot))
+  }
+
+  :into(count) = payment.split else return none
+  var leads = List<Lead>()
+
+  // The first installment is tried last, since with no date it's the least likely.
+  for number in reverse 1..=count {
+    if tried(charge, payment, :near_installment(Slot { number, count })) is some(lead) {
+      leads.push(lead)
+    }
+  }
+
+  leads.min_by(fit.days_off)
 }
 
 fn with_tip(charge: Charge, payment: Payment) -> Lead? {

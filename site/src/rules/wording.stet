@@ -11,9 +11,9 @@ pub fn title(lead: Lead) -> Text {
   match lead.theory {
     :as_paid if lead.payments.size > 1 => "{what}, billed together"
     :as_paid => "{what}, under this name"
-    :installment(slot) if is_number_known(lead) =>
+    :installment(slot) | :near_installment(slot) if is_number_known(lead) =>
       "Installment {slot.number} of {slot.count} for {what}"
-    :installment(slot) => "One of {slot.count} installments for {what}"
+    :installment(slot) | :near_installment(slot) => "One of {slot.count} installments for {what}"
     :tip(_) => "{what}, plus a tip"
     :converted => "{what}, converted to reais"
     :same_name => "{what}, at another price"
@@ -43,6 +43,7 @@ pub fn question(lead: Lead) -> Text {
     :tip(_) => "Did you agree to a tip or a service charge there?"
     :converted => "Did you pay that foreign price with this card?"
     :same_name => "Could this have been the real price?"
+    :near_installment(_) => "Could this have been the real installment?"
   }
 }
 
@@ -81,7 +82,7 @@ pub fn notes(lead: Lead) -> List<Text> {
 
   match lead.theory {
     :as_paid => {}
-    :installment(slot) => list.append(installment_notes(lead, slot))
+    :installment(slot) | :near_installment(slot) => list.append(installment_notes(lead, slot))
     :tip(_) => list.push(
       "The tip is a guess, worked back from the charge. In Brazil, a service charge is optional."
     )
@@ -126,14 +127,17 @@ fn other_count(split: Split, slot: Slot?) -> Text? {
 
 fn installment_notes(lead: Lead, slot: Slot) -> List<Text> {
   var list = List<Text>()
-  odd = lead.subtotal() % slot.count
+  odd = lead.whole_price() % slot.count
   if odd > 0 {
     list.push(
       "The price doesn't divide evenly, so the first installment is {odd.with_noun("centavo", "centavos")} more than the rest."
     )
   }
 
-  if lead.gap() != 0 and not lead.payments.any(payment => payment.is_rough) {
+  if lead.theory is :near_installment(_) {
+    if lead.is_converted() { list.append(conversion_notes(lead)) }
+    if lead.gap() != 0 { list.push(likely_cause(lead)) }
+  } else if lead.gap() != 0 and not lead.payments.any(payment => payment.is_rough) {
     list.push("This is a little off. The shop may have rounded its installments in another way.")
   }
 
@@ -146,16 +150,34 @@ fn installment_notes(lead: Lead, slot: Slot) -> List<Text> {
   list
 }
 
+fn likely_cause(lead: Lead) -> Text {
+  if lead.gap() < 0 {
+    return "A discount, a down payment or a returned item may have lowered it."
+  }
+
+  cause = "Interest, delivery or an extended warranty may have been added to the price."
+  if not may_be_a_date(lead) { return cause }
+  "{cause} The line is nearer to the whole price, though, so its mark may be a date."
+}
+
+fn may_be_a_date(lead: Lead) -> Bool {
+  is_nearer_the_whole = lead.whole_price() - lead.charge.amount < lead.gap()
+  lead.theory is :near_installment(_) and lead.charge.slot is not none and is_nearer_the_whole
+}
+
 fn conversion_notes(lead: Lead) -> List<Text> {
   var list: List<Text> = [
     "The rate and the fees are guesses, and some banks bill the IOF on a line of its own.",
   ]
   [payment] = lead.payments else return list
   exchange = payment.exchange else return list
-  rate = (lead.charge.amount * 10_000 + payment.amount / 2) / payment.amount
-  list.push(
-    "With any fees, this charge works out at R$ {money.show_rate(rate)} for {exchange.currency.symbol} 1."
-  )
+  if lead.slot() is none {
+    rate = (lead.charge.amount * 10_000 + payment.amount / 2) / payment.amount
+    list.push(
+      "With any fees, this charge works out at R$ {money.show_rate(rate)} for {exchange.currency.symbol} 1."
+    )
+  }
+
   if lead.charge.foreign_price is some(printed) {
     list.push("The statement itself shows {printed.currency.show(printed.amount)}.")
   }
@@ -166,8 +188,17 @@ fn conversion_notes(lead: Lead) -> List<Text> {
 // What's worth knowing once a lead has been confirmed.
 pub fn advice(lead: Lead) -> List<Text> {
   var list = List<Text>()
-  if lead.theory is :installment(slot) and is_number_known(lead) and slot.number < slot.count {
-    next = installments.amount_of(Slot { ..slot, number: slot.count }, lead.subtotal())
+  if lead.slot() is some(slot)
+      and is_number_known(lead)
+      and slot.number < slot.count
+      and not may_be_a_date(lead) {
+    // If her price doesn't give this installment, then the line is the better guide to the next.
+    next = if lead.theory is :near_installment(_) {
+      lead.charge.amount
+    } else {
+      installments.amount_of(Slot { ..slot, number: slot.count }, lead.subtotal())
+    }
+
     list.push(
       "Expect {(slot.count - slot.number).with_noun("more installment", "more installments")} of about {reais(next)}."
     )

@@ -1,7 +1,7 @@
 import json
 import test_tabs { BrowserTab, css }
 import ../rules/interview { Interview }
-import ../steps { add_purchase, heading, look_into, statuses, tab_with }
+import ../steps { add_purchase, add_purchase_with, heading, look_into, statuses, tab_with }
 
 with test_tabs
 
@@ -210,4 +210,78 @@ test "a plan with interest is an estimate, which shows the difference and what m
 
   tab.click("Yes, that's it")
   expect tab.texts(css(".next-up"))[0] == "Expect 9 more installments of about R$ 197,35."
+}
+
+fn lead_with(line_name: Str, amount: Str, purchase: (Str, Str), field: (Str, Str)) -> BrowserTab {
+  tab = tab_with("12/12/2026 {line_name} {amount}")
+  look_into(tab, line_name)
+  add_purchase_with(tab, purchase.0, purchase.1, field)
+  tab.click("That's all I remember")
+  tab
+}
+
+fn can_contest(tab: BrowserTab) -> Bool { tab.count(css(".answers button")) == 3 }
+
+test "a named plan with another count is an estimate that says so, though it adds up" {
+  (answer, note) = each(
+    ("10 installments", "The line has 12 installments, and you gave 10."),
+    ("Paid at once", "The line has 12 installments, and you said that you paid at once."),
+  )
+  tab = lead_with(
+    "MAGALU 03/12",
+    "150,00",
+    ("Geladeira Magalu", "1.800,00"),
+    ("Installments", answer),
+  )
+  expect stamp(tab) == "Estimate" and sum(tab).last() == "Difference | R$ 0,00"
+  expect tab.texts(css(".notes li")) == [note, "A word that you used is in the statement's name."]
+  expect not can_contest(tab)
+}
+
+test "a named foreign price is converted, and then divided by the line's count" {
+  tab = lead_with(
+    "ALIEXPRESS 02/06",
+    "98,00",
+    ("Fone AliExpress", "100,00"),
+    ("Currency", "US dollars"),
+  )
+  expect stamp(tab) == "Estimate" and not can_contest(tab)
+  expect sum(tab) == [
+    "Fone AliExpress: US$ 100,00 × 5,50 | ≈ R$ 550,00",
+    "The bank's margin, typically 4% | ≈ R$ 22,00",
+    "IOF tax, typically 3,5% | ≈ R$ 20,02",
+    "The other 5 installments | − R$ 493,35",
+    "Estimated total | R$ 98,67",
+    "On your statement | R$ 98,00",
+    "Charged less by | R$ 0,67",
+  ]
+  expect tab.texts(css("figcaption")) == ["6 × R$ 98,67 = R$ 592,02"]
+  expect tab.has_text(css(".notes"), "The rate and the fees are guesses")
+  expect not tab.has_text(css(".notes"), "works out at")
+}
+
+test "a purchase that the line doesn't name may be a quarter below it, with no other count" {
+  (amount, answer, totals) =
+    each(("125,00", "Not sure", 1), ("125,01", "Not sure", 0), ("125,00", "12 installments", 0))
+  tab = lead_with("PAG*JRSILVA 03/10", amount, ("Sofá", "1.000,00"), ("Installments", answer))
+  expect tab.texts(css(".sum.estimate .total dd")) == List.filled(totals, "R$ 100,00")
+  expect (heading(tab) == "Does anyone else use this card?") == (totals == 0)
+}
+
+test "an unmarked line that names a plan is worked out by her count" {
+  tab = lead_with(
+    "CASAS BAHIA",
+    "197,35",
+    ("TV, Casas Bahia", "2.000,00"),
+    ("Installments", "12 installments"),
+  )
+  expect heading(tab) == "One of 12 installments for “TV, Casas Bahia”"
+  expect sum(tab)[2] == "Estimated total | R$ 166,66" and not can_contest(tab)
+}
+
+test "a named line near the whole price may have a date for its mark" {
+  tab = lead_for("UBER 05/12", "26,00", [("Uber ride", "23,90")])
+  expect tab.has_text(css(".notes"), "its mark may be a date") and not can_contest(tab)
+  tab.click("Yes, that's it")
+  expect not tab.has_text(css(".explained"), "Expect")
 }

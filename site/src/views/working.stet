@@ -15,7 +15,7 @@ pub view Stamp(lead: Lead) {
 }
 
 pub view Working(lead: Lead) {
-  if lead.theory is :installment(slot) {
+  if lead.slot() is some(slot) {
     <Plan lead={lead} slot={slot}/>
   } else {
     <Bars lead={lead}/>
@@ -75,7 +75,7 @@ view Sum(lead: Lead) {
 view Plan(lead: Lead, slot: Slot) {
   <figure class="plan">
     <ol aria-hidden="true">
-      for at, amount in installments.schedule(lead.subtotal(), slot.count) key at {
+      for at, amount in installments.schedule(lead.whole_price(), slot.count) key at {
         is_this = if wording.is_number_known(lead) {
           at + 1 == slot.number
         } else {
@@ -84,7 +84,7 @@ view Plan(lead: Lead, slot: Slot) {
         <li class.this={is_this}><b>"{at + 1}"</b><span>{money.digits(amount)}</span></li>
       }
     </ol>
-    <figcaption>{wording.plan_sum(lead.subtotal(), slot.count)}</figcaption>
+    <figcaption>{wording.plan_sum(lead.whole_price(), slot.count)}</figcaption>
   </figure>
 }
 
