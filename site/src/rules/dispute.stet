@@ -2,8 +2,9 @@
 // what it says about the card, its other users and trials is only what she has said.
 import time
 import ./casebook { Casebook }
-import ./charge { Charge }
-import ./must_offer { is_covered }
+import ./charge { Charge, Slot }
+import ./must_offer { due_at, is_covered }
+import ./installments
 import ./interview { Card, Cardholders, Interview, Trials }
 import ./lead { Lead }
 import ./money { Cents }
@@ -15,7 +16,17 @@ pub type Ground =
   | unrecognized
   | duplicate(of: Charge)
   | overcharged(agreed: Cents)
+  | overcharged_installment(price: Cents, slot: Slot)
   | canceled(subscription: Text)
+
+// The part of the line that she accepts.
+pub fn Ground.agreed(self) -> Int {
+  match self {
+    :overcharged(agreed) => agreed
+    :overcharged_installment(price, slot) => installments.amount_of(slot, price)
+    :unrecognized | :duplicate(_) | :canceled(_) => 0
+  }
+}
 
 pub type Fact =
   | card_at_hand
@@ -26,7 +37,7 @@ pub type Fact =
   | no_trial
 
 pub data Dispute { charge: Charge, ground: Ground, facts: List<Fact>, asks_for_block: Bool }
-  where if ground is :overcharged(agreed) { agreed < charge.amount } else { true }
+  where ground.agreed() < charge.amount
 
 // What the letter asks back.
 pub fn Dispute.amount(self) -> Int {
@@ -34,9 +45,13 @@ pub fn Dispute.amount(self) -> Int {
   claim 0 < result <= @charge.amount
 
   // She still pays what she agreed to, and nothing else.
-  claim @charge.amount - result == if @ground is :overcharged(agreed) { agreed } else { 0 }
+  claim @charge.amount - result == match @ground {
+    :overcharged(agreed) => agreed
+    :overcharged_installment(price, slot) => due_at(slot, price)
+    else => 0
+  }
 
-  if @ground is :overcharged(agreed) { @charge.amount - agreed } else { @charge.amount }
+  @charge.amount - @ground.agreed()
 }
 
 // An agreed price is one that she knows to the centavo, and what she canceled is her own trial.
@@ -45,6 +60,11 @@ spec fn rests_on(ground: Ground, lead: Lead) -> Bool {
   match ground {
     :overcharged(agreed) =>
       agreed == payment.amount and not payment.is_rough and payment.exchange is none
+    :overcharged_installment(price, slot) => price == payment.amount
+      and not payment.is_rough
+      and payment.exchange is none
+      and lead.charge.slot == slot
+      and due_at(slot, price) < lead.charge.amount < price
     :canceled(subscription) => subscription == payment.what and payment.source is :trial
     :unrecognized | :duplicate(_) => false
   }
@@ -56,9 +76,18 @@ pub fn ground_against(lead: Lead) -> Ground? {
   claim if result is some(:overcharged(agreed)) { 0 < agreed < lead.charge.amount }
   claim if result is some(ground) { rests_on(ground, lead) } else { not lead.can_be_contested() }
 
+  // A purchase's near installment can be contested whenever there's such a ground for it.
+  claim if lead.theory is :near_installment(slot)
+      and lead.payments is [only]
+      and only.source is not :trial {
+    (result is not none) == rests_on(:overcharged_installment(only.amount, slot), lead)
+  }
+
   if not lead.can_be_contested() { return none }
   payment = lead.payments[0]
-  if payment.source is :trial { :canceled(payment.what) } else { :overcharged(payment.amount) }
+  if payment.source is :trial { return :canceled(payment.what) }
+  if lead.slot() is some(slot) { return :overcharged_installment(payment.amount, slot) }
+  :overcharged(payment.amount)
 }
 
 spec fn is_twin(book: Casebook, id: Int, other_id: Int) -> Bool {

@@ -78,3 +78,35 @@ test "a twin may be three days before or after, but not four" {
     expect (dispute_for(interview, 1)?.ground is some(:duplicate(_))) == is_duplicate
   }
 }
+
+test "an installment is contested if it's above the agreed one, and below the whole price" {
+  // The agreed installment is R$ 33,33, and two centavos more may only be the shop's rounding.
+  for (charged, split, asked) in [
+    (3000, payment.Split.unknown, 0),
+    (3335, :unknown, 0),
+    (3336, :unknown, 3),
+    (3333, :into(4), 0),
+    (3334, :into(4), 1),
+    (9999, :at_once, 6666),
+    (10_000, :unknown, 0),
+    (10_001, :unknown, 0),
+  ] {
+    var interview = finished([
+      Charge { ..charge_of(charged, name: "MAGALU"), slot: Slot { number: 2, count: 3 } },
+    ])
+    interview.book.remember(Payment { ..paid(0, 10_000), what: "Magalu", split })
+    expect interview.book.settle(1, :contested(interview.open_leads(1)[0])) == (asked > 0)
+    expect (dispute_for(interview, 1)?.amount() else 0) == asked
+  }
+}
+
+test "an installment's overcharge isn't worked out from a guess" {
+  slot = Slot { number: 2, count: 3 }
+  for payment in [Payment { ..paid(1, 10_000), is_rough: true }, in_dollars(1, 10_000)] {
+    for charged in [4000, 25_000] {
+      charge = Charge { ..charge_of(charged), slot }
+      expect ground_against(Lead { charge, payments: [payment], theory: :near_installment(slot) })
+        is none
+    }
+  }
+}

@@ -159,9 +159,15 @@ pub fn Lead.grade(self) -> Grade {
 }
 
 // Whether it could be the right purchase, and still have been billed wrongly: a trial that she may
-// have canceled, or a known price that the shop added to.
+// have canceled, or a known price or installment that the shop added to.
 pub fn Lead.can_be_contested(self) -> Bool {
   [payment] = @payments else return false
-  is_more = payment.is_known_in_reais() and payment.amount < @charge.amount
-  payment.source is :trial or (is_more and @theory is :tip(_) | :same_name)
+  is_more = match @theory {
+    :tip(_) | :same_name => payment.amount < @charge.amount
+    :near_installment(slot) =>
+      @charge.slot == slot and @expected() < @charge.amount < payment.amount
+    else => false
+  }
+
+  payment.source is :trial or (payment.is_known_in_reais() and is_more)
 }

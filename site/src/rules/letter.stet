@@ -72,6 +72,11 @@ fn ground_sentence(ground: Ground, language: Language) -> Text {
       "Reconheço a compra, mas o valor combinado foi de {reais(agreed)}. Não autorizei a diferença.",
       "I recognize the purchase, but the agreed amount was {reais(agreed)}. I didn't authorize the difference.",
     )
+    // The count is the line's, which may not be the one that she agreed to.
+    :overcharged_installment(price, slot) => language.pick(
+      "Reconheço a compra, mas o preço combinado foi de {reais(price)}, o que dá {reais(ground.agreed())} nesta parcela ({slot.number} de {slot.count}). Não autorizei a diferença.",
+      "I recognize the purchase, but the agreed price was {reais(price)}, which makes {reais(ground.agreed())} for this installment ({slot.number} of {slot.count}). I didn't authorize the difference.",
+    )
     :canceled(subscription) => language.pick(
       "A cobrança se refere à assinatura “{subscription}”, que cancelei antes de ser cobrada.",
       "The charge is for the subscription “{subscription}”, which I canceled before it was billed.",
@@ -135,6 +140,15 @@ fn requests(dispute: Dispute, language: Language) -> List<Text> {
       language.pick(
         "o cancelamento ou estorno das demais parcelas desta cobrança",
         "this charge's other installments to be canceled or refunded",
+      )
+    )
+  }
+
+  if dispute.ground is :overcharged_installment(_, _) {
+    list.push(
+      language.pick(
+        "a correção das demais parcelas, conforme o preço combinado",
+        "the other installments to be corrected, in line with the agreed price",
       )
     )
   }

@@ -50,12 +50,34 @@ test "an unknown plan's other installments are disputed too, but not a duplicate
     .contains("demais parcelas")
 }
 
+test "an overcharged plan's other installments are to be corrected, and not canceled" (
+  language: Language,
+) {
+  slot = Slot { number: 2, count: 4 }
+  dispute = Dispute {
+    ..dispute_on(:overcharged_installment(30_000, slot)),
+    charge: Charge { ..charge_of(9460), slot },
+  }
+
+  letter = write(dispute, Signer {}, language)
+  expect letter.contains(
+    language.pick("a correção das demais parcelas", "other installments to be corrected")
+  )
+  expect not letter.contains("cancel")
+}
+
 test "every letter prints the charge, and asks back just the disputed amount" (
   dispute: Dispute,
   language: Language,
 ) {
   letter = write(dispute, Signer {}, language)
-  kept = if dispute.ground is :overcharged(agreed) { agreed } else { 0 }
+  kept = match dispute.ground {
+    :overcharged(agreed) => agreed
+    :overcharged_installment(price, slot) => price / slot.count
+      + if slot.number == 1 { price % slot.count } else { 0 }
+    else => 0
+  }
+
   (charged, asked) = (reais(dispute.charge.amount), reais(dispute.charge.amount - kept))
   for lines in [
     language.pick(
@@ -86,6 +108,11 @@ test "each ground says just what it rests on" (language: Language) {
       :overcharged(8600),
       "Reconheço a compra, mas o valor combinado foi de R$ 86,00. Não autorizei a diferença.",
       "I recognize the purchase, but the agreed amount was R$ 86,00. I didn't authorize the difference.",
+    ),
+    (
+      :overcharged_installment(25_001, Slot { number: 2, count: 3 }),
+      "Reconheço a compra, mas o preço combinado foi de R$ 250,01, o que dá R$ 83,33 nesta parcela (2 de 3). Não autorizei a diferença.",
+      "I recognize the purchase, but the agreed price was R$ 250,01, which makes R$ 83,33 for this installment (2 of 3). I didn't authorize the difference.",
     ),
     (
       :canceled("Filmes"),

@@ -45,7 +45,7 @@ fn headline(drafted: Dispute) -> Text {
   match drafted.ground {
     :unrecognized => "Nothing you remember explains it."
     :duplicate(_) => "It looks as if you were charged twice."
-    :overcharged(_) => "You were charged more than you agreed to."
+    :overcharged(_) | :overcharged_installment(_, _) => "You were charged more than you agreed to."
     :canceled(_) => "You were billed after you canceled."
   }
 }

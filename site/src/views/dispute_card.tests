@@ -218,3 +218,47 @@ test "a second line's lead is ruled out, restored, contested and reopened, and t
   expect statuses(tab) == ["Not looked into", "Dispute drafted"]
   expect totals(tab) == ["R$ 50,00", "R$ 30,00", "R$ 7,77"]
 }
+
+fn contested(line_name: Str, amount: Str, what: Str, price: Str) -> BrowserTab {
+  tab = tab_with("12/12/2026 {line_name} {amount}")
+  look_into(tab, line_name)
+  add_purchase(tab, what, price)
+  tab.click("That's all I remember")
+  tab.click("It's mine, but I was overcharged")
+  tab
+}
+
+test "an overcharged installment's letter asks back only this line's excess, in both languages" {
+  tab = contested("CASAS BAHIA 03/12", "197,35", "TV, Casas Bahia", "2.000,00")
+  expect heading(tab) == "You were charged more than you agreed to."
+  for words in [
+    "Reconheço a compra",
+    "foi de R$ 2.000,00",
+    "R$ 166,66 nesta parcela",
+    "o estorno de R$ 30,69",
+    "a correção das demais parcelas",
+  ] {
+    expect letter_says(tab, words)
+  }
+
+  expect not letter_says(tab, "cancel")
+  tab.click("English")
+  for words in [
+    "I recognize the purchase",
+    "was R$ 2.000,00",
+    "R$ 166,66 for this installment",
+    "a refund of R$ 30,69",
+    "installments to be corrected",
+  ] {
+    expect letter_says(tab, words)
+  }
+
+  expect not letter_says(tab, "cancel")
+  tab.click("Back to my statement")
+  expect totals(tab) == ["R$ 166,66", "R$ 30,69", "R$ 0,00"]
+}
+
+test "an overcharged first installment keeps its odd centavos" {
+  tab = contested("MAGALU 01/10", "189,99", "Geladeira Magalu", "1.850,05")
+  expect letter_says(tab, "R$ 185,05 nesta parcela") and letter_says(tab, "o estorno de R$ 4,94")
+}
