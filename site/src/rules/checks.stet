@@ -1,6 +1,8 @@
 // What the search has tried for a charge, and what it came close to finding.
 import ./casebook { Casebook }
+import ./charge { Charge }
 import ./dates
+import ./fit
 import ./interview { Interview }
 import ./lead { Lead }
 import ./money
@@ -69,7 +71,7 @@ fn already_used(book: Casebook, id: Int) -> Text? {
 
     // An estimate often fits by chance, so it takes some other reason to think that it's billed
     // again.
-    is_repeating = lead.theory is :installment(_) or payment.source is :trial
+    is_repeating = may_continue(lead, other) or payment.source is :trial
     if lead.grade() != :exact and other.name != charge.name and not is_repeating { continue }
 
     rule = "“{payment.what}” would fit, but it already accounts for {other.name} on {dates.short(other.date)}, and one payment can't explain two charges."
@@ -79,10 +81,37 @@ fn already_used(book: Casebook, id: Int) -> Text? {
       return "{rule} If this line is another month's bill for it, list the subscription again as a second payment. You can then accept this bill, or dispute it if you had canceled."
     }
 
+    if is_plan_contested(book, payment) {
+      return "{rule} If this line is another month's payment for it, your letter about that one already asks for it to be corrected, and you can mark this one as recognized."
+    }
+
+    if lead.theory is :same_price {
+      return "{rule} If you entered one installment's price, and this line is another month's payment for it, you can mark it as recognized."
+    }
+
     return "{rule} If this line is another month's payment for it, there's nothing to dispute, and you can mark it as recognized."
   }
 
   none
+}
+
+// Whether the lead may be another month of the plan on the other line. A loose fit is too common to
+// say so without the name or the same count.
+fn may_continue(lead: Lead, other: Charge) -> Bool {
+  match lead.theory {
+    :installment(_) => true
+    :near_installment(_) | :same_price =>
+      fit.is_named(lead) or other.slot?.count == lead.charge.slot?.count
+    else => false
+  }
+}
+
+fn is_plan_contested(book: Casebook, payment: Payment) -> Bool {
+  book.findings.any(
+    (_, finding) => finding.uses(payment.id)
+      and finding is :contested(lead)
+      and lead.slot() is not none
+  )
 }
 
 fn wrongly_dated(book: Casebook, id: Int) -> Text? {

@@ -33,6 +33,30 @@ test "she isn't told that there's nothing to dispute in a second bill after she 
   expect told.contains("already accounts for") and not told.contains("nothing to dispute")
 }
 
+test "the next month of a plan with interest is pointed out, with her letter if she contested it" (
+  is_contested: Bool,
+) {
+  third = installment(12_000, Slot { number: 3, count: 10 })
+  fourth = installment(12_000, Slot { number: 4, count: 10 })
+  told = told_about(fourth, third, paid(0, 100_000), is_contested: is_contested)
+  expect told.contains("already asks for it to be corrected") == is_contested
+  expect told.contains("nothing to dispute") == not is_contested
+}
+
+test "the next month at the same price is pointed out, though it may be the whole price again" {
+  third = installment(12_000, Slot { number: 3, count: 10 })
+  told = told_about(installment(12_000, Slot { number: 4, count: 10 }), third, paid(0, 12_000))
+  expect told.contains("If you entered one installment's price")
+    and not told.contains("nothing to dispute")
+}
+
+test "a purchase that's explained elsewhere isn't pointed out for a loose fit alone" {
+  line = installment(12_000, Slot { number: 3, count: 10 })
+  for price in [100_000, 12_000] {
+    expect told_about(line, charge_of(price, name: "OUTRA"), paid(0, price)) == ""
+  }
+}
+
 test "any other installment of a plan that's explained is pointed out" (
   extra: u16,
   slot: Slot,
