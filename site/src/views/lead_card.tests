@@ -285,3 +285,28 @@ test "a named line near the whole price may have a date for its mark" {
   tab.click("Yes, that's it")
   expect not tab.has_text(css(".explained"), "Expect")
 }
+
+test "a cart's installment is an estimate if the shop put its odd centavo elsewhere" {
+  (amount, grade, difference) = each(
+    ("33,33", "Estimate", "Charged less by | R$ 0,01"),
+    ("33,34", "Exact match", "Difference | R$ 0,00"),
+  )
+  tab = lead_for("MP*LOJA 01/03", amount, [("Livro", "60,00"), ("Caneca", "40,00")])
+  expect heading(tab) == "Installment 1 of 3 for 2 orders" and stamp(tab) == grade
+  expect tab.texts(css(".sum .total dd")) == ["R$ 33,34"] and sum(tab).last() == difference
+  expect tab.is_visible("A lead") and not can_contest(tab)
+}
+
+test "an unmarked line is tried as a cart's installment, if she gave the orders one count" {
+  (answer, next) = each(
+    ("3 installments", "One of 3 installments for 2 orders"),
+    ("Not sure", "Does anyone else use this card?"),
+  )
+  tab = tab_with("12/12/2026 MP*LOJA 50,00")
+  look_into(tab, "MP*LOJA")
+  add_purchase_with(tab, "Livro", "90,00", ("Installments", answer))
+  add_purchase_with(tab, "Caneca", "60,00", ("Installments", answer))
+  tab.click("That's all I remember")
+  expect heading(tab) == next
+  expect answer == "Not sure" or (stamp(tab) == "Exact match" and tab.is_visible("A lead"))
+}
