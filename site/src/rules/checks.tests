@@ -126,3 +126,13 @@ test "she's only told of more groups once ten have been found" {
     expect near_misses(book, 1).size == if is_warned { 1 } else { 0 }
   }
 }
+
+test "she's only told of more estimated groups once three have been found" (is_rough: Bool) {
+  for (count, is_warned) in [(2, false), (3, true), (4, true)] {
+    var book = Casebook()
+    book.add_charge(installment(11_001, Slot { number: 2, count: 3 }))
+    book.remember(Payment { ..paid(0, 26_000), is_rough })
+    for _ in 0..count { book.remember(paid(0, 7000)) }
+    expect near_misses(book, 1).any(told => told.contains("there may be more")) == is_warned
+  }
+}

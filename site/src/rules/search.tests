@@ -359,3 +359,96 @@ test "an unmarked line that names a purchase is offered once by her count, while
     == List.filled(if is_running { 1 } else { 0 }, Int(count))
   expect not leads.any(lead => lead.can_be_contested())
 }
+
+type Drift = Int where -4 <= it <= 4
+type MonthsAgo = Int where 0 <= it <= 3
+type Answer = this_count | another_count | not_sure
+data PlanOrder { order: Order, answer: Answer?, months_ago: MonthsAgo? }
+
+fn plan_payment(id: Int, drawn: PlanOrder, count: Count) -> Payment {
+  split: payment.Split = match drawn.answer else :this_count {
+    :this_count => :into(count)
+    :another_count => :into(24)
+    :not_sure => :unknown
+  }
+
+  usual = Payment {
+    ..paid(id, drawn.order.price + 20),
+    split,
+    is_rough: drawn.order.kind == :rough,
+  }
+
+  aged(drawn.months_ago.map(months => months * 30), usual)
+}
+
+// Whether the line could be this installment of a cart that has this order in it.
+fn could_be_in_cart(drawn: PlanOrder, number: Int, mark: Slot?) -> Bool {
+  is_due = drawn.months_ago is none or drawn.months_ago == number - 1 or drawn.months_ago == number
+  slot = mark else return is_due and drawn.answer is none | some(:this_count)
+  is_recent = drawn.months_ago is some(0 | 1)
+  number == slot.number and (is_due or is_recent) and drawn.answer != :another_count
+}
+
+test "marked or not, the carts in installments are those that trying every subset finds" (
+  drawn: [PlanOrder; 7],
+  count: SmallCount,
+  is_first: Bool,
+  is_marked: Bool,
+  drift: Drift,
+) {
+  orders = drawn.map(one => one.order)
+  payments = List.filled_by(7, at => plan_payment(at, drawn[at], count))
+  mark: Slot? = if is_marked {
+    Slot { number: if is_first { 1 } else { count }, count }
+  } else {
+    none
+  }
+
+  charged = installment_of(cart_price(orders), count, is_first) + drift
+
+  var exact = List<List<Int>>(), near = List<List<Int>>()
+  for group in every_group() {
+    gap = List
+        .filled_by(count, at => at + 1)
+        .filter(number => group.all(at => could_be_in_cart(drawn[at], number, mark)))
+        .map(
+          number => (installment_of(price_of(group, orders), count, number == 1) - charged).abs()
+        )
+        .min()
+      else continue
+    slack = group.sum(at => if payments[at].is_rough { payments[at].amount / 10 } else { 0 })
+    if gap == 0 and slack == 0 {
+      exact.push(group)
+    } else if gap < count + slack / count {
+      near.push(group)
+    }
+  }
+
+  // Other theories share the limits, so their groups are counted too.
+  groups = find_leads(Charge { ..charge_of(charged), slot: mark }, payments)
+    .filter(lead => lead.payments.size > 1)
+  for (grade, model, limit) in [(lead.Grade.exact, exact, 10), (lead.Grade.estimate, near, 3)] {
+    graded = groups.filter(group => group.grade() == grade)
+    found = graded.filter(group => group.slot()?.count == count).map(ids)
+    expect Set.of(found).size == found.size and found.all(group => model.has(group))
+    expect graded.size == min(graded.size - found.size + model.size, limit)
+  }
+}
+
+test "any cart is offered, whichever installment its shop rounds up or down" (
+  first: u16,
+  second: u16,
+  slot: Slot,
+  is_marked: Bool,
+) {
+  cart = [
+    Payment { ..paid(1, Int(first) + 1000), split: :into(slot.count) },
+    Payment { ..paid(2, Int(second) + 1000), split: :into(slot.count) },
+  ]
+  total = cart.sum(order => order.amount)
+  (down, up) = (total / slot.count, total.ceil_div(slot.count))
+  for amount in [down, up, total - down * (slot.count - 1)] {
+    charge = if is_marked { marked(amount, slot.number, slot.count) } else { charge_of(amount) }
+    expect find_leads(charge, cart).count(lead => lead.payments == cart) == 1
+  }
+}
