@@ -1,4 +1,5 @@
 // What the search has tried for a charge, and what it came close to finding.
+import ./carts
 import ./casebook { Casebook }
 import ./charge { Charge }
 import ./dates
@@ -140,11 +141,17 @@ fn priced_as_one_installment(book: Casebook, id: Int) -> Text? {
 }
 
 fn too_many_groups(book: Casebook, id: Int) -> Text? {
-  charge = try book.charges.get(id)
-  groups = search.find_leads(charge, book.free_payments())
-    .count(lead => lead.payments.size > 1 and lead.grade() == :exact)
-  if groups < search.max_exact_groups { return none }
-  "{groups} groups of orders add up to this amount, and there may be more that aren't shown. If yours isn't among them, give the purchases their dates, or forget those that can't be part of it."
+  groups = carts.find(try book.charges.get(id), book.free_payments())
+  exact = groups.count(lead => lead.grade() == :exact)
+  found = if exact >= carts.max_exact {
+    "{exact} groups of orders add up to this amount"
+  } else if groups.size - exact >= carts.max_estimated {
+    "{groups.size - exact} groups of orders come close to this amount"
+  } else {
+    return none
+  }
+
+  "{found}, and there may be more that aren't shown. If yours isn't among them, give the purchases their dates, or forget those that can't be part of it."
 }
 
 fn ids(lead: Lead) -> List<Int> { lead.payments.map(payment => payment.id) }

@@ -1,5 +1,6 @@
 // Tries every way that the remembered payments could have become a charge. It only proposes:
 // fit.stet decides what's worth asking about, and lead.stet decides what's exact.
+import ./carts
 import ./charge { Charge, Count, Slot, max_installments }
 import ./must_offer {
   covers_plans_below, covers_whole, is_covered, is_exact_plan, matches_installment,
@@ -7,11 +8,6 @@ import ./must_offer {
 import ./fit
 import ./lead { Lead, Theory, TipPercent, is_exact, respects_the_plan }
 import ./payment { Payment, is_drawn_from }
-import ./subsets { Span }
-
-// With many orders, a great many groups can reach one amount, and nobody could check them all.
-pub const max_exact_groups = 10
-const max_rough_groups = 3
 
 const usual_tip = 10
 
@@ -37,7 +33,7 @@ pub fn find_leads(charge: Charge, payments: [Payment]) -> List<Lead> {
   // These already have every match, and the rest only adds to them.
   prove every payment in payments { is_covered(charge, payment, leads) }
 
-  leads.append(combined_orders(charge, payments))
+  leads.append(carts.find(charge, payments))
   leads.sorted_by(rank)
 }
 
@@ -163,42 +159,4 @@ fn likeliest_installment(charge: Charge, payment: Payment, count: Count) -> Lead
   }
 
   leads.min_by(lead => (lead.gap().abs(), fit.days_off(lead)))
-}
-
-// A cart of several orders can be paid in installments too, but that's only tried if the line says
-// so.
-fn combined_orders(charge: Charge, payments: [Payment]) -> List<Lead> {
-  claim every lead in result { is_sound(lead, charge, payments) }
-
-  theory = if charge.slot is some(slot) { Theory.installment(slot) } else { Theory.as_paid }
-  blank = Lead { charge, payments: [], theory }
-  usable = payments.filter(payment => fit.suits(blank, payment) and fit.is_timely(blank, payment))
-  known = usable.filter(payment => not payment.is_rough)
-  target = total_behind(charge)
-
-  var groups = subsets.find(
-    known,
-    target,
-    max_exact_groups,
-    group => Lead { ..blank, payments: group }.grade() == :exact,
-  )
-  if known.size < usable.size {
-    groups.append(
-      subsets.find(
-        usable,
-        target,
-        max_rough_groups,
-        group => group.any(payment => payment.is_rough)
-          and fit.is_plausible(Lead { ..blank, payments: group }),
-      )
-    )
-  }
-
-  groups.map(group => Lead { ..blank, payments: group })
-}
-
-// The whole prices that could have led to this amount.
-fn total_behind(charge: Charge) -> Span {
-  slot = charge.slot else return Span { low: charge.amount, high: charge.amount }
-  Span { low: (charge.amount - slot.count) * slot.count, high: (charge.amount + 1) * slot.count }
 }

@@ -1,0 +1,112 @@
+// Tries the ways that several orders could have become one charge, whole or as an installment.
+import ./charge { Charge, Slot, max_installments }
+import ./fit
+import ./lead { Lead, Theory, keeps_to_the_plan }
+import ./payment { Payment, is_drawn_from }
+import ./subsets { Span }
+
+// With many orders, a great many groups can reach one amount, and nobody could check them all.
+pub const max_exact = 10
+pub const max_estimated = 3
+
+type Kind =
+  | exact
+  | rough    // She only knows one of its prices roughly.
+  | rounded  // The shop put the odd centavos elsewhere.
+
+spec fn is_cart(lead: Lead, charge: Charge, payments: [Payment]) -> Bool {
+  lead.charge == charge and is_drawn_from(lead.payments, payments) and keeps_to_the_plan(lead)
+}
+
+pub fn find(charge: Charge, payments: [Payment]) -> List<Lead> {
+  claim every lead in result { is_cart(lead, charge, payments) }
+
+  var leads = List<Lead>()
+  add(edit leads, charge, payments, :exact, max_exact)
+  limit = leads.size + max_estimated
+  if payments.any(payment => payment.is_rough) { add(edit leads, charge, payments, :rough, limit) }
+  add(edit leads, charge, payments, :rounded, limit)
+  leads
+}
+
+// Adds groups of one kind that aren't there yet, until there are `limit` leads in all.
+fn add(edit leads: List<Lead>, charge: Charge, payments: [Payment], kind: Kind, limit: Int) {
+  proved require every lead in leads { is_cart(lead, charge, payments) }
+  claim every lead in leads { is_cart(lead, charge, payments) }
+
+  var previous = List<Payment>()
+  for theory in theories(charge, payments) {
+    if leads.size >= limit { return }
+    blank = Lead { charge, payments: [], theory }
+    usable = payments.filter(payment => can_join(blank, payment, kind))
+
+    // The installments after the first are equal, so the same orders would give the same groups.
+    if theory is :installment(slot) and slot.number > 2 and usable == previous { continue }
+    previous = usable
+
+    groups = subsets.find(
+      usable,
+      total_behind(blank, kind),
+      limit,
+      group => kind_of(Lead { ..blank, payments: group }) == kind,
+    )
+    for group in groups {
+      lead = likeliest(Lead { ..blank, payments: group })
+      is_new = not leads.any(other => other.payments == group)
+      if leads.size < limit and is_new and kind_of(lead) == kind { leads.push(lead) }
+    }
+  }
+}
+
+// A cart is tried as an installment if the line says so, or if she gave its orders one count.
+fn theories(charge: Charge, payments: [Payment]) -> List<Theory> {
+  if charge.slot is some(slot) { return [:installment(slot)] }
+
+  var list: List<Theory> = [:as_paid]
+  for count in 2..=max_installments {
+    if payments.count(payment => payment.split == :into(count)) < 2 { continue }
+    for number in 1..=count { list.push(:installment(Slot { number, count })) }
+  }
+
+  list
+}
+
+fn can_join(blank: Lead, payment: Payment, kind: Kind) -> Bool {
+  if payment.is_rough and kind != :rough { return false }
+  if blank.slot() is none and kind == :rounded { return false }
+  if blank.slot() != blank.charge.slot and payment.split is :unknown { return false }
+  fit.suits(blank, payment) and fit.is_timely(blank, payment)
+}
+
+// It's none if the group isn't worth asking about.
+fn kind_of(lead: Lead) -> Kind? {
+  if lead.grade() == :exact { return :exact }
+  if not fit.is_plausible(lead) { return none }
+  if lead.payments.any(payment => payment.is_rough) { :rough } else { :rounded }
+}
+
+// Without a mark, a cart may fit several of its installments.
+fn likeliest(lead: Lead) -> Lead {
+  claim (result.charge, result.payments) == (lead.charge, lead.payments)
+
+  (none, some(slot)) = (lead.charge.slot, lead.slot()) else return lead
+  List
+      .filled_by(slot.count, at => Lead {
+        ..lead,
+        theory: :installment(Slot { ..slot, number: at + 1 }),
+      })
+      .filter(fit.is_plausible)
+      .min_by(other => (other.gap().abs(), fit.days_off(other)))
+    else lead
+}
+
+// The whole prices that could have led to this amount.
+fn total_behind(blank: Lead, kind: Kind) -> Span {
+  amount = blank.charge.amount
+  slot = blank.slot() else return Span { low: amount, high: amount }
+  rounding = if kind == :exact { 0 } else { slot.count }
+  Span {
+    low: (amount - slot.count - rounding) * slot.count,
+    high: (amount + 1 + rounding) * slot.count,
+  }
+}
