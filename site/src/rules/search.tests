@@ -242,6 +242,18 @@ test "six orders are found in a full casebook, but not seven" {
   expect find_leads(charge_of(total + 4), orders).all(lead => lead.payments.size == 1)
 }
 
+test "thirty equal orders are searched at once, however near their sums come" {
+  orders = List.filled_by(30, at => Payment { ..paid(at, 10_000), split: :into(24) })
+  for (charge, count) in [
+    (marked(2500, 2, 24), 10),
+    (marked(2501, 1, 24), 3),
+    (charge_of(2500), 10),
+    (charge_of(2524), 0),
+  ] {
+    expect find_leads(charge, orders).size == count
+  }
+}
+
 test "any tip from 1% to 25% is offered" (extra: u16, percent: TipPercent) {
   bill = Int(extra) + 1000
   expect theories(charge_of((bill * (100 + percent) + 50) / 100), [paid(1, bill)])

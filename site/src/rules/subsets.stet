@@ -8,9 +8,11 @@ pub const max_orders = 6
 pub data Span { low: Int, high: Int }
 
 // `spans` has what each payment may have cost, from the smallest up, and a group holds positions in
-// it. `highest` is the most that any one of them may have cost.
+// it. `highest` is the most that any one of them may have cost, and `is_repeat` says which have the
+// same price as the one before.
 data Search {
   spans: List<Span>,
+  is_repeat: List<Bool>,
   highest: Int,
   wanted: Int,
   group: List<Int> = [],
@@ -19,6 +21,7 @@ data Search {
 
 // Returns up to `wanted` groups of two or more payments that can reach the target and that `accept`
 // allows. The smaller groups come first, since a large one is likelier to be a coincidence.
+// `accept` has to go by the prices alone.
 pub fn find(
   payments: [Payment],
   target: Span,
@@ -31,7 +34,10 @@ pub fn find(
   spans = sorted.map(span_of)
   highest = spans.map(span => span.high).max() else return []
 
-  var search = Search { spans, highest, wanted }
+  prices = sorted.map(payment => (payment.amount, payment.is_rough))
+  is_repeat = List.filled_by(prices.size, at => at > 0 and prices[at] == prices[at - 1])
+
+  var search = Search { spans, is_repeat, highest, wanted }
   for size in 2..=max_orders {
     invariant search.spans.size == sorted.size and search.group.is_empty()
     invariant every group in search.found { ascends_below(group, sorted.size) }
@@ -73,6 +79,7 @@ fn Search.extend(
   claim @spans == old @spans and @group == old @group
   claim every group in @found { ascends_below(group, @spans.size) }
 
+  var led_nowhere = false
   for at in start..@spans.size {
     (least, most) = (@spans[at].low, @spans[at].high)
 
@@ -80,6 +87,10 @@ fn Search.extend(
     if @found.size >= @wanted or least * missing > high { return }
     if most + @highest * (missing - 1) < low { continue }
 
+    // Among many equal prices, the same sums would otherwise be refused over and over.
+    if led_nowhere and @is_repeat[at] { continue }
+
+    found_before = @found.size
     @group.push(at)
     if missing > 1 {
       @extend(at + 1, missing - 1, low - most, high - least, accept)
@@ -88,5 +99,6 @@ fn Search.extend(
     }
 
     @group.pop()
+    led_nowhere = @found.size == found_before
   }
 }
