@@ -6,7 +6,7 @@ import ./lead { Lead, is_exact }
 import ./names
 import ./payment { Payment }
 
-spec fn is_in_time(charge: Charge, payment: Payment, number: Int) -> Bool {
+pub spec fn is_in_time(charge: Charge, payment: Payment, number: Int) -> Bool {
   bought = payment.date else return true
   days = time.days_between(bought, charge.date)
   if payment.source is :trial { return days >= -5 }

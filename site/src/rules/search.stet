@@ -3,10 +3,12 @@
 import ./carts
 import ./charge { Charge, Count, Slot, max_installments }
 import ./must_offer {
-  covers_plans_below, covers_whole, is_covered, is_exact_plan, matches_installment,
+  covers_plans_below, covers_whole, is_covered, is_exact_plan, is_in_time, is_likely,
+  matches_installment,
 }
 import ./fit
 import ./lead { Lead, Theory, TipPercent, is_exact, respects_the_plan }
+import ./names
 import ./payment { Payment, is_drawn_from }
 
 const usual_tip = 10
@@ -100,6 +102,14 @@ fn leads_from(charge: Charge, payment: Payment) -> List<Lead> {
 
 // One estimate for a payment that nothing else fits, if the line or she speaks of a plan.
 fn last_resort(charge: Charge, payment: Payment) -> Lead? {
+  claim if result is some(lead) {
+    lead.charge == charge and lead.payments == [payment] and respects_the_plan(lead)
+  }
+
+  claim if is_likely(charge, payment) and (charge.slot is not none or payment.split is :into(_)) {
+    result is not none
+  }
+
   if charge.slot is some(slot) {
     if tried(charge, payment, :same_price) is some(lead) { return lead }
     return tried(charge, payment, :near_installment(slot))
@@ -110,6 +120,10 @@ fn last_resort(charge: Charge, payment: Payment) -> Lead? {
 
   // The first installment is tried last, since with no date it's the least likely.
   for number in reverse 1..=count {
+    invariant not leads.is_empty() or every later in (number + 1)..=count {
+      not (names.mentions(charge.name, payment.what) and is_in_time(charge, payment, later))
+    }
+
     if tried(charge, payment, :near_installment(Slot { number, count })) is some(lead) {
       leads.push(lead)
     }
