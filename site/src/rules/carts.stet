@@ -9,10 +9,11 @@ import ./subsets { Span }
 pub const max_exact = 10
 pub const max_estimated = 3
 
+// The kinds of group, in the order that they take up the limits.
 type Kind =
   | exact
   | rough    // She only knows one of its prices roughly.
-  | rounded  // The shop put the odd centavos elsewhere.
+  | rounded  // The shop put the odd centavos elsewhere, whether or not a price is rough.
 
 spec fn is_cart(lead: Lead, charge: Charge, payments: [Payment]) -> Bool {
   lead.charge == charge and is_drawn_from(lead.payments, payments) and keeps_to_the_plan(lead)
@@ -48,12 +49,12 @@ fn add(edit leads: List<Lead>, charge: Charge, payments: [Payment], kind: Kind, 
       usable,
       total_behind(blank, kind),
       limit,
-      group => kind_of(Lead { ..blank, payments: group }) == kind,
+      group => is_of(kind, Lead { ..blank, payments: group }),
     )
     for group in groups {
       lead = likeliest(Lead { ..blank, payments: group })
       is_new = not leads.any(other => other.payments == group)
-      if leads.size < limit and is_new and kind_of(lead) == kind { leads.push(lead) }
+      if leads.size < limit and is_new and is_of(kind, lead) { leads.push(lead) }
     }
   }
 }
@@ -72,17 +73,18 @@ fn theories(charge: Charge, payments: [Payment]) -> List<Theory> {
 }
 
 fn can_join(blank: Lead, payment: Payment, kind: Kind) -> Bool {
-  if payment.is_rough and kind != :rough { return false }
+  if payment.is_rough and kind == :exact { return false }
   if blank.slot() is none and kind == :rounded { return false }
   if blank.slot() != blank.charge.slot and payment.split is :unknown { return false }
   fit.suits(blank, payment) and fit.is_timely(blank, payment)
 }
 
-// It's none if the group isn't worth asking about.
-fn kind_of(lead: Lead) -> Kind? {
-  if lead.grade() == :exact { return :exact }
-  if not fit.is_plausible(lead) { return none }
-  if lead.payments.any(payment => payment.is_rough) { :rough } else { :rounded }
+fn is_of(kind: Kind, lead: Lead) -> Bool {
+  match kind {
+    :exact => lead.grade() == :exact
+    :rough => lead.payments.any(payment => payment.is_rough) and fit.is_plausible(lead)
+    :rounded => lead.grade() == :estimate and fit.is_plausible(lead)
+  }
 }
 
 // Without a mark, a cart may fit several of its installments.
@@ -104,7 +106,7 @@ fn likeliest(lead: Lead) -> Lead {
 fn total_behind(blank: Lead, kind: Kind) -> Span {
   amount = blank.charge.amount
   slot = blank.slot() else return Span { low: amount, high: amount }
-  rounding = if kind == :exact { 0 } else { slot.count }
+  rounding = if kind == :rounded { slot.count } else { 0 }
   Span {
     low: (amount - slot.count - rounding) * slot.count,
     high: (amount + 1 + rounding) * slot.count,

@@ -242,6 +242,13 @@ test "six orders are found in a full casebook, but not seven" {
   expect find_leads(charge_of(total + 4), orders).all(lead => lead.payments.size == 1)
 }
 
+test "groups that need another rounding don't crowd out a rough one that doesn't" {
+  rough = Payment { ..paid(0, 1000), is_rough: true }
+  others = [paid(1, 2105), paid(2, 2105), paid(3, 2105), paid(4, 990), paid(5, 1010)]
+  groups = find_leads(marked(1000, 2, 3), [rough] + others).map(ids).filter(group => group.size > 1)
+  expect groups.size == 3 and groups.has([0, 4, 5])
+}
+
 test "thirty equal orders are searched at once, however near their sums come" {
   orders = List.filled_by(30, at => Payment { ..paid(at, 10_000), split: :into(24) })
   for (charge, count) in [
