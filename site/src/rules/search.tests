@@ -175,9 +175,12 @@ fn cart_price(orders: [Order]) -> Int {
   max(price_of(List.filled_by(7, at => at).filter(at => orders[at].is_in_cart), orders), 42)
 }
 
+// The groups that read the line as it's marked: as that installment, or else as a whole price.
 fn groups_found(charge: Charge, orders: [Order], grade: lead.Grade) -> List<List<Int>> {
   find_leads(charge, List.filled_by(7, at => payment_for(at, orders[at])))
-    .filter(found => found.payments.size > 1 and found.grade() == grade)
+    .filter(
+      found => found.payments.size > 1 and found.grade() == grade and found.slot() == charge.slot
+    )
     .map(ids)
 }
 
@@ -450,7 +453,11 @@ test "marked or not, the carts in installments are those that trying every subse
     graded = groups.filter(group => group.grade() == grade)
     found = graded.filter(group => group.slot()?.count == count).map(ids)
     expect Set.of(found).size == found.size and found.all(group => model.has(group))
-    expect graded.size == min(graded.size - found.size + model.size, limit)
+
+    // Past ten exact groups, she's told that there may be more, and that covers estimates too.
+    may_miss = grade == :estimate and not is_marked and exact.size > 10
+    expect graded.size <= limit
+    expect may_miss or graded.size == min(graded.size - found.size + model.size, limit)
   }
 }
 
