@@ -45,12 +45,11 @@ fn add(edit leads: List<Lead>, charge: Charge, payments: [Payment], kind: Kind, 
     if theory is :installment(slot) and slot.number > 2 and usable == previous { continue }
     previous = usable
 
-    groups = subsets.find(
-      usable,
-      total_behind(blank, kind),
-      limit,
-      group => is_of(kind, Lead { ..blank, payments: group }),
-    )
+    groups = subsets.find(usable, total_behind(blank, kind), limit, group => is_of(kind, Lead {
+      ..blank,
+      payments: group,
+    }))
+
     for group in groups {
       lead = likeliest(Lead { ..blank, payments: group })
       is_new = not leads.any(other => other.payments == group)
