@@ -1,4 +1,5 @@
 // What the search has tried for a charge, and what it came close to finding.
+import time
 import ./carts
 import ./casebook { Casebook }
 import ./charge { Charge }
@@ -7,6 +8,7 @@ import ./fit
 import ./interview { Interview }
 import ./lead { Lead }
 import ./money
+import ./names
 import ./payment { Payment }
 import ./search
 
@@ -61,7 +63,7 @@ pub fn near_misses(book: Casebook, id: Int) -> List<Text> {
     wrongly_dated(book, id),
     priced_as_one_installment(book, id),
     too_many_groups(book, id),
-  ].filter_map(sentence => sentence)
+  ].filter_map(sentence => sentence) + named_but_old(book, id)
 }
 
 fn already_used(book: Casebook, id: Int) -> Text? {
@@ -123,8 +125,8 @@ fn wrongly_dated(book: Casebook, id: Int) -> Text? {
   missed = try undated.first_where(
     lead => lead.grade() == :exact and not found.any(other => ids(other) == ids(lead))
   )
-  names = missed.payments.map(payment => "“{payment.what}”").join(" + ")
-  "{names} would match to the centavo, but the dates don't fit. Check the date, or leave it blank if you aren't sure."
+  listed = missed.payments.map(payment => "“{payment.what}”").join(" + ")
+  "{listed} would match to the centavo, but the dates don't fit. Check the date, or leave it blank if you aren't sure."
 }
 
 // People often remember "10 × R$ 189,99", and not the price that it came from.
@@ -152,6 +154,28 @@ fn too_many_groups(book: Casebook, id: Int) -> Text? {
   }
 
   "{found}, and there may be more that aren't shown. If yours isn't among them, give the purchases their dates, or forget those that can't be part of it."
+}
+
+// With no mark and no count, there's no plan by which an old purchase could be due.
+fn named_but_old(book: Casebook, id: Int) -> List<Text> {
+  charge = book.charges.get(id) else return []
+  if charge.slot is not none { return [] }
+
+  var sentences = List<Text>()
+  for payment in book.free_payments() {
+    bought = payment.date else continue
+    is_old = time.days_between(bought, charge.date) > fit.days_late and payment.source is not :trial
+    if not is_old or payment.split is not :unknown { continue }
+    if not names.mentions(charge.name, payment.what) { continue }
+
+    // The form only asks for the installments of a price in reais.
+    wanted = if payment.exchange is none { "how many" } else { "its price in reais, and how many" }
+    sentences.push(
+      "This line names “{payment.what}”, which was bought on {dates.short(bought)}. If it was paid in installments, change it to give {wanted}."
+    )
+  }
+
+  sentences
 }
 
 fn ids(lead: Lead) -> List<Int> { lead.payments.map(payment => payment.id) }

@@ -136,3 +136,43 @@ test "she's only told of more estimated groups once three have been found" (is_r
     expect near_misses(book, 1).any(told => told.contains("there may be more")) == is_warned
   }
 }
+
+fn told_of(charge: Charge, payments: [Payment]) -> List<Text> {
+  var book = Casebook()
+  book.add_charge(charge)
+  for payment in payments { book.remember(payment) }
+  near_misses(book, 1)
+}
+
+// It was bought 36 days before `bahia`.
+fn old_tv() -> Payment {
+  Payment { ..paid(0, 200_000), what: "TV, Casas Bahia", date: day("2026-11-06") }
+}
+
+fn bahia() -> Charge { charge_of(19_735, name: "CASAS BAHIA") }
+
+test "each old purchase that an unmarked line names is pointed out" {
+  radio = Payment { ..in_dollars(0, 9000), what: "Radio Bahia", date: day("2026-01-02") }
+  expect told_of(bahia(), [old_tv(), radio]) == [
+    "This line names “TV, Casas Bahia”, which was bought on 6 Nov 2026. If it was paid in installments, change it to give how many.",
+    "This line names “Radio Bahia”, which was bought on 2 Jan 2026. If it was paid in installments, change it to give its price in reais, and how many.",
+  ]
+}
+
+test "she's only asked for the installments of a named, old and free purchase that has no count" {
+  for payment in [
+    Payment { ..old_tv(), what: "TV" },
+    Payment { ..old_tv(), date: day("2026-11-07") },
+    Payment { ..old_tv(), date: day("2027-01-07") },
+    Payment { ..old_tv(), date: none },
+    Payment { ..old_tv(), split: :into(12) },
+    Payment { ..old_tv(), split: :at_once },
+    Payment { ..old_tv(), source: :trial },
+  ] {
+    expect told_of(bahia(), [payment]).is_empty()
+  }
+
+  expect told_of(Charge { ..bahia(), slot: Slot { number: 9, count: 12 } }, [old_tv()]).is_empty()
+  first = Charge { ..charge_of(200_000), date: day("2026-11-06") }
+  expect told_about(bahia(), first, old_tv()) == ""
+}

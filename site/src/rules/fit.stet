@@ -8,7 +8,7 @@ import ./payment { Payment }
 
 // A remembered date may be a few days late, and a shop may not bill until it ships.
 const days_early = 5
-const days_late = 35
+pub const days_late = 35
 
 // A bank may post an installment on its own billing day, before a whole month has passed.
 const days_before_month = 20

@@ -24,7 +24,7 @@ pub view CheckPanel(id: Int) {
 
 pub view NearMisses(id: Int) {
   <ul class="clues near-misses">
-    for sentence in checks.near_misses(session.interview.book, id) {
+    for at, sentence in checks.near_misses(session.interview.book, id) key at {
       <li><Icon name={icons.circle_alert}/><span>{sentence}</span></li>
     }
   </ul>

@@ -64,3 +64,22 @@ test "the price of one installment is only an estimate, and she's told what to e
   tab.click("Save")
   expect tab.is_visible("Take a look") and tab.count(css(".near-misses li")) == 0
 }
+
+test "an old purchase that the line names gets no lead until she gives its installments" {
+  told = "This line names “TV, Casas Bahia”, which was bought on 10 Sep 2026. If it was paid in installments, change it to give how many."
+  tab = tab_with("12/12/2026 CASAS BAHIA 197,35")
+  look_into(tab, "CASAS BAHIA")
+  add_purchase(tab, "TV, Casas Bahia", "2.000,00", date: "2026-09-10")
+  expect tab.texts(css(".near-misses li")) == [told] and not tab.is_visible("Take a look")
+  deny_everything(tab)
+  expect tab.texts(css(".disputed .near-misses li")) == [told]
+
+  tab.click("Purchases")
+  tab.click("Change TV, Casas Bahia")
+  tab.type("Installments", "12 installments")
+  tab.click("Save")
+  expect tab.count(css(".near-misses li")) == 0
+  tab.click("Take a look")
+  expect tab.texts(css(".stamp")) == ["Estimate"]
+  expect tab.texts(css(".sum .total dd")) == ["R$ 166,66"]
+}
