@@ -36,6 +36,9 @@ pub type Fact =
   | cardholders_deny
   | no_trial
 
+// Such a fact is the same for every unrecognized line. The others are her answers about one.
+pub fn Fact.is_about_cards(self) -> Bool { self is :card_at_hand | :card_missing | :card_blocked }
+
 pub data Dispute { charge: Charge, ground: Ground, facts: List<Fact>, asks_for_block: Bool }
   where ground.agreed() < charge.amount
 
@@ -52,6 +55,18 @@ pub fn Dispute.amount(self) -> Int {
   }
 
   @charge.amount - @ground.agreed()
+}
+
+// What a letter may ask about the bills that are still to come.
+pub type Remedy = cancel_installments | correct_installments | stop_subscription
+
+pub fn Dispute.calls_for(self, remedy: Remedy) -> Bool {
+  match remedy {
+    // A duplicate's other installments may be the real purchase's, so those are left alone.
+    :cancel_installments => @charge.slot is not none and @ground is :unrecognized | :canceled(_)
+    :correct_installments => @ground is :overcharged_installment(_, _)
+    :stop_subscription => @ground is :canceled(_)
+  }
 }
 
 // An agreed price is one that she knows to the centavo, and what she canceled is her own trial.

@@ -1,6 +1,7 @@
-// Puts a dispute into words: in Portuguese for the bank, and in English to check what it says.
+// Puts disputes into words: in Portuguese for the bank, and in English to check what it says.
 import ./dates
-import ./dispute { Dispute, Fact, Ground }
+import ./dispute { Dispute, Fact, Ground, Remedy }
+import ./joint
 import ./money { reais }
 
 pub table Language | label: Str {
@@ -20,32 +21,91 @@ pub fn last_four(typed: Str) -> Text {
   digits[max(0, digits.size - 4)..].utf8_lossy()
 }
 
+// The letter for one line.
 pub fn write(dispute: Dispute, signer: Signer, language: Language) -> Text {
   reasons = [ground_sentence(dispute.ground, language)]
     + dispute.facts.map(fact => fact_sentence(fact, language))
-  name = filled(signer.name, language.pick("seu nome", "your name"))
   [
-    opening(signer, language),
-    charge_details(dispute, language),
+    opening(language.pick("cobrança", "a charge"), signer, language),
+    language.pick(
+      "Contesto este lançamento da minha fatura:\n",
+      "I dispute this line of my statement:\n",
+    ) + charge_details(dispute, language),
     reasons.join(" "),
-    language.pick("Solicito:\n", "I ask for:\n")
-      + requests(dispute, language).map(request => "- {request}").join(";\n")
-      + ".",
-    language.pick("Atenciosamente,\n{name}", "Sincerely,\n{name}"),
+    closing([dispute], signer, language),
   ].join("\n\n")
+}
+
+// One letter for several lines, which it numbers from 1.
+pub fn write_joint(disputes: [Dispute], signer: Signer, language: Language) -> Text {
+  var paragraphs: List<Text> = [
+    opening(language.pick("cobranças", "charges"), signer, language),
+    language.pick(
+      "Contesto estes {disputes.size} lançamentos da minha fatura:",
+      "I dispute these {disputes.size} lines of my statement:",
+    ),
+  ]
+  for at, dispute in disputes {
+    paragraphs.push(
+      [
+        language.pick("Lançamento {at + 1}", "Line {at + 1}"),
+        charge_details(dispute, language),
+        ground_sentence(dispute.ground, language),
+      ].join("\n")
+    )
+  }
+
+  var of_cards = List<Text>(), of_lines = List<Text>()
+  for fact in Fact.all {
+    numbers = joint.numbers(disputes, dispute => dispute.facts.has(fact))
+    if numbers.is_empty() { continue }
+    sentence = fact_sentence(fact, language, is_of_several: numbers.size > 1)
+    if fact.is_about_cards() {
+      of_cards.push(sentence)
+    } else {
+      of_lines.push(said_of(numbers, sentence, language))
+    }
+  }
+
+  paragraphs.extend([of_cards.join(" "), of_lines.join("\n"), closing(disputes, signer, language)])
+  paragraphs.filter(paragraph => not paragraph.is_empty()).join("\n\n")
+}
+
+// Such as "lines 1, 2 and 5". In Portuguese it has its article, to follow "a" or "de".
+fn lines_named(numbers: [Int], language: Language) -> Text {
+  require not numbers.is_empty()
+
+  last = numbers[numbers.size - 1]
+  if numbers.size == 1 { return language.pick("o lançamento {last}", "line {last}") }
+  others = numbers[..numbers.size - 1].map(number => "{number}").join(", ")
+  language.pick("os lançamentos {others} e {last}", "lines {others} and {last}")
+}
+
+fn said_of(numbers: [Int], sentence: Str, language: Language) -> Text {
+  lines = lines_named(numbers, language)
+  language.pick("Quanto a{lines}: {sentence}", "As for {lines}: {sentence}")
 }
 
 fn filled(typed: Str, blank: Str) -> Text {
   if typed.is_blank() { "[{blank}]" } else { typed.trim() }
 }
 
-fn opening(signer: Signer, language: Language) -> Text {
+fn opening(subject: Str, signer: Signer, language: Language) -> Text {
   bank = filled(signer.bank, language.pick("nome do banco", "your bank"))
   digits =
     filled(last_four(signer.card_digits), language.pick("4 últimos dígitos", "last 4 digits"))
   language.pick(
-    "Para: {bank}\nAssunto: contestação de cobrança no cartão final {digits}",
-    "To: {bank}\nSubject: dispute of a charge on the card ending in {digits}",
+    "Para: {bank}\nAssunto: contestação de {subject} no cartão final {digits}",
+    "To: {bank}\nSubject: dispute of {subject} on the card ending in {digits}",
+  )
+}
+
+fn closing(disputes: [Dispute], signer: Signer, language: Language) -> Text {
+  asked = requests(disputes, language).map(request => "- {request}").join(";\n")
+  name = filled(signer.name, language.pick("seu nome", "your name"))
+  language.pick(
+    "Solicito:\n{asked}.\n\nAtenciosamente,\n{name}",
+    "I ask for:\n{asked}.\n\nSincerely,\n{name}",
   )
 }
 
@@ -53,8 +113,8 @@ fn charge_details(dispute: Dispute, language: Language) -> Text {
   (name, date) = (dispute.charge.name, dispute.charge.date)
   (charged, disputed) = (reais(dispute.charge.amount), reais(dispute.amount()))
   language.pick(
-    "Contesto este lançamento da minha fatura:\nDescrição: {name}\nData: {dates.numeric(date)}\nValor cobrado: {charged}\nValor contestado: {disputed}",
-    "I dispute this line of my statement:\nDescription: {name}\nDate: {dates.short(date)}\nAmount charged: {charged}\nAmount disputed: {disputed}",
+    "Descrição: {name}\nData: {dates.numeric(date)}\nValor cobrado: {charged}\nValor contestado: {disputed}",
+    "Description: {name}\nDate: {dates.short(date)}\nAmount charged: {charged}\nAmount disputed: {disputed}",
   )
 }
 
@@ -84,7 +144,7 @@ fn ground_sentence(ground: Ground, language: Language) -> Text {
   }
 }
 
-fn fact_sentence(fact: Fact, language: Language) -> Text {
+fn fact_sentence(fact: Fact, language: Language, is_of_several: Bool = false) -> Text {
   match fact {
     :card_at_hand => language.pick("O cartão está comigo.", "I have the card with me.")
     :card_missing => language.pick(
@@ -94,9 +154,17 @@ fn fact_sentence(fact: Fact, language: Language) -> Text {
     :card_blocked =>
       language.pick("Já fiz o bloqueio desse cartão.", "I have already blocked that card.")
     :sole_cardholder => language.pick("Ninguém mais usa o cartão.", "Nobody else uses the card.")
+    :cardholders_deny if is_of_several => language.pick(
+      "Consultei as outras pessoas que usam o cartão, e elas também não reconhecem essas cobranças.",
+      "I have asked the other people who use the card, and they don't recognize them either.",
+    )
     :cardholders_deny => language.pick(
       "Consultei as outras pessoas que usam o cartão, e elas também não a reconhecem.",
       "I have asked the other people who use the card, and they don't recognize it either.",
+    )
+    :no_trial if is_of_several => language.pick(
+      "As cobranças não correspondem a nenhum teste grátis ou assinatura que eu tenha contratado.",
+      "The charges don't match any free trial or subscription that I signed up for.",
     )
     :no_trial => language.pick(
       "A cobrança não corresponde a nenhum teste grátis ou assinatura que eu tenha contratado.",
@@ -105,9 +173,9 @@ fn fact_sentence(fact: Fact, language: Language) -> Text {
   }
 }
 
-fn requests(dispute: Dispute, language: Language) -> List<Text> {
-  // The refund that it asks for is the disputed amount.
-  spec figure = reais(dispute.amount())
+fn requests(disputes: [Dispute], language: Language) -> List<Text> {
+  // The refund that it asks for is the total of the disputed amounts.
+  spec figure = reais(disputes.sum(dispute => dispute.amount()))
   claim result.has(
     if language == :portuguese {
       "o estorno de {figure} e dos encargos sobre esse valor"
@@ -117,7 +185,7 @@ fn requests(dispute: Dispute, language: Language) -> List<Text> {
   )
 
   var list = List<Text>()
-  if dispute.asks_for_block {
+  if disputes.any(dispute => dispute.asks_for_block) {
     list.push(
       language.pick(
         "o bloqueio imediato do cartão perdido ou furtado",
@@ -126,7 +194,7 @@ fn requests(dispute: Dispute, language: Language) -> List<Text> {
     )
   }
 
-  amount = reais(dispute.amount())
+  amount = reais(disputes.sum(dispute => dispute.amount()))
   list.push(
     language.pick(
       "o estorno de {amount} e dos encargos sobre esse valor",
@@ -134,31 +202,15 @@ fn requests(dispute: Dispute, language: Language) -> List<Text> {
     )
   )
 
-  // A duplicate's other installments may be the real purchase's, so those are left alone.
-  if dispute.charge.slot is not none and dispute.ground is :unrecognized | :canceled(_) {
+  for remedy in Remedy.all {
+    numbers = joint.numbers(disputes, dispute => dispute.calls_for(remedy))
+    if numbers.is_empty() { continue }
     list.push(
-      language.pick(
-        "o cancelamento ou estorno das demais parcelas desta cobrança",
-        "this charge's other installments to be canceled or refunded",
-      )
-    )
-  }
-
-  if dispute.ground is :overcharged_installment(_, _) {
-    list.push(
-      language.pick(
-        "a correção das demais parcelas, conforme o preço combinado",
-        "the other installments to be corrected, in line with the agreed price",
-      )
-    )
-  }
-
-  if dispute.ground is :canceled(_) {
-    list.push(
-      language.pick(
-        "o fim das cobranças desta assinatura",
-        "this subscription's charges to be stopped",
-      )
+      if disputes.size == 1 {
+        own_request(remedy, language)
+      } else {
+        joint_request(remedy, numbers, language)
+      }
     )
   }
 
@@ -175,4 +227,39 @@ fn requests(dispute: Dispute, language: Language) -> List<Text> {
     )
   )
   list
+}
+
+fn own_request(remedy: Remedy, language: Language) -> Text {
+  match remedy {
+    :cancel_installments => language.pick(
+      "o cancelamento ou estorno das demais parcelas desta cobrança",
+      "this charge's other installments to be canceled or refunded",
+    )
+    :correct_installments => language.pick(
+      "a correção das demais parcelas, conforme o preço combinado",
+      "the other installments to be corrected, in line with the agreed price",
+    )
+    :stop_subscription => language.pick(
+      "o fim das cobranças desta assinatura",
+      "this subscription's charges to be stopped",
+    )
+  }
+}
+
+fn joint_request(remedy: Remedy, numbers: [Int], language: Language) -> Text {
+  lines = lines_named(numbers, language)
+  match remedy {
+    :cancel_installments => language.pick(
+      "o cancelamento ou estorno das demais parcelas d{lines}",
+      "the other installments of {lines} to be canceled or refunded",
+    )
+    :correct_installments => language.pick(
+      "a correção das demais parcelas d{lines}, conforme o preço combinado",
+      "the other installments of {lines} to be corrected, in line with the agreed price",
+    )
+    :stop_subscription => language.pick(
+      "o fim das cobranças de assinatura d{lines}",
+      "the subscription charges of {lines} to be stopped",
+    )
+  }
 }

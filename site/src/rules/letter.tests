@@ -150,3 +150,132 @@ test "a letter states just its facts, and asks for a block just when that's due"
 
   expect letter.contains(language.pick("bloqueio imediato", "blocked at once")) == asks_for_block
 }
+
+// One line for each ground, and two more that are unrecognized.
+fn mixed_disputes() -> List<Dispute> {
+  slot = Slot { number: 2, count: 4 }
+  marked = Charge { ..charge_of(9460, name: "LOJA 02/04"), slot }
+  [
+    Dispute {
+      ..dispute_on(:unrecognized),
+      charge: marked,
+      facts: [:card_missing, :cardholders_deny, :no_trial],
+    },
+    Dispute { ..dispute_on(:duplicate(marked)), charge: marked },
+    dispute_on(:overcharged(8600)),
+    Dispute { ..dispute_on(:overcharged_installment(30_000, slot)), charge: marked },
+    Dispute { ..dispute_on(:canceled("Filmes")), charge: marked },
+    Dispute { ..dispute_on(:unrecognized), facts: [:card_missing, :no_trial] },
+    Dispute { ..dispute_on(:unrecognized), facts: [:card_missing, :no_trial] },
+  ].map(dispute => Dispute { ..dispute, asks_for_block: true })
+}
+
+test "a whole joint letter" {
+  disputes = [
+    Dispute { ..dispute_on(:overcharged(8600)), charge: charge_of(9460, name: "BAR") },
+    Dispute { ..dispute_on(:unrecognized), facts: [:card_at_hand, :sole_cardholder] },
+  ]
+  signer = Signer { name: "Ana Lima", bank: "Banco Azul", card_digits: "4321" }
+  expect write_joint(disputes, signer, :portuguese) == """
+    Para: Banco Azul
+    Assunto: contestação de cobranças no cartão final 4321
+
+    Contesto estes 2 lançamentos da minha fatura:
+
+    Lançamento 1
+    Descrição: BAR
+    Data: 12/12/2026
+    Valor cobrado: R$ 94,60
+    Valor contestado: R$ 8,60
+    Reconheço a compra, mas o valor combinado foi de R$ 86,00. Não autorizei a diferença.
+
+    Lançamento 2
+    Descrição: LOJA
+    Data: 12/12/2026
+    Valor cobrado: R$ 94,60
+    Valor contestado: R$ 94,60
+    Conferi as compras de que me lembro e não reconheço esta cobrança.
+
+    O cartão está comigo.
+
+    Quanto ao lançamento 2: Ninguém mais usa o cartão.
+
+    Solicito:
+    - o estorno de R$ 103,20 e dos encargos sobre esse valor;
+    - a suspensão da cobrança durante a análise;
+    - o número de protocolo e uma resposta por escrito.
+
+    Atenciosamente,
+    Ana Lima
+    """
+}
+
+test "a joint letter speaks of the cards once, and names the lines of each answer and remedy" {
+  paragraphs = write_joint(mixed_disputes(), Signer {}, :portuguese).split_text("\n\n").list()
+  expect paragraphs[9..12].join("\n") == """
+    Um cartão desta conta foi perdido ou furtado.
+    Quanto ao lançamento 1: Consultei as outras pessoas que usam o cartão, e elas também não a reconhecem.
+    Quanto aos lançamentos 1, 6 e 7: As cobranças não correspondem a nenhum teste grátis ou assinatura que eu tenha contratado.
+    Solicito:
+    - o bloqueio imediato do cartão perdido ou furtado;
+    - o estorno de R$ 501,20 e dos encargos sobre esse valor;
+    - o cancelamento ou estorno das demais parcelas dos lançamentos 1 e 5;
+    - a correção das demais parcelas do lançamento 4, conforme o preço combinado;
+    - o fim das cobranças de assinatura do lançamento 5;
+    - a suspensão da cobrança durante a análise;
+    - o número de protocolo e uma resposta por escrito.
+    """
+
+  english = write_joint(mixed_disputes(), Signer {}, :english).split_text("\n\n").list()
+  expect english[9..12].join("\n") == """
+    A card on this account has been lost or stolen.
+    As for line 1: I have asked the other people who use the card, and they don't recognize it either.
+    As for lines 1, 6 and 7: The charges don't match any free trial or subscription that I signed up for.
+    I ask for:
+    - the lost or stolen card to be blocked at once;
+    - a refund of R$ 501,20, and of any fees on that amount;
+    - the other installments of lines 1 and 5 to be canceled or refunded;
+    - the other installments of line 4 to be corrected, in line with the agreed price;
+    - the subscription charges of line 5 to be stopped;
+    - the amount to be suspended during the review;
+    - a case number and a written reply.
+    """
+}
+
+test "each line of a joint letter reads as in its own, and with none unrecognized, no card is named" (
+  language: Language,
+) {
+  disputes = mixed_disputes()[1..5].list()
+  paragraphs = write_joint(disputes, Signer {}, language).split_text("\n\n").list()
+  for at, dispute in disputes {
+    own = write(dispute, Signer {}, language).split_text("\n\n").list()
+    title = language.pick("Lançamento {at + 1}", "Line {at + 1}")
+    expect paragraphs[at + 2].lines() == [title[..]] + own[1].lines()[1..] + [own[2]]
+  }
+
+  expect paragraphs[6].starts_with(language.pick("Solicito:", "I ask for:"))
+}
+
+test "a joint letter says each answer of just the lines that have it" (
+  answers: [(Bool, Bool, Bool); 4],
+  language: Language,
+) {
+  facts: List<Fact> = [:sole_cardholder, :cardholders_deny, :no_trial]
+  disputes = answers.map(((a, b, c)) => Dispute {
+    ..dispute_on(:unrecognized),
+    facts: [0, 1, 2].filter(at => [a, b, c][at]).map(at => facts[at]),
+  })
+
+  letter = write_joint(disputes, Signer {}, language)
+  for at, (portuguese, english) in [
+    ("Ninguém mais", "Nobody else"),
+    ("Consultei", "have asked"),
+    ("teste grátis", "free trial"),
+  ] {
+    said = letter.lines().filter(line => line.contains(language.pick(portuguese, english)))
+    expect said.size <= 1
+    for index, dispute in disputes {
+      expect said.any(line => line.contains("{index + 1}")) == dispute.facts.has(facts[at])
+    }
+  }
+}

@@ -1,0 +1,50 @@
+// Which disputes go into the joint letter, and under which numbers.
+import ./dispute { Dispute, dispute_for }
+import ./interview { Interview }
+import ./overview
+
+// The dispute for the line with this id.
+pub data Item { key id: Int, dispute: Dispute }
+
+// Every dispute on the statement, in the letter's order.
+pub fn items(interview: Interview) -> List<Item> {
+  // Each drafted dispute is there just once, and nothing else is.
+  claim every item in result { dispute_for(interview, item.id) == item.dispute }
+  claim every id, _ in interview.book.charges {
+    dispute_for(interview, id) is none or any item in result { item.id == id }
+  }
+
+  claim every later in 0..result.size {
+    every earlier in 0..later { result[earlier].id != result[later].id }
+  }
+
+  // The oldest line comes first, and the lines of one day keep their pasted order.
+  claim every at in 1..result.size {
+    (result[at - 1].dispute.charge.date, result[at - 1].id)
+      <= (result[at].dispute.charge.date, result[at].id)
+  }
+
+  // They ask back just what the statement has "To dispute".
+  claim result.sum(item => item.dispute.amount()) == overview.totals(interview).disputed
+
+  var found = List<Item>()
+  for id, _ in interview.book.charges {
+    if dispute_for(interview, id) is some(dispute) { found.push(Item { id, dispute }) }
+  }
+
+  found.sorted_by(item => (item.dispute.charge.date, item.id))
+}
+
+// The letter's numbers for the disputes that something holds for.
+pub fn numbers(disputes: [Dispute], holds: pure fn(Dispute) -> Bool) -> List<Int> {
+  claim every number: Int {
+    result.has(number) == (1 <= number <= disputes.size and holds(disputes[number - 1]))
+  }
+
+  var found = List<Int>()
+  for at, dispute in disputes {
+    if holds(dispute) { found.push(at + 1) }
+  }
+
+  found
+}
