@@ -477,6 +477,40 @@ button.add-payment:hover { background: var(--exact-wash) }
   overflow-wrap: anywhere;
 }
 
+/* Several lines at once */
+
+.offer {
+  display: flex;
+  flex-wrap: wrap;
+  align-items: center;
+  justify-content: space-between;
+  gap: 0.5rem 1rem;
+  padding: 0.7rem 1rem;
+  border-radius: var(--radius);
+  background: var(--alarm-wash);
+}
+.joint { max-width: 49rem; margin: 0 auto }
+.lines { padding: 0; list-style: none }
+.lines > li {
+  display: grid;
+  grid-template-columns: minmax(0, 1fr);
+  gap: 0.6rem;
+  margin: 0;
+  padding: 0.7rem 0;
+  border-top: 1px dashed var(--rule);
+}
+.line-top { display: flex; align-items: center; gap: 0.9rem }
+.line-top > b { font-family: var(--font-heading); font-size: 1.25rem; color: var(--alarm) }
+.printed-line {
+  flex: 1;
+  display: grid;
+  grid-template-columns: minmax(0, 1fr) auto;
+  align-items: baseline;
+  column-gap: 0.75rem;
+}
+.printed-line strong { grid-column: 1 / -1; font-family: var(--font-printed); overflow-wrap: anywhere }
+.printed-line small { color: var(--muted-foreground) }
+
 /* The search at work */
 
 .checks { grid-area: checks; padding: 0 0.5rem }

@@ -4,8 +4,10 @@ import site
 import widgets/dialog
 import widgets/toasts
 import ./rules/interview { Interview }
+import ./rules/joint
 import ./session
 import ./views/inquiry { Inquiry }
+import ./views/joint_card { JointCard }
 import ./views/lead_card { LeadCard }
 import ./views/missing_card { BlockCard, CardNotice }
 import ./views/questions { CardQuestion, CardholdersQuestion, TrialsQuestion }
@@ -52,6 +54,7 @@ view Page() {
         :paste => <Start/>
         :statement => <StatementList/>
         :inquiry(id, charge) => <Inquiry key={id} id={id} charge={charge}/>
+        :joint_letter => <JointLetter/>
       }
     </main>
     <footer class="colophon">
@@ -61,6 +64,13 @@ view Page() {
     <dialog.ConfirmDialog/>
     <toasts.ToastList/>
   </div>
+}
+
+// An Undo, or another tab, may have left too few disputes for it.
+view JointLetter() {
+  live items = joint.items(session.interview)
+
+  if @items.size >= 2 { <JointCard items={@items}/> } else { <StatementList/> }
 }
 
 view ExampleNotice() {

@@ -49,7 +49,8 @@ pub fn add_charges(charges: [Charge]) -> Int {
   change(it => it.add_charges(charges))
 }
 
-pub fn open_charge(id: Int?) { change(it => it.open_charge = id) }
+pub fn open_charge(id: Int?) { change(it => it.open(id)) }
+pub fn open_joint_letter() { change(it => it.open_joint_letter()) }
 pub fn remove_charge(id: Int) { change(it => it.remove_charge(id)) }
 
 pub fn report_card_missing(holder: Holder) { @saved.change(it => it.report_card_missing(holder)) }

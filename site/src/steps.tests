@@ -62,3 +62,11 @@ pub fn stored_text(tab: BrowserTab) -> Text {
     .flat_map(area => tab.stored_keys(area).filter_map(key => tab.stored(area, key)))
     .join("\n")
 }
+
+pub fn letter_says(tab: BrowserTab, words: Str) -> Bool { tab.has_text(css(".letter pre"), words) }
+
+// The rest of each of the letter's lines that starts with these words.
+pub fn letter_after(tab: BrowserTab, start: Str) -> List<Text> {
+  tab.click("Copy the letter")
+  (tab.copied() else "").lines().filter_map(line => line.strip_prefix(start).map(rest => "{rest}"))
+}

@@ -47,6 +47,7 @@ pub type Interview {
   pub readonly card: Card = :unasked,
   pub readonly other_card: Card = :unasked,
   pub open_charge: Int? = none,
+  is_joint_letter_open: Bool = false,
   pub readonly answers: Map<Int, Answers> = Map(),
   pub is_example: Bool = false,
 }
@@ -88,7 +89,12 @@ pub fn Interview.new() -> Interview {
 // Where the interview about one charge stands.
 pub type Step = ask_card | ask(Topic) | confirm(Lead) | settled(Finding) | unexplained
 
-pub type Screen = block_card(Holder) | paste | statement | inquiry(id: Int, charge: Charge)
+pub type Screen =
+  | block_card(Holder)
+  | paste
+  | statement
+  | inquiry(id: Int, charge: Charge)
+  | joint_letter
 
 pub fn Interview.screen(self) -> Screen {
   // Nothing comes between a missing card and the advice to block it.
@@ -101,7 +107,19 @@ pub fn Interview.screen(self) -> Screen {
     return :inquiry(id, charge)
   }
 
-  if @book.charges.is_empty() { :paste } else { :statement }
+  if @book.charges.is_empty() { return :paste }
+  if @is_joint_letter_open { :joint_letter } else { :statement }
+}
+
+// Goes to one charge, or with none to the statement.
+pub fn Interview.open(edit self, id: Int?) {
+  @open_charge = id
+  @is_joint_letter_open = false
+}
+
+pub fn Interview.open_joint_letter(edit self) {
+  @open(none)
+  @is_joint_letter_open = true
 }
 
 pub fn Interview.cards(self) -> (Card, Card) { (@card, @other_card) }

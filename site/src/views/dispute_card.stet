@@ -25,9 +25,7 @@ pub view DisputeCard(id: Int, drafted: Dispute) {
       <NearMisses id={id}/>
       <LooseEnds id={id} drafted={drafted}/>
     }
-    <SignerFields/>
-    <Letter drafted={drafted}/>
-    <NextSteps drafted={drafted}/>
+    <Letter disputes={[drafted]}/>
     <div class="row answers">
       <button on.click={session.open_charge(none)}>"Back to my statement"</button>
       if @is_contested {
@@ -50,37 +48,51 @@ fn headline(drafted: Dispute) -> Text {
   }
 }
 
-view LooseEnds(id: Int, drafted: Dispute) {
+pub view LooseEnds(id: Int, drafted: Dispute) {
   live answers = session.interview.answers_for(id)
 
   <ul class="clues loose-ends">
     if drafted.ground is :duplicate(_) {
-      <LooseEnd action_label="It was a separate one" on.follow={session.settle(id, :recognized)}>
+      <LooseEnd
+        id={id}
+        action_label="It was a separate one"
+        on.follow={session.settle(id, :recognized)}
+      >
         "You've accounted for another line just like this one, so the letter says that this wasn't a separate purchase."
       </LooseEnd>
     }
     if session.interview.cardholders_for(id) == :not_asked {
-      <LooseEnd action_label="Answer that now" on.follow={session.revisit(id, :cardholders)}>
+      <LooseEnd
+        id={id}
+        action_label="Answer that now"
+        on.follow={session.revisit(id, :cardholders)}
+      >
         "You haven't asked the other cardholders. A bank may turn down a dispute over one of their purchases."
       </LooseEnd>
     }
     if @answers.trials == :unsure {
-      <LooseEnd action_label="Go back to trials" on.follow={session.revisit(id, :trials)}>
+      <LooseEnd id={id} action_label="Go back to trials" on.follow={session.revisit(id, :trials)}>
         "You weren't sure about free trials, so the letter doesn't rule them out."
       </LooseEnd>
     }
     if not session.interview.leads(id).is_empty() {
-      <LooseEnd action_label="Look again" on.follow={session.restore_leads(id)}>
+      <LooseEnd id={id} action_label="Look again" on.follow={session.restore_leads(id)}>
         "You said no to every lead."
       </LooseEnd>
     }
   </ul>
 }
 
-view LooseEnd(action_label: Str, on.follow, children: view()) {
+view LooseEnd(id: Int, action_label: Str, on.follow, children: view()) {
+  // From the joint letter, she has to be taken to the line.
+  fn follow() {
+    on.follow()
+    session.open_charge(id)
+  }
+
   <li>
     <Icon name={icons.circle_alert}/>
-    <span>children() " " <button class="link" on.click={on.follow()}>{action_label}</button></span>
+    <span>children() " " <button class="link" on.click={follow()}>{action_label}</button></span>
   </li>
 }
 
@@ -112,9 +124,20 @@ view SignerFields() {
   </div>
 }
 
-view Letter(drafted: Dispute) {
+// A line's own letter, or the joint one for several, with all that it takes to send it.
+pub view Letter(disputes: List<Dispute>) {
   var language = Language.portuguese
-  live text = letter.write(drafted, session.signer, @language)
+  live text = if disputes is [only] {
+    letter.write(only, session.signer, @language)
+  } else {
+    letter.write_joint(disputes, session.signer, @language)
+  }
+
+  live file_name = if disputes is [only] {
+    "contestacao-{only.charge.date}.txt"
+  } else {
+    "contestacao-conjunta.txt"
+  }
 
   action copy_letter() {
     skip if running
@@ -126,6 +149,7 @@ view Letter(drafted: Dispute) {
     }
   }
 
+  <SignerFields/>
   <div class="letter">
     <tabs.Tabs
       id="letter"
@@ -145,18 +169,19 @@ view Letter(drafted: Dispute) {
       <button class="primary" on.click={copy_letter()}>
         <Icon name={icons.clipboard}/>"Copy the letter"
       </button>
-      <button on.click={Files.download(File([@text], "contestacao-{drafted.charge.date}.txt"))}>
+      <button on.click={Files.download(File([@text], @file_name))}>
         <Icon name={icons.download}/>
         "Download"
       </button>
     </div>
   </div>
+  <NextSteps has_card={disputes.any(dispute => dispute.facts.has(:card_at_hand))}/>
 }
 
-view NextSteps(drafted: Dispute) {
+view NextSteps(has_card: Bool) {
   <h2>"What to do with it"</h2>
   <ol class="advice">
-    if drafted.facts.has(:card_at_hand) {
+    if has_card {
       <li>
         <strong>"Ask for a new card number."</strong>
         "A card's details can be stolen while the card stays in your wallet."

@@ -1,6 +1,7 @@
 import test_tabs { BrowserTab, css }
 import ../steps {
-  add_purchase, deny_everything, heading, look_into, statuses, stored_text, tab_with, totals,
+  add_purchase, deny_everything, heading, letter_says, look_into, statuses, stored_text, tab_with,
+  totals,
 }
 
 with test_tabs
@@ -10,8 +11,6 @@ fn looking_at(amount: Str) -> BrowserTab {
   look_into(tab, "TRX")
   tab
 }
-
-fn letter_says(tab: BrowserTab, words: Str) -> Bool { tab.has_text(css(".letter pre"), words) }
 
 test "an unexplained charge ends in a letter that can be signed, copied and read in English" {
   tab = looking_at("347,15")

@@ -14,6 +14,7 @@ pub view StatementList() {
   var is_adding = false
   live lines = overview.lines(session.interview)
   live totals = overview.totals(session.interview)
+  live dispute_count = @lines.count(line => line.status == :disputed)
   live columns = [
     data_table.column("name", "Charge", cell_class: "wrap"),
     data_table.column("date", "Date", width: 120),
@@ -42,6 +43,14 @@ pub view StatementList() {
         <button on.click={@is_adding = true}><Icon name={icons.plus}/>"Add lines"</button>
       }
     </header>
+    if @dispute_count >= 2 {
+      <p class="offer">
+        <span>"{@dispute_count} lines have a dispute, and one letter can cover them all."</span>
+        <button class="primary" on.click={session.open_joint_letter()}>
+          <Icon name={icons.file_pen_line}/>"Read the joint letter"
+        </button>
+      </p>
+    }
     <div class="receipt">
       <data_table.Table table={@table} label="Your statement">
         view cell(line, field) { <Cell line={line} field={field}/> }
