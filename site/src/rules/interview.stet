@@ -42,11 +42,14 @@ pub data Answers {
   trials: Trials = :unsure,
 }
 
+pub fn Answers.is_ready_for_leads(self) -> Bool { @is_checking_leads or @topic is none }
+
 pub type Interview {
   pub book: Casebook = Casebook(),
   pub readonly card: Card = :unasked,
   pub readonly other_card: Card = :unasked,
   pub open_charge: Int? = none,
+  pub readonly together: List<Int> = [],  // The lines that are being looked into at once.
   is_joint_letter_open: Bool = false,
   pub readonly answers: Map<Int, Answers> = Map(),
   pub is_example: Bool = false,
@@ -114,12 +117,33 @@ pub fn Interview.screen(self) -> Screen {
 // Goes to one charge, or with none to the statement.
 pub fn Interview.open(edit self, id: Int?) {
   @open_charge = id
+  @together = []
   @is_joint_letter_open = false
 }
 
 pub fn Interview.open_joint_letter(edit self) {
   @open(none)
   @is_joint_letter_open = true
+}
+
+// Takes these lines back to the first question, to be asked about together.
+pub fn Interview.open_together(edit self, ids: [Int]) {
+  claim @together == ids
+  claim every id: Int {
+    @answers_for(id).rejected == old @answers_for(id).rejected
+      and if ids.has(id) {
+        @answers_for(id).topic == :shop_name and not @answers_for(id).is_checking_leads
+      } else {
+        @answers.get(id) == old @answers.get(id)
+      }
+  }
+
+  @open(none)
+  @together = ids.list()
+  for id in ids {
+    // A line that has no answers yet stays "Not looked into".
+    if @answers.has(id) { @revisit(id, :shop_name) }
+  }
 }
 
 pub fn Interview.cards(self) -> (Card, Card) { (@card, @other_card) }
@@ -213,6 +237,12 @@ fn kept_if_at_risk(card: Card) -> Card {
 
 pub fn Interview.answers_for(self, id: Int) -> Answers { @answers.get(id) else Answers {} }
 
+// Whether every question before this one has been answered.
+pub fn Interview.has_reached(self, id: Int, topic: Topic) -> Bool {
+  waiting = @answers_for(id).topic else return true
+  Int(waiting) >= Int(topic)
+}
+
 pub fn Interview.has_other_cardholder(self) -> Bool {
   @book.names_a_cardholder() or @other_card.is_lost()
 }
@@ -273,7 +303,7 @@ pub fn Interview.step(self, id: Int) -> Step {
   if @card == :unasked { return :ask_card }
 
   answers = @answers_for(id)
-  if answers.is_checking_leads or answers.topic is none {
+  if answers.is_ready_for_leads() {
     if @open_leads(id).first() is some(lead) { return :confirm(lead) }
   }
 

@@ -18,6 +18,9 @@ pub table Status | label: Str            | tone: Literal {
 pub data Line { id: Int, date: Date, name: Text, amount: Int, status: Status, story: Text? }
 pub Line is fields.Fields
 
+// Whether it has no explanation or dispute yet.
+pub fn Line.is_open(self) -> Bool { @status is :not_started | :in_progress }
+
 // The three parts of the statement's total. Only the disputed part of an overcharge counts as
 // disputed.
 pub data Totals { explained: Int = 0, disputed: Int = 0, open: Int = 0 }
