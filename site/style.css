@@ -489,6 +489,33 @@ button.add-payment:hover { background: var(--exact-wash) }
   border-radius: var(--radius);
   background: var(--alarm-wash);
 }
+.offer.ticked {
+  position: sticky;
+  bottom: 0.5rem;
+  z-index: 3;
+  flex-wrap: nowrap;
+  padding: 0.5rem 0.5rem 0.5rem 1rem;
+  background: var(--exact-wash);
+  box-shadow: 0 0 0 1px var(--exact);
+}
+.name-cell { padding-left: 2.25rem }
+/* The name's link covers its whole row, so the tick has to lie above it. */
+.tick {
+  position: relative;
+  z-index: 2;
+  float: left;
+  display: flex;
+  align-items: center;
+  width: 2.25rem;
+  height: 2.75rem;
+  margin: -0.625rem 0 -0.625rem -2.25rem;
+  cursor: pointer;
+}
+.tick input { width: 1.25rem; height: 1.25rem; margin: 0 0 0 0.25rem }
+.slips { grid-area: slip; padding-top: 1rem }
+.slips .lines { margin-top: 0.5rem }
+.slips .lines > li { padding-block: 0.4rem }
+.lines > li > button { justify-self: start }
 .joint { max-width: 49rem; margin: 0 auto }
 .lines { padding: 0; list-style: none }
 .lines > li {
@@ -558,4 +585,7 @@ button.add-payment:hover { background: var(--exact-wash) }
   .inquiry { grid-template: "trail" "slip" "question" "checks" / minmax(0, 1fr); gap: 1rem }
   .slip { padding: 0.5rem 1.1rem 1.4rem; gap: 0 }
   .slip-amount { font-size: 1.4rem }
+  .slips { padding: 0.7rem 1.1rem 1.2rem; font-size: 0.875rem }
+  /* A long list mustn't push the question out of sight. */
+  .slips ~ .question h1 { scroll-margin-top: 75vh }
 }

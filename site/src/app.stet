@@ -5,8 +5,9 @@ import widgets/dialog
 import widgets/toasts
 import ./rules/interview { Interview }
 import ./rules/joint
+import ./rules/together
 import ./session
-import ./views/inquiry { Inquiry }
+import ./views/inquiry { Inquiry, Together }
 import ./views/joint_card { JointCard }
 import ./views/lead_card { LeadCard }
 import ./views/missing_card { BlockCard, CardNotice }
@@ -54,6 +55,11 @@ view Page() {
         :paste => <Start/>
         :statement => <StatementList/>
         :inquiry(id, charge) => <Inquiry key={id} id={id} charge={charge}/>
+        :together => if together.turn(session.interview) is some(turn) {
+          <Together turn={turn}/>
+        } else {
+          <StatementList/>
+        }
         :joint_letter => <JointLetter/>
       }
     </main>

@@ -12,6 +12,7 @@ import ./rules/interview { Card, Cardholders, Holder, Interview, Reply, Topic, T
 import ./rules/lead { Lead }
 import ./rules/letter { Signer }
 import ./rules/payment { Payment }
+import ./rules/together
 
 live saved = storage.slot("interview", Interview())
 
@@ -26,6 +27,13 @@ pub var pasted = ""
 
 pub fn set_pasted(text: Str) { @pasted = text }
 
+// The lines that are ticked on the statement, which outlast such a visit too.
+pub var ticked = Set<Int>()
+
+pub fn tick(id: Int, is_ticked: Bool) {
+  if is_ticked { @ticked.add(id) } else { _ = @ticked.swap_remove(id) }
+}
+
 pub fn set_signer(new_signer: Signer) { @signer = new_signer }
 
 // Every change that isn't about a card goes through here, so each has to be proved to leave the
@@ -34,6 +42,7 @@ fn change<R: Owned>(make_change: pure fn(edit Interview) -> R) -> R {
   @saved.change(it => {
     cards = it.cards()
     outcome = make_change(edit it)
+    together.end_if_done(edit it)
     cards_are_unchanged(cards, it.cards())
     outcome
   })
@@ -53,6 +62,11 @@ pub fn open_charge(id: Int?) { change(it => it.open(id)) }
 pub fn open_joint_letter() { change(it => it.open_joint_letter()) }
 pub fn remove_charge(id: Int) { change(it => it.remove_charge(id)) }
 
+pub fn look_into(ids: [Int]) {
+  @ticked = Set()
+  change(it => together.start(edit it, ids))
+}
+
 pub fn report_card_missing(holder: Holder) { @saved.change(it => it.report_card_missing(holder)) }
 pub fn confirm_card_at_hand() { @saved.change(it => it.confirm_card_at_hand()) }
 
@@ -60,19 +74,26 @@ pub fn answer_advice(holder: Holder, reply: Reply) {
   @saved.change(it => it.answer_advice(holder, reply))
 }
 
-pub fn finish_topic(id: Int, topic: Topic) { change(it => it.finish_topic(id, topic)) }
-pub fn revisit(id: Int, topic: Topic) { change(it => it.revisit(id, topic)) }
-pub fn answer_trials(id: Int, answer: Trials) { change(it => it.answer_trials(id, answer)) }
+// Each of these takes the lines that the question had in view.
+pub fn finish_topic(ids: [Int], topic: Topic) {
+  change(it => together.finish_topic(edit it, ids, topic))
+}
 
-pub fn answer_cardholders(id: Int, answer: Cardholders) {
-  change(it => it.answer_cardholders(id, answer))
+pub fn revisit(ids: [Int], topic: Topic) { change(it => together.revisit(edit it, ids, topic)) }
+
+pub fn answer_trials(ids: [Int], answer: Trials) {
+  change(it => together.answer_trials(edit it, ids, answer))
+}
+
+pub fn answer_cardholders(ids: [Int], answer: Cardholders) {
+  change(it => together.answer_cardholders(edit it, ids, answer))
 }
 
 // Returns false if another tab has used up the room, or has removed or used the payment.
-pub fn save_payment(id: Int, payment: Payment, is_new: Bool) -> Bool {
+pub fn save_payment(ids: [Int], payment: Payment, is_new: Bool) -> Bool {
   // If she has typed a forgotten payment in again, Undo would list it twice.
   forget.stop()
-  change(it => it.save_payment(id, payment, is_new))
+  change(it => it.save_payment(ids, payment, is_new))
 }
 
 pub action forget(payment: Payment) {
@@ -84,7 +105,7 @@ pub action forget(payment: Payment) {
   }
 }
 
-pub fn check_leads(id: Int) { change(it => it.check_leads(id)) }
+pub fn check_leads(ids: [Int]) { change(it => together.check_leads(edit it, ids)) }
 pub fn reject(id: Int, lead: Lead) { change(it => it.reject(id, lead)) }
 pub fn restore_leads(id: Int) { change(it => it.restore_leads(id)) }
 pub fn reopen(id: Int) { change(it => it.book.reopen(id)) }
@@ -99,17 +120,18 @@ pub fn settle(id: Int, finding: Finding) {
 pub fn today() -> Date { locale.local_date(Clock.now()) else time.date(Clock.now()) }
 
 pub fn start_example() {
+  @ticked = Set()
   sample = example.casebook(today())
   change(it => it.start_example(sample))
 }
 
 pub fn leave_example() {
-  drop_signer_and_undo()
+  drop_unsaved()
   @saved.change(it => it.leave_example())
 }
 
 fn erase() {
-  drop_signer_and_undo()
+  drop_unsaved()
   @pasted = ""
   @saved.set(Interview())
 
@@ -117,10 +139,11 @@ fn erase() {
   for key in ["interview.unread", "interview.replaced"] { _ = Storage.set(:local, key, none) }
 }
 
-fn drop_signer_and_undo() {
+fn drop_unsaved() {
   // An Undo that's still showing mustn't bring anything back.
   forget.stop()
   @signer = Signer {}
+  @ticked = Set()
 }
 
 pub action ask_to_erase() {

@@ -70,3 +70,10 @@ pub fn letter_after(tab: BrowserTab, start: Str) -> List<Text> {
   tab.click("Copy the letter")
   (tab.copied() else "").lines().filter_map(line => line.strip_prefix(start).map(rest => "{rest}"))
 }
+
+// Ticks these rows of the statement, which are counted from 1.
+pub fn tick(tab: BrowserTab, rows: [Int]) {
+  for row in rows {
+    tab.click(css("tbody tr[aria-rowindex='{row + 1}'] .tick input"))
+  }
+}

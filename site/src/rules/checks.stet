@@ -20,6 +20,7 @@ pub table Check | label: Str {
   conversion    | "Foreign price"
 }
 
+// From the least promising to the most.
 pub table Outcome | label: Str {
   waiting         | "waiting"
   no_match        | "no match"
@@ -38,22 +39,28 @@ fn check_behind(lead: Lead) -> Check {
   }
 }
 
-pub fn outcomes(interview: Interview, id: Int) -> List<(Check, Outcome)> {
+// For several lines, each check gives its best outcome.
+pub fn outcomes(interview: Interview, ids: [Int]) -> List<(Check, Outcome)> {
   if interview.book.free_payments().is_empty() {
     return Check.all.map(check => (check, Outcome.waiting))
   }
 
-  leads = interview.leads(id)
-  rejected = interview.answers_for(id).rejected
-  Check.all.map(
-    check => (check, outcome_of(leads.filter(lead => check_behind(lead) == check), rejected))
-  )
+  var best = Check.all.map(check => (check, Outcome.no_match))
+  for id in ids {
+    rejected = interview.answers_for(id).rejected
+    for lead in interview.leads(id) {
+      outcome = outcome_of(lead, rejected)
+      edit row = best[Int(check_behind(lead))]
+      if Int(outcome) > Int(row.1) { row.1 = outcome }
+    }
+  }
+
+  best
 }
 
-fn outcome_of(leads: [Lead], rejected: [Lead]) -> Outcome {
-  if leads.is_empty() { return :no_match }
-  best = leads.first_where(lead => not rejected.has(lead)) else return :ruled_out
-  if best.grade() == :exact { :exact } else { :estimate }
+fn outcome_of(lead: Lead, rejected: [Lead]) -> Outcome {
+  if rejected.has(lead) { return :ruled_out }
+  if lead.grade() == :exact { :exact } else { :estimate }
 }
 
 // Sentences about payments that would explain the charge but for one thing.
@@ -123,7 +130,8 @@ fn wrongly_dated(book: Casebook, id: Int) -> Text? {
   found = search.find_leads(charge, payments).filter(lead => lead.grade() == :exact)
   undated = search.find_leads(charge, payments.map(payment => Payment { ..payment, date: none }))
   missed = try undated.first_where(
-    lead => lead.grade() == :exact and not found.any(other => ids(other) == ids(lead))
+    lead => lead.grade() == :exact
+      and not found.any(other => payment_ids(other) == payment_ids(lead))
   )
   listed = missed.payments.map(payment => "“{payment.what}”").join(" + ")
   "{listed} would match to the centavo, but the dates don't fit. Check the date, or leave it blank if you aren't sure."
@@ -178,4 +186,4 @@ fn named_but_old(book: Casebook, id: Int) -> List<Text> {
   sentences
 }
 
-fn ids(lead: Lead) -> List<Int> { lead.payments.map(payment => payment.id) }
+fn payment_ids(lead: Lead) -> List<Int> { lead.payments.map(payment => payment.id) }

@@ -97,6 +97,7 @@ pub type Screen =
   | paste
   | statement
   | inquiry(id: Int, charge: Charge)
+  | together
   | joint_letter
 
 pub fn Interview.screen(self) -> Screen {
@@ -106,6 +107,7 @@ pub fn Interview.screen(self) -> Screen {
 
   if @card == :missing { return :block_card(:own) }
   if @other_card == :missing { return :block_card(:other) }
+  if not @together.is_empty() { return :together }
   if @open_charge is some(id) and @book.charges.get(id) is some(charge) {
     return :inquiry(id, charge)
   }
@@ -389,12 +391,15 @@ pub fn Interview.restore_leads(edit self, id: Int) {
 }
 
 // Adds or corrects a payment. Its leads wait until she has finished listing what she remembers.
-pub fn Interview.save_payment(edit self, id: Int, payment: Payment, is_new: Bool) -> Bool {
+pub fn Interview.save_payment(edit self, ids: [Int], payment: Payment, is_new: Bool) -> Bool {
   claim if result {
     any saved_id, saved in @book.payments { saved == Payment { ..payment, id: saved_id } }
   }
 
-  update(edit @answers, id, answers => answers.is_checking_leads = false)
+  for id in ids {
+    update(edit @answers, id, answers => answers.is_checking_leads = false)
+  }
+
   if is_new { @book.remember(payment) } else { @book.correct(payment) }
 }
 

@@ -31,7 +31,7 @@ test "a late yes to the first question doesn't undo a report" (reply: Reply?) {
 test "leads wait for the end of a topic, and come one at a time" {
   var interview = begun()
   interview.finish_topic(1, :shop_name)
-  for amount in [4500, 5000] { expect interview.save_payment(1, paid(0, amount), true) }
+  for amount in [4500, 5000] { expect interview.save_payment([1], paid(0, amount), true) }
   expect interview.step(1) == :ask(:purchases)
 
   interview.finish_topic(1, :purchases)

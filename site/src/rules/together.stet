@@ -12,6 +12,13 @@ pub data Offer { id: Int, lead: Lead }
 // What comes next, and which lines it's about.
 pub type Turn = ask_card(ids: List<Int>) | ask(topic: Topic, ids: List<Int>) | confirm(Offer)
 
+pub fn Turn.ids(self) -> List<Int> {
+  match self {
+    :ask_card(ids) | :ask(_, ids) => ids
+    :confirm(offer) => [offer.id]
+  }
+}
+
 // Starts on those of the ticked lines that have no explanation or dispute yet.
 pub fn start(edit interview: Interview, ticked: [Int]) {
   var lines = overview.lines(interview).filter(line => line.is_open() and ticked.has(line.id))
@@ -149,4 +156,12 @@ pub fn answer_trials(edit interview: Interview, ids: [Int], answer: Trials) {
   }
 
   for id in due(interview, ids, :trials) { interview.answer_trials(id, answer) }
+}
+
+pub fn revisit(edit interview: Interview, ids: [Int], topic: Topic) {
+  for id in due(interview, ids, topic) { interview.revisit(id, topic) }
+}
+
+pub fn check_leads(edit interview: Interview, ids: [Int]) {
+  for id in ids { interview.check_leads(id) }
 }

@@ -1,9 +1,11 @@
 // Shows the search at work while the person lists what she remembers.
 import icons { Icon }
 import ../rules/checks
+import ../rules/dates
+import ../rules/together
 import ../session
 
-pub view CheckPanel(id: Int) {
+pub view CheckPanel(ids: List<Int>) {
   live count = session.interview.book.free_payments().size
 
   <section class="checks" aria-label="What's been tested">
@@ -15,28 +17,39 @@ pub view CheckPanel(id: Int) {
       }
     </h2>
     <dl>
-      for (check, outcome) in checks.outcomes(session.interview, id) key check.name {
+      for (check, outcome) in checks.outcomes(session.interview, ids) key check.name {
         <div class={outcome.name}><dt>{check.label}</dt><dd>{outcome.label}</dd></div>
       }
     </dl>
   </section>
 }
 
-pub view NearMisses(id: Int) {
+pub view NearMisses(ids: List<Int>) {
   <ul class="clues near-misses">
-    for at, sentence in checks.near_misses(session.interview.book, id) key at {
-      <li><Icon name={icons.circle_alert}/><span>{sentence}</span></li>
+    for id in ids {
+      charge = session.interview.book.charges.get(id) else continue
+      for at, sentence in checks.near_misses(session.interview.book, id) key at {
+        <li>
+          <Icon name={icons.circle_alert}/>
+          <span>
+            if ids.size > 1 {
+              <strong>"{charge.name}, {dates.short(charge.date)}: "</strong>
+            }
+            {sentence}
+          </span>
+        </li>
+      }
     }
   </ul>
 }
 
-pub view LeadsFound(id: Int) {
-  live count = session.interview.open_leads(id).size
+pub view LeadsFound(ids: List<Int>) {
+  live count = together.offers(session.interview, ids).size
 
   <div class="leads-found" role="status">
     if @count > 0 {
       <strong><Icon name={icons.search_check}/>"{@count.with_noun("lead", "leads")} found"</strong>
-      <button class="primary" on.click={session.check_leads(id)}>"Take a look"</button>
+      <button class="primary" on.click={session.check_leads(ids)}>"Take a look"</button>
     }
   </div>
 }

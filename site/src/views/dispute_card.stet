@@ -22,7 +22,7 @@ pub view DisputeCard(id: Int, drafted: Dispute) {
       ". Read it through, and send it only if all of it is true."
     </p>
     if not @is_contested {
-      <NearMisses id={id}/>
+      <NearMisses ids={[id]}/>
       <LooseEnds id={id} drafted={drafted}/>
     }
     <Letter disputes={[drafted]}/>
@@ -65,13 +65,13 @@ pub view LooseEnds(id: Int, drafted: Dispute) {
       <LooseEnd
         id={id}
         action_label="Answer that now"
-        on.follow={session.revisit(id, :cardholders)}
+        on.follow={session.revisit([id], :cardholders)}
       >
         "You haven't asked the other cardholders. A bank may turn down a dispute over one of their purchases."
       </LooseEnd>
     }
     if @answers.trials == :unsure {
-      <LooseEnd id={id} action_label="Go back to trials" on.follow={session.revisit(id, :trials)}>
+      <LooseEnd id={id} action_label="Go back to trials" on.follow={session.revisit([id], :trials)}>
         "You weren't sure about free trials, so the letter doesn't rule them out."
       </LooseEnd>
     }

@@ -1,4 +1,5 @@
-// The interview about one charge: its current question, beside the charge itself.
+// The interview about one charge, or several together: its current question, beside the lines that
+// it's about.
 import icons { Icon }
 import json
 import widgets/dialog
@@ -7,11 +8,13 @@ import ../rules/dates
 import ../rules/dispute
 import ../rules/interview { Topic }
 import ../rules/money
+import ../rules/together { Turn }
 import ../session
 import ./check_panel { CheckPanel }
 import ./dispute_card { DisputeCard }
 import ./lead_card { LeadCard }
 import ./outcome { Explained, Recognized }
+import ./parts { PrintedLine }
 import ./questions {
   CardQuestion, CardholdersQuestion, NameQuestion, PurchasesQuestion, TrialsQuestion,
 }
@@ -20,22 +23,18 @@ pub view Inquiry(id: Int, charge: Charge) {
   live step = session.interview.step(id)
 
   <div class="inquiry">
-    <nav class="trail" aria-label="Interview">
-      <button class="link" on.click={session.open_charge(none)}>
-        <Icon name={icons.arrow_left}/>"All charges"
-      </button>
-      if @step is not :ask_card | :settled(_) { <Progress id={id}/> }
-    </nav>
+    <Trail>
+      if @step is not :ask_card | :settled(_) {
+        <Progress ids={[id]} current={session.interview.answers_for(id).topic}/>
+      }
+    </Trail>
     <Slip id={id} charge={charge}/>
     <div class="question">
       match @step {
         :ask_card => <CardQuestion/>
-        :ask(:shop_name) => <NameQuestion id={id} charge={charge}/>
-        :ask(:purchases) => <PurchasesQuestion id={id}/>
-        :ask(:cardholders) => <CardholdersQuestion id={id}/>
-        :ask(:trials) => <TrialsQuestion id={id}/>
+        :ask(topic) => <Question topic={topic} ids={[id]}/>
         // The key makes each lead a new card, whose buttons a double click can't reach.
-        :confirm(lead) => <LeadCard key={json.encode(lead)} id={id} lead={lead}/>
+        :confirm(lead) => <LeadCard key={json.encode(lead)} id={id} lead={lead} ids={[id]}/>
         :settled(:confirmed(lead)) => <Explained id={id} lead={lead}/>
         :settled(:recognized) => <Recognized id={id}/>
         :settled(:contested(_)) | :unexplained => if dispute.dispute_for(session.interview, id)
@@ -44,21 +43,69 @@ pub view Inquiry(id: Int, charge: Charge) {
         }
       }
     </div>
-    if @step is not :settled(_) { <CheckPanel id={id}/> }
+    if @step is not :settled(_) { <CheckPanel ids={[id]}/> }
   </div>
 }
 
-// A topic that has been answered can be opened again, but none can be skipped.
-view Progress(id: Int) {
-  live current = session.interview.answers_for(id).topic
+pub view Together(turn: Turn) {
+  live remaining = together.remaining(session.interview)
 
+  <div class="inquiry">
+    <Trail>
+      match turn {
+        :ask_card(_) => {}
+        :ask(topic, _) => <Progress ids={@remaining} current={topic}/>
+        :confirm(offer) => <Progress
+          ids={@remaining}
+          current={session.interview.answers_for(offer.id).topic}
+        />
+      }
+    </Trail>
+    <Slips ids={turn.ids()}/>
+    <div class="question">
+      match turn {
+        :ask_card(_) => <CardQuestion/>
+        :ask(topic, ids) => <Question topic={topic} ids={ids}/>
+        // Two lines may be alike, and so have the same lead.
+        :confirm(offer) => <LeadCard
+          key="{offer.id} {json.encode(offer.lead)}"
+          id={offer.id}
+          lead={offer.lead}
+          ids={@remaining}
+        />
+      }
+    </div>
+    <CheckPanel ids={turn.ids()}/>
+  </div>
+}
+
+view Question(topic: Topic, ids: List<Int>) {
+  match topic {
+    :shop_name => <NameQuestion ids={ids}/>
+    :purchases => <PurchasesQuestion ids={ids}/>
+    :cardholders => <CardholdersQuestion ids={ids}/>
+    :trials => <TrialsQuestion ids={ids}/>
+  }
+}
+
+view Trail(children: view()) {
+  <nav class="trail" aria-label="Interview">
+    <button class="link" on.click={session.open_charge(none)}>
+      <Icon name={icons.arrow_left}/>"All charges"
+    </button>
+    children()
+  </nav>
+}
+
+// A topic that has been answered can be opened again, but none can be skipped.
+view Progress(ids: List<Int>, current: Topic?) {
   <ol class="topics">
     for topic in Topic.all {
-      <li aria-current={if @current == topic { "step" } else { "false" }}>
-        if @current is some(reached) and Int(topic) >= Int(reached) {
+      <li aria-current={if current == topic { "step" } else { "false" }}>
+        if current is some(reached) and Int(topic) >= Int(reached) {
           {topic.label}
         } else {
-          <button class="plain" on.click={session.revisit(id, topic)}>
+          <button class="plain" on.click={session.revisit(ids, topic)}>
             <Icon name={icons.check}/>
             {topic.label}
           </button>
@@ -66,6 +113,24 @@ view Progress(id: Int) {
       </li>
     }
   </ol>
+}
+
+view Slips(ids: List<Int>) {
+  if ids is [id] {
+    if session.interview.book.charges.get(id) is some(charge) {
+      <Slip key={id} id={id} charge={charge}/>
+    }
+  } else {
+    <section class="receipt slips" aria-label="The charges">
+      <h2>"{ids.size} lines together"</h2>
+      <ul class="lines">
+        for id in ids {
+          charge = session.interview.book.charges.get(id) else continue
+          <li><PrintedLine charge={charge}/></li>
+        }
+      </ul>
+    </section>
+  }
 }
 
 view Slip(id: Int, charge: Charge) {
@@ -96,5 +161,10 @@ view Slip(id: Int, charge: Charge) {
     </button>
     <p class="slip-name">{charge.name}</p>
     <p class="slip-amount"><mark>{money.reais(charge.amount)}</mark></p>
+    if session.interview.together.size > 1 and session.interview.together.find(id) is some(at) {
+      <small class="muted">
+        "{at + 1} of the {session.interview.together.size} that you ticked"
+      </small>
+    }
   </section>
 }

@@ -48,7 +48,7 @@ view ListedLine(number: Int, item: Item) {
       </button>
     </div>
     if not session.interview.book.findings.has(item.id) {
-      <NearMisses id={item.id}/>
+      <NearMisses ids={[item.id]}/>
       <LooseEnds id={item.id} drafted={item.dispute}/>
     }
   </li>

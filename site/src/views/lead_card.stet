@@ -1,13 +1,15 @@
 import ../rules/dispute
 import ../rules/lead { Lead }
+import ../rules/together
 import ../rules/wording
 import ../session
 import ./parts { Heading }
 import ./working { Stamp, Working }
 
-// Asks the person whether a lead is what really happened.
-pub view LeadCard(id: Int, lead: Lead) {
-  live others = session.interview.open_leads(id).size - 1
+// Asks the person whether a lead is what really happened. `ids` has all the lines that she's
+// looking into.
+pub view LeadCard(id: Int, lead: Lead, ids: List<Int>) {
+  live others = together.offers(session.interview, ids).size - 1
 
   <section class="sheet">
     <div class="sheet-top">

@@ -35,7 +35,7 @@ fn labels_for(kind: Kind) -> Labels {
 }
 
 // A click outside doesn't close this dialog, since that would lose what's been typed.
-pub view PaymentForm(charge_id: Int, start: Entry, on.close) {
+pub view PaymentForm(charge_ids: List<Int>, start: Entry, on.close) {
   var entry = start
   var problem: Problem? = none
   var was_refused = false
@@ -51,7 +51,7 @@ pub view PaymentForm(charge_id: Int, start: Entry, on.close) {
       return
     }
 
-    @was_refused = not session.save_payment(charge_id, payment, @entry.id is none)
+    @was_refused = not session.save_payment(charge_ids, payment, @entry.id is none)
     if not @was_refused { on.close() }
   }
 

@@ -7,7 +7,7 @@ import ../rules/payment { Payment }
 import ../session
 import ./payment_form { PaymentForm }
 
-pub view PaymentList(charge_id: Int, kind: Kind, add_label: Str) {
+pub view PaymentList(charge_ids: List<Int>, kind: Kind, add_label: Str) {
   var editing: Entry? = none
   live payments = session.interview.book.payments.values()
     .filter(payment => entry.kind_of(payment.source) == kind)
@@ -27,7 +27,7 @@ pub view PaymentList(charge_id: Int, kind: Kind, add_label: Str) {
     </button>
   }
   if @editing is some(start) {
-    <PaymentForm charge_id={charge_id} start={start} on.close={@editing = none}/>
+    <PaymentForm charge_ids={charge_ids} start={start} on.close={@editing = none}/>
   }
 }
 

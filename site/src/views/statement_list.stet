@@ -14,6 +14,7 @@ pub view StatementList() {
   var is_adding = false
   live lines = overview.lines(session.interview)
   live totals = overview.totals(session.interview)
+  live ticked = @lines.filter(line => line.is_open() and session.ticked.has(line.id))
   live dispute_count = @lines.count(line => line.status == :disputed)
   live columns = [
     data_table.column("name", "Charge", cell_class: "wrap"),
@@ -56,6 +57,16 @@ pub view StatementList() {
         view cell(line, field) { <Cell line={line} field={field}/> }
       </data_table.Table>
     </div>
+    if not @ticked.is_empty() {
+      <p class="offer ticked">
+        <span>"{@ticked.size} ticked"</span>
+        <button class="primary" on.click={session.look_into(@ticked.map(line => line.id))}>
+          if @ticked.size == 1 { "Look into it" } else { "Look into them together" }
+        </button>
+      </p>
+    } else if @lines.count(line => line.is_open()) >= 2 {
+      <p class="muted">"Open one line, or tick several to look into them together."</p>
+    }
     <dl class="stats totals">
       <div><dt>"Explained"</dt><dd>{money.reais(@totals.explained)}</dd></div>
       <div><dt>"To dispute"</dt><dd>{money.reais(@totals.disputed)}</dd></div>
@@ -73,12 +84,23 @@ pub view StatementList() {
 
 view Cell(line: Line, field: Str) {
   match field {
-    "name" => {
+    "name" => <div class="name-cell">
+      if line.is_open() {
+        <label class="tick">
+          <input
+            type="checkbox"
+            data-allow-double-press=""
+            aria-label="Tick {line.name}, {dates.short(line.date)}"
+            checked={session.ticked.has(line.id)}
+            on.change={session.tick(line.id, checked)}
+          />
+        </label>
+      }
       <button class="plain row-link charge-name" on.click={session.open_charge(line.id)}>
         {line.name}
       </button>
       if line.story is some(story) { <small class="charge-story">{story}</small> }
-    }
+    </div>
     "date" => "{dates.short(line.date)}"
     "amount" => "{money.reais(line.amount)}"
     else => <span class="status-cell">
