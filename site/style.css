@@ -256,6 +256,10 @@ button.missing:hover { background: var(--alarm-wash) }
 .block-card { max-width: 46rem; margin: 0 auto; border-top: 6px solid var(--alarm) }
 .block-card h1 { font-size: clamp(2rem, 6vw, 3rem); color: var(--alarm) }
 
+.last-had { display: flex; flex-wrap: wrap; align-items: end; gap: 0.5rem 0.75rem; max-width: none }
+.last-had input { width: 100%; min-height: 2.75rem; background-color: var(--paper) }
+.last-had p { flex-basis: 100% }
+
 /* The interview */
 
 .inquiry {

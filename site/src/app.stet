@@ -10,7 +10,7 @@ import ./session
 import ./views/inquiry { Inquiry, Together }
 import ./views/joint_card { JointCard }
 import ./views/lead_card { LeadCard }
-import ./views/missing_card { BlockCard, CardNotice }
+import ./views/missing_card { BlockCard, CardNotice, LastHadCard }
 import ./views/questions { CardQuestion, CardholdersQuestion, TrialsQuestion }
 import ./views/start { Start }
 import ./views/statement_list { StatementList }
@@ -31,6 +31,7 @@ claim before session.erase() { dialog.confirm returned true }
 // An answer is only given from the screen that asks for it.
 claim never uses Interview.answer_cardholders except [CardholdersQuestion]
 claim never uses Interview.answer_trials except [TrialsQuestion]
+claim never uses Interview.set_last_had_card except [LastHadCard]
 claim never uses Interview.reject except [LeadCard]
 
 const config = site.Config { base: "./" }

@@ -70,6 +70,12 @@ pub fn look_into(ids: [Int]) {
 pub fn report_card_missing(holder: Holder) { @saved.change(it => it.report_card_missing(holder)) }
 pub fn confirm_card_at_hand() { @saved.change(it => it.confirm_card_at_hand()) }
 
+// Returns false if the day is refused.
+pub fn set_last_had_card(day: Date?) -> Bool {
+  now = today()
+  change(it => it.set_last_had_card(day, now))
+}
+
 pub fn answer_advice(holder: Holder, reply: Reply) {
   @saved.change(it => it.answer_advice(holder, reply))
 }

@@ -1,6 +1,6 @@
 // What a dispute is about, and which facts it may state. It goes to a bank in the person's name, so
 // what it says about the card, its other users and trials is only what she has said.
-import time
+import time { Date }
 import ./casebook { Casebook }
 import ./charge { Charge, Slot }
 import ./must_offer { due_at, is_covered }
@@ -39,8 +39,13 @@ pub type Fact =
 // Such a fact is the same for every unrecognized line. The others are her answers about one.
 pub fn Fact.is_about_cards(self) -> Bool { self is :card_at_hand | :card_missing | :card_blocked }
 
-pub data Dispute { charge: Charge, ground: Ground, facts: List<Fact>, asks_for_block: Bool }
-  where ground.agreed() < charge.amount
+pub data Dispute {
+  charge: Charge,
+  ground: Ground,
+  facts: List<Fact>,
+  asks_for_block: Bool,
+  last_had_card: Date? = none,
+} where ground.agreed() < charge.amount
 
 // What the letter asks back.
 pub fn Dispute.amount(self) -> Int {
@@ -211,6 +216,23 @@ pub fn dispute_for(interview: Interview, id: Int) -> Dispute? {
       == (interview.card == :not_yet_blocked or interview.other_card == :not_yet_blocked)
   }
 
+  // The day that she last had her card is given just for an unknown line from that day on.
+  claim if result is some(drafted) {
+    drafted.last_had_card
+      == if interview.last_had_card is some(day)
+          and drafted.ground is :unrecognized
+          and drafted.charge.date >= day {
+            some(day)
+          } else {
+            none
+          }
+  }
+
+  // No letter says both that she has the card and when she last had it.
+  claim if result is some(drafted) and drafted.last_had_card is not none {
+    drafted.facts.has(:card_missing) and not drafted.facts.has(:card_at_hand)
+  }
+
   // Its ground is the lead that she contested, or else that the line has a twin or is unknown.
   claim if result is some(drafted) {
     if interview.book.findings.get(id) is some(:contested(lead)) {
@@ -242,5 +264,13 @@ pub fn dispute_for(interview: Interview, id: Int) -> Dispute? {
     []
   }
 
-  Dispute { charge, ground, facts, asks_for_block: card == :not_yet_blocked }
+  last_had_card = if ground is :unrecognized { last_had_card_for(charge, interview) } else { none }
+
+  Dispute { charge, ground, facts, asks_for_block: card == :not_yet_blocked, last_had_card }
+}
+
+// The day that she last had the card has no bearing on an earlier line.
+fn last_had_card_for(charge: Charge, interview: Interview) -> Date? {
+  day = try interview.last_had_card
+  if day <= charge.date { day } else { none }
 }

@@ -1,6 +1,7 @@
 // What the person has said so far, and what to ask her next. The next step is always worked out
 // from her answers, so it can't fall out of step with them.
 import json { Json }
+import time { Date }
 import ./casebook { Casebook, Finding }
 import ./charge { Charge }
 import ./must_offer { is_covered }
@@ -48,6 +49,7 @@ pub type Interview {
   pub book: Casebook = Casebook(),
   pub readonly card: Card = :unasked,
   pub readonly other_card: Card = :unasked,
+  pub readonly last_had_card: Date? = none,
   pub open_charge: Int? = none,
   pub readonly together: List<Int> = [],  // The lines that are being looked into at once.
   is_joint_letter_open: Bool = false,
@@ -61,6 +63,11 @@ pub type Interview {
     answer_advice,
     leave_example,
   ] { @card == old @card and @other_card == old @other_card }
+  // The day that she last had her card is the one that she gave, and goes once it isn't lost.
+  claim @last_had_card is none or @card.is_lost()
+  claim every method except [set_last_had_card] {
+    @last_had_card == if @card.is_lost() { old @last_had_card } else { none }
+  }
   // Nothing answers a question for her, or rules out a lead.
   claim every method except [answer_cardholders] {
     every id, now in @answers {
@@ -197,6 +204,17 @@ pub fn Interview.answer_advice(edit self, holder: Holder, reply: Reply) {
   }
 
   if holder == :own { @card = state } else { @other_card = state }
+  if not @card.is_lost() { @last_had_card = none }
+}
+
+// Gives, changes or clears the day. Returns false if it's after today, or her card isn't lost.
+pub fn Interview.set_last_had_card(edit self, day: Date?, today: Date) -> Bool {
+  claim result == if day is some(given) { given <= today and @card.is_lost() } else { true }
+  claim @last_had_card == if result { day } else { old @last_had_card }
+
+  if day is some(given) and (given > today or not @card.is_lost()) { return false }
+  @last_had_card = day
+  true
 }
 
 // Whether it has a line or a payment that she entered for her own statement.
@@ -214,7 +232,13 @@ pub fn Interview.start_example(edit self, book: Casebook) {
   }
 
   if @holds_her_work() { return }
-  self = Interview { book, card: @card, other_card: @other_card, is_example: true }
+  self = Interview {
+    book,
+    card: @card,
+    other_card: @other_card,
+    last_had_card: @last_had_card,
+    is_example: true,
+  }
 }
 
 // What she said of a card may have been play, so it's dropped, unless that card is at risk.
@@ -230,7 +254,9 @@ pub fn Interview.leave_example(edit self) {
   }
 
   if not @is_example { return }
-  self = Interview { card: kept_if_at_risk(@card), other_card: kept_if_at_risk(@other_card) }
+  card = kept_if_at_risk(@card)
+  last_had_card = if card.is_lost() { @last_had_card } else { none }
+  self = Interview { card, other_card: kept_if_at_risk(@other_card), last_had_card }
 }
 
 fn kept_if_at_risk(card: Card) -> Card {

@@ -1,4 +1,4 @@
-import ./helpers { charge_of, paid }
+import ./helpers { charge_of, day, paid, today }
 
 // Charge 1 is for R$ 50,00.
 fn begun() -> Interview {
@@ -99,4 +99,29 @@ test "a save from before there were estimates that depart from a plan still open
   interview = json.try_decode<Interview>(saved) else panic("the save wasn't read")
   expect interview.step(1) is :settled(:confirmed(lead)) and lead.gap() == 1
   expect interview.step(2) is :settled(:contested(lead)) and lead.theory == :tip(10)
+}
+
+test "the day that she last had the card may be today, but only while her own card is lost" {
+  var interview = begun()
+  interview.report_card_missing(:other)
+  expect not interview.set_last_had_card(today(), today())
+  interview.report_card_missing(:own)
+  interview.answer_advice(:own, :has_blocked)
+  expect interview.set_last_had_card(today(), today())
+  expect not interview.set_last_had_card(day("2027-01-09"), today())
+
+  interview.answer_advice(:other, :has_found)
+  interview.report_card_missing(:own)
+  expect interview.last_had_card == today()
+  interview.answer_advice(:own, :has_found)
+  expect interview.last_had_card is none
+}
+
+test "the day only outlasts the example if the missing card does" (is_blocked: Bool) {
+  var interview = Interview { card: if is_blocked { :blocked } else { :not_yet_blocked } }
+  expect interview.set_last_had_card(today(), today())
+  interview.start_example(Casebook())
+  expect interview.last_had_card == today()
+  interview.leave_example()
+  expect (interview.last_had_card is none) == is_blocked
 }

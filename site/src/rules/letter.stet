@@ -1,4 +1,5 @@
 // Puts disputes into words: in Portuguese for the bank, and in English to check what it says.
+import time { Date }
 import ./dates
 import ./dispute { Dispute, Fact, Ground, Remedy }
 import ./joint
@@ -23,8 +24,9 @@ pub fn last_four(typed: Str) -> Text {
 
 // The letter for one line.
 pub fn write(dispute: Dispute, signer: Signer, language: Language) -> Text {
-  reasons = [ground_sentence(dispute.ground, language)]
-    + dispute.facts.map(fact => fact_sentence(fact, language))
+  var reasons: List<Text> = [ground_sentence(dispute.ground, language)]
+  if dispute.last_had_card is some(day) { reasons.push(day_sentence(day, language)) }
+  for fact in dispute.facts { reasons.push(fact_sentence(fact, language)) }
   [
     opening(language.pick("cobrança", "a charge"), signer, language),
     language.pick(
@@ -56,6 +58,12 @@ pub fn write_joint(disputes: [Dispute], signer: Signer, language: Language) -> T
   }
 
   var of_cards = List<Text>(), of_lines = List<Text>()
+  for day in Set.of(disputes.filter_map(dispute => dispute.last_had_card)) {
+    numbers = joint.numbers(disputes, dispute => dispute.last_had_card == day)
+    sentence = day_sentence(day, language, is_of_several: numbers.size > 1)
+    of_lines.push(said_of(numbers, sentence, language))
+  }
+
   for fact in Fact.all {
     numbers = joint.numbers(disputes, dispute => dispute.facts.has(fact))
     if numbers.is_empty() { continue }
@@ -171,6 +179,22 @@ fn fact_sentence(fact: Fact, language: Language, is_of_several: Bool = false) ->
       "The charge doesn't match any free trial or subscription that I signed up for.",
     )
   }
+}
+
+fn day_sentence(day: Date, language: Language, is_of_several: Bool = false) -> Text {
+  dated = if is_of_several {
+    language.pick(
+      "as cobranças são desse dia ou posteriores",
+      "the charges are from that day or later",
+    )
+  } else {
+    language.pick("a cobrança é desse dia ou posterior", "the charge is from that day or later")
+  }
+
+  language.pick(
+    "Estive com o meu cartão pela última vez em {dates.numeric(day)}, e {dated}.",
+    "I last had my card on {dates.short(day)}, and {dated}.",
+  )
 }
 
 fn requests(disputes: [Dispute], language: Language) -> List<Text> {

@@ -14,12 +14,12 @@ pub table Status | label: Str            | tone: Literal {
   disputed       | "Dispute drafted"     | "danger"
 }
 
+// Whether a line has no explanation or dispute yet.
+pub fn Status.is_open(self) -> Bool { self is :not_started | :in_progress }
+
 // `story` is the explanation that she confirmed, if there is one.
 pub data Line { id: Int, date: Date, name: Text, amount: Int, status: Status, story: Text? }
 pub Line is fields.Fields
-
-// Whether it has no explanation or dispute yet.
-pub fn Line.is_open(self) -> Bool { @status is :not_started | :in_progress }
 
 // The three parts of the statement's total. Only the disputed part of an overcharge counts as
 // disputed.

@@ -1,6 +1,7 @@
 // Looking into several lines in one interview. Each line keeps its own answers and its own place,
 // and what to ask of them all is worked out from those.
 import time { Date }
+import ./dispute
 import ./interview { Cardholders, Interview, Topic, Trials }
 import ./joint
 import ./lead { Lead, is_exact }
@@ -21,9 +22,32 @@ pub fn Turn.ids(self) -> List<Int> {
 
 // Starts on those of the ticked lines that have no explanation or dispute yet.
 pub fn start(edit interview: Interview, ticked: [Int]) {
-  var lines = overview.lines(interview).filter(line => line.is_open() and ticked.has(line.id))
+  var lines =
+    overview.lines(interview).filter(line => line.status.is_open() and ticked.has(line.id))
   lines.sort_by(line => line.date)
   interview.open_together(lines.map(line => line.id))
+}
+
+// The open lines that someone else may have made since she last had the card. A later installment
+// is of a purchase from before its own date.
+pub fn since(interview: Interview, day: Date) -> List<Int> {
+  claim every id: Int {
+    result.has(id)
+      == (interview.book.charges.get(id) is some(charge)
+        and charge.date >= day
+        and (charge.slot is none or charge.slot?.number == 1)
+        and not interview.book.findings.has(id)
+        and dispute.dispute_for(interview, id) is none)
+  }
+
+  var ids = List<Int>()
+  for id, charge in interview.book.charges {
+    is_later_installment = charge.slot is some(slot) and slot.number > 1
+    if charge.date < day or is_later_installment { continue }
+    if overview.status_of(interview, id).is_open() { ids.push(id) }
+  }
+
+  ids
 }
 
 // The lines that haven't dropped out.

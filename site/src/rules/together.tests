@@ -1,5 +1,5 @@
 import json
-import ./charge { Charge }
+import ./charge { Charge, Slot }
 import ./dispute { dispute_for }
 import ./helpers { charge_of, day, paid }
 
@@ -164,4 +164,18 @@ test "together, each line gets the same questions and leads as alone, in the sam
 
     expect asked.get(id) == alone
   }
+}
+
+test "the lines since a day are the open ones from that day on, less later installments" {
+  var interview = statement()
+  _ = interview.add_charges([1, 2].map(number => Charge {
+    ..charge_of(500),
+    slot: Slot { number, count: 3 },
+  }))
+
+  expect since(interview, day("2026-12-12")) == [1, 3, 4, 5]
+  interview.book.settle(3, :recognized)
+  deny_everything(edit interview, [1])
+  interview.finish_topic(4, :shop_name)
+  expect since(interview, day("2026-12-10")) == [2, 4, 5]
 }

@@ -1,6 +1,10 @@
 // The advice for a missing card, which comes before everything else.
 import icons { Icon }
+import time { Date }
+import widgets/toasts
+import ../rules/dates
 import ../rules/interview { Holder }
+import ../rules/together
 import ../session
 import ./parts { Heading }
 
@@ -69,4 +73,51 @@ view Unblocked(holder: Holder) {
       if holder == :own { "How to block it" } else { "How to block theirs" }
     </button>
   </p>
+}
+
+// Asks on the statement for the day that she last had her own card.
+pub view LastHadCard() {
+  live saved_day = session.interview.last_had_card
+
+  // It's only saved when she says so, since a day that's half typed is often another valid day.
+  var typed = session.interview.last_had_card
+  var is_refused = false
+
+  task follow_other_tabs {
+    restart on @saved_day
+
+    @typed = @saved_day
+    @is_refused = false
+  }
+
+  fn save(day: Date?) {
+    @typed = day
+    @is_refused = not session.set_last_had_card(day)
+  }
+
+  fn tick_since(day: Date) {
+    ids = together.since(session.interview, day)
+    for id in ids { session.tick(id, true) }
+    if ids.is_empty() { toasts.show("There's no open line to tick from that day on.") }
+  }
+
+  <form class="last-had" on.submit={save(@typed)}>
+    <label>
+      "Day you last had the card (optional)"
+      <input type="date" value={edit @typed} on.input={@is_refused = false}/>
+    </label>
+    if @saved_day is some(day) and @typed == day {
+      <button type="button" on.click={tick_since(day)}>
+        "Tick the lines since {dates.short(day)}"
+      </button>
+    } else {
+      <button>"Save this day"</button>
+    }
+    if @saved_day is not none {
+      <button type="button" class="ghost" on.click={save(none)}>"Clear the day"</button>
+    }
+    if @is_refused {
+      <p class="danger" role="alert">"That day is after today, so it wasn't saved."</p>
+    }
+  </form>
 }

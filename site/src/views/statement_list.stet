@@ -7,6 +7,7 @@ import ../rules/dates
 import ../rules/money
 import ../rules/overview { Line }
 import ../session
+import ./missing_card { LastHadCard }
 import ./parts { Heading }
 import ./paste_form { PasteForm }
 
@@ -14,7 +15,7 @@ pub view StatementList() {
   var is_adding = false
   live lines = overview.lines(session.interview)
   live totals = overview.totals(session.interview)
-  live ticked = @lines.filter(line => line.is_open() and session.ticked.has(line.id))
+  live ticked = @lines.filter(line => line.status.is_open() and session.ticked.has(line.id))
   live dispute_count = @lines.count(line => line.status == :disputed)
   live columns = [
     data_table.column("name", "Charge", cell_class: "wrap"),
@@ -52,6 +53,7 @@ pub view StatementList() {
         </button>
       </p>
     }
+    if session.interview.card.is_lost() { <LastHadCard/> }
     <div class="receipt">
       <data_table.Table table={@table} label="Your statement">
         view cell(line, field) { <Cell line={line} field={field}/> }
@@ -64,7 +66,7 @@ pub view StatementList() {
           if @ticked.size == 1 { "Look into it" } else { "Look into them together" }
         </button>
       </p>
-    } else if @lines.count(line => line.is_open()) >= 2 {
+    } else if @lines.count(line => line.status.is_open()) >= 2 {
       <p class="muted">"Open one line, or tick several to look into them together."</p>
     }
     <dl class="stats totals">
@@ -85,7 +87,7 @@ pub view StatementList() {
 view Cell(line: Line, field: Str) {
   match field {
     "name" => <div class="name-cell">
-      if line.is_open() {
+      if line.status.is_open() {
         <label class="tick">
           <input
             type="checkbox"
