@@ -466,6 +466,7 @@ button.add-payment:hover { background: var(--exact-wash) }
 .loose-ends li, .near-misses li { background: var(--guess-wash) }
 .loose-ends button { display: inline; font: inherit; font-weight: 700 }
 .signer { display: grid; grid-template-columns: repeat(auto-fit, minmax(10rem, 1fr)); gap: 0.75rem }
+.signer .whole { grid-column: 1 / -1 }
 .signer input { width: 100%; min-width: 0; min-height: 2.6rem }
 .letter { display: grid; grid-template-columns: minmax(0, 1fr); gap: 0.75rem }
 .letter [role=tabpanel] { margin: 0; padding: 0 }

@@ -78,6 +78,9 @@ pub fn set_last_had_card(day: Date?) -> Bool {
 
 pub fn answer_advice(holder: Holder, reply: Reply) {
   @saved.change(it => it.answer_advice(holder, reply))
+
+  // The number mustn't come back with some later loss.
+  if not @interview.worst_card().is_lost() { @signer.boletim = "" }
 }
 
 // Each of these takes the lines that the question had in view.

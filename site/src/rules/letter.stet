@@ -10,7 +10,7 @@ pub table Language | label: Str {
   english          | "English"
 }
 
-pub data Signer { name: Text = "", bank: Text = "", card_digits: Text = "" }
+pub data Signer { name: Text = "", bank: Text = "", card_digits: Text = "", boletim: Text = "" }
 
 fn Language.pick(self, portuguese: Str, english: Str) -> Text {
   if self == :portuguese { portuguese } else { english }
@@ -27,6 +27,7 @@ pub fn write(dispute: Dispute, signer: Signer, language: Language) -> Text {
   var reasons: List<Text> = [ground_sentence(dispute.ground, language)]
   if dispute.last_had_card is some(day) { reasons.push(day_sentence(day, language)) }
   for fact in dispute.facts { reasons.push(fact_sentence(fact, language)) }
+  if boletim_sentence([dispute], signer, language) is some(sentence) { reasons.push(sentence) }
   [
     opening(language.pick("cobrança", "a charge"), signer, language),
     language.pick(
@@ -75,6 +76,7 @@ pub fn write_joint(disputes: [Dispute], signer: Signer, language: Language) -> T
     }
   }
 
+  if boletim_sentence(disputes, signer, language) is some(sentence) { of_cards.push(sentence) }
   paragraphs.extend([of_cards.join(" "), of_lines.join("\n"), closing(disputes, signer, language)])
   paragraphs.filter(paragraph => not paragraph.is_empty()).join("\n\n")
 }
@@ -194,6 +196,20 @@ fn day_sentence(day: Date, language: Language, is_of_several: Bool = false) -> T
   language.pick(
     "Estive com o meu cartão pela última vez em {dates.numeric(day)}, e {dated}.",
     "I last had my card on {dates.short(day)}, and {dated}.",
+  )
+}
+
+// A letter says that a card is missing just if one is, and it has an unrecognized line.
+pub fn takes_boletim(disputes: [Dispute]) -> Bool {
+  disputes.any(dispute => dispute.facts.has(:card_missing))
+}
+
+fn boletim_sentence(disputes: [Dispute], signer: Signer, language: Language) -> Text? {
+  if signer.boletim.is_blank() or not takes_boletim(disputes) { return none }
+  number = signer.boletim.trim()
+  language.pick(
+    "Foi registrado o boletim de ocorrência nº {number}.",
+    "A police report (boletim de ocorrência) has been filed, number {number}.",
   )
 }
 

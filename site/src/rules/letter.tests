@@ -279,3 +279,21 @@ test "a joint letter says each answer of just the lines that have it" (
     }
   }
 }
+
+test "a boletim number is given once, and only beside a missing card" (language: Language) {
+  signer = Signer { boletim: " 12345/2026 " }
+  stolen = Dispute { ..dispute_on(:unrecognized), facts: [:card_missing] }
+  copied = Dispute { ..dispute_on(:unrecognized), facts: [:card_at_hand] }
+  overcharged = Dispute { ..dispute_on(:overcharged(8600)), asks_for_block: true }
+  for (letter, times) in [
+    (write(stolen, signer, language), 1),
+    (write(stolen, Signer { boletim: " " }, language), 0),
+    (write(copied, signer, language), 0),
+    (write(overcharged, signer, language), 0),
+    (write_joint([overcharged, stolen, stolen], signer, language), 1),
+    (write_joint([overcharged, overcharged], signer, language), 0),
+  ] {
+    expect letter.split_text("boletim").list().size == times + 1
+    expect letter.split_text(" 12345/2026.").list().size == times + 1
+  }
+}

@@ -96,7 +96,7 @@ view LooseEnd(id: Int, action_label: Str, on.follow, children: view()) {
   </li>
 }
 
-view SignerFields() {
+view SignerFields(takes_boletim: Bool) {
   live signer = session.signer
 
   <div class="signer">
@@ -121,6 +121,16 @@ view SignerFields() {
         on.input={session.set_signer(Signer { ..@signer, card_digits: value })}
       />
     </label>
+    if takes_boletim {
+      <label class="whole">
+        "Boletim de ocorrência number (optional)"
+        <input
+          autocomplete="off"
+          value={@signer.boletim}
+          on.input={session.set_signer(Signer { ..@signer, boletim: value })}
+        />
+      </label>
+    }
   </div>
 }
 
@@ -149,7 +159,7 @@ pub view Letter(disputes: List<Dispute>) {
     }
   }
 
-  <SignerFields/>
+  <SignerFields takes_boletim={letter.takes_boletim(disputes)}/>
   <div class="letter">
     <tabs.Tabs
       id="letter"

@@ -4,8 +4,8 @@ import test_tabs { BrowserTab, css }
 import ../rules/helpers { charge_of, day, today }
 import ../rules/interview { Interview }
 import ../steps {
-  add_purchase, deny_everything, letter_after, letter_says, look_into, tab_holding, tab_with,
-  totals,
+  add_purchase, deny_everything, letter_after, letter_says, look_into, stored_text, tab_holding,
+  tab_with, totals,
 }
 
 with test_tabs
@@ -154,4 +154,56 @@ test "the day can be changed or cleared, here or in another tab, but can't be to
   expect interview.set_last_had_card(day("2026-12-10"), today())
   tab.store(:local, "interview", json.encode(interview))
   expect tab.value(day_field) == "2026-12-10"
+}
+
+const boletim_field = "Boletim de ocorrência number (optional)"
+
+test "the boletim number is never saved, and goes with the day once the card is found" {
+  set_time_limit(120s)
+  tab = after_theft()
+  tab.type(boletim_field, "12345/2026")
+  expect letter_says(tab, "boletim de ocorrência nº 12345/2026.")
+  tab.click("English")
+  expect letter_says(tab, "has been filed, number 12345/2026.")
+  expect not stored_text(tab).contains("12345") and stored_text(tab).contains("POSTO")
+  tab.reload()
+  expect tab.value(boletim_field) == "" and not letter_says(tab, "boletim")
+  expect letter_says(tab, gives_the_day)
+
+  tab.type(boletim_field, "12345/2026")
+  tab.click("Open line 4")
+  expect letter_says(tab, "12345/2026") and letter_says(tab, gives_the_day)
+  tab.click("My card is missing")
+  tab.click("It isn't missing after all")
+  for step in ["Back to my statement", "Read the joint letter"] {
+    expect not tab.is_visible(boletim_field) and not tab.is_visible(day_field)
+    expect not tab.has_text(css("main"), "12345") and not tab.has_text(css("main"), gives_the_day)
+    tab.click(step)
+  }
+
+  expect letter_says(tab, "O cartão está comigo") and not tab.is_visible(boletim_field)
+  expect not letter_says(tab, "12345") and not letter_says(tab, gives_the_day)
+  tab.click("My card is missing")
+  tab.click("I've blocked it")
+  expect not letter_says(tab, "12345") and not letter_says(tab, gives_the_day)
+}
+
+test "another cardholder's lost card takes a boletim number, but no day" {
+  set_time_limit(120s)
+  tab = tab_with("12/12/2026 LOJA 10,00")
+  look_into(tab, "LOJA")
+  for step in [
+    "That's all I remember",
+    "Their card is missing",
+    "I've blocked it",
+    "I haven't asked yet",
+    "I'm not sure",
+  ] {
+    tab.click(step)
+  }
+
+  tab.type(boletim_field, "77/2026")
+  expect letter_says(tab, "nº 77/2026.")
+  tab.click("Back to my statement")
+  expect not tab.is_visible(day_field)
 }
