@@ -258,6 +258,7 @@ button.missing:hover { background: var(--alarm-wash) }
 
 .last-had { display: flex; flex-wrap: wrap; align-items: end; gap: 0.5rem 0.75rem; max-width: none }
 .last-had input { width: 100%; min-height: 2.75rem; background-color: var(--paper) }
+.last-had > button { align-self: end }
 .last-had p { flex-basis: 100% }
 
 /* The interview */
@@ -466,8 +467,7 @@ button.add-payment:hover { background: var(--exact-wash) }
 .loose-ends li, .near-misses li { background: var(--guess-wash) }
 .loose-ends button { display: inline; font: inherit; font-weight: 700 }
 .signer { display: grid; grid-template-columns: repeat(auto-fit, minmax(10rem, 1fr)); gap: 0.75rem }
-.signer .whole { grid-column: 1 / -1 }
-.signer input { width: 100%; min-width: 0; min-height: 2.6rem }
+.signer input, .boletim input { width: 100%; min-width: 0; min-height: 2.6rem }
 .letter { display: grid; grid-template-columns: minmax(0, 1fr); gap: 0.75rem }
 .letter [role=tabpanel] { margin: 0; padding: 0 }
 .letter pre {

@@ -121,17 +121,17 @@ view SignerFields(takes_boletim: Bool) {
         on.input={session.set_signer(Signer { ..@signer, card_digits: value })}
       />
     </label>
-    if takes_boletim {
-      <label class="whole">
-        "Boletim de ocorrência number (optional)"
-        <input
-          autocomplete="off"
-          value={@signer.boletim}
-          on.input={session.set_signer(Signer { ..@signer, boletim: value })}
-        />
-      </label>
-    }
   </div>
+  if takes_boletim {
+    <label class="boletim">
+      "Boletim de ocorrência number (optional)"
+      <input
+        autocomplete="off"
+        value={@signer.boletim}
+        on.input={session.set_signer(Signer { ..@signer, boletim: value })}
+      />
+    </label>
+  }
 }
 
 // A line's own letter, or the joint one for several, with all that it takes to send it.

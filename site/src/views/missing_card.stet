@@ -98,7 +98,9 @@ pub view LastHadCard() {
   fn tick_since(day: Date) {
     ids = together.since(session.interview, day)
     for id in ids { session.tick(id, true) }
-    if ids.is_empty() { toasts.show("There's no open line to tick from that day on.") }
+    if ids.is_empty() {
+      toasts.show("There's no open line to tick from that day on.")
+    }
   }
 
   <form class="last-had" on.submit={save(@typed)}>
