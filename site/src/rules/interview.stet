@@ -416,6 +416,11 @@ pub fn Interview.restore_leads(edit self, id: Int) {
   @check_leads(id)
 }
 
+spec fn says_the_same(was: Answers, now: Answers) -> Bool {
+  (now.topic, now.cardholders, now.trials) == (was.topic, was.cardholders, was.trials)
+    and every lead in now.rejected { was.rejected.has(lead) }
+}
+
 // Adds or corrects a payment. Its leads wait until she has finished listing what she remembers.
 pub fn Interview.save_payment(edit self, ids: [Int], payment: Payment, is_new: Bool) -> Bool {
   claim if result {
@@ -423,6 +428,8 @@ pub fn Interview.save_payment(edit self, ids: [Int], payment: Payment, is_new: B
   }
 
   for id in ids {
+    invariant every other: Int { says_the_same(old @answers_for(other), @answers_for(other)) }
+
     update(edit @answers, id, answers => answers.is_checking_leads = false)
   }
 

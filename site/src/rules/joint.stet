@@ -25,10 +25,20 @@ pub fn items(interview: Interview) -> List<Item> {
   }
 
   // They ask back just what the statement has "To dispute".
-  claim result.sum(item => item.dispute.amount()) == overview.totals(interview).disputed
+  claim if overview.totals(interview) returns sums {
+    result.sum(item => item.dispute.amount()) == sums.disputed
+  }
 
   var found = List<Item>()
-  for id, _ in interview.book.charges {
+  ids = interview.book.charges.keys()
+  for at, id in ids {
+    invariant found.sum(item => item.dispute.amount())
+      == ids[..at].sum(done => overview.asked_back(interview, done))
+    invariant every item in found { ids[..at].has(item.id) }
+    invariant every done in ids[..at] {
+      dispute_for(interview, done) is none or any item in found { item.id == done }
+    }
+
     if dispute_for(interview, id) is some(dispute) { found.push(Item { id, dispute }) }
   }
 

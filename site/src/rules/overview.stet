@@ -59,11 +59,18 @@ pub fn lines(interview: Interview) -> List<Line> {
   })
 }
 
+pub spec fn asked_back(interview: Interview, id: Int) -> Int {
+  if dispute.dispute_for(interview, id) is some(drafted) { drafted.amount() } else { 0 }
+}
+
 pub fn totals(interview: Interview) -> Totals {
   // Every centavo of the statement is in just one part.
   claim result.explained + result.disputed + result.open
     == interview.book.charges.values().sum(charge => charge.amount)
   claim result.explained >= 0 and result.disputed >= 0 and result.open >= 0
+
+  // "To dispute" is what the letters ask back.
+  claim result.disputed == interview.book.charges.keys().sum(id => asked_back(interview, id))
 
   // "Every charge has an answer" is only said when each has a finding or a letter.
   claim (result.open == 0) == every id, _ in interview.book.charges {

@@ -20,12 +20,26 @@ pub fn Turn.ids(self) -> List<Int> {
   }
 }
 
-// Starts on those of the ticked lines that have no explanation or dispute yet.
+spec fn is_open(interview: Interview, id: Int) -> Bool {
+  interview.book.charges.has(id)
+    and not interview.book.findings.has(id)
+    and dispute.dispute_for(interview, id) is none
+}
+
+// Those of the lines that have no explanation or dispute yet, oldest first.
+fn open_among(interview: Interview, ids: [Int]) -> List<Int> {
+  claim every id: Int { result.has(id) == (ids.has(id) and is_open(interview, id)) }
+
+  interview.book.charges.keys()
+    .filter(id => ids.has(id) and overview.status_of(interview, id).is_open())
+    .sorted_by(id => interview.book.charges[id].date)
+}
+
 pub fn start(edit interview: Interview, ticked: [Int]) {
-  var lines =
-    overview.lines(interview).filter(line => line.status.is_open() and ticked.has(line.id))
-  lines.sort_by(line => line.date)
-  interview.open_together(lines.map(line => line.id))
+  claim interview.together == open_among(old interview, ticked)
+  claim every id in interview.together { interview.answers_for(id).topic == :shop_name }
+
+  interview.open_together(open_among(interview, ticked))
 }
 
 // The open lines that someone else may have made since she last had the card. A later installment
@@ -36,8 +50,7 @@ pub fn since(interview: Interview, day: Date) -> List<Int> {
       == (interview.book.charges.get(id) is some(charge)
         and charge.date >= day
         and (charge.slot is none or charge.slot?.number == 1)
-        and not interview.book.findings.has(id)
-        and dispute.dispute_for(interview, id) is none)
+        and is_open(interview, id))
   }
 
   var ids = List<Int>()
@@ -130,6 +143,12 @@ pub fn turn(interview: Interview) -> Turn? {
 
 // Once nothing is left to ask, goes to the letter that there is, or else to the statement.
 pub fn end_if_done(edit interview: Interview) {
+  claim if old remaining(interview).all(id => interview.step(id) is :unexplained) {
+    interview.together.is_empty()
+  } else {
+    identical(interview, old interview)
+  }
+
   if interview.together.is_empty() { return }
   if not remaining(interview).all(id => interview.step(id) is :unexplained) { return }
 
@@ -159,7 +178,12 @@ fn due(interview: Interview, ids: [Int], topic: Topic) -> List<Int> {
 pub fn finish_topic(edit interview: Interview, ids: [Int], topic: Topic) {
   claim answers_just(ids, topic, old interview, interview)
 
-  for id in due(interview, ids, topic) { interview.finish_topic(id, topic) }
+  asked = due(interview, ids, topic)
+  for at, id in asked {
+    invariant answers_just(asked[..at], topic, old interview, interview)
+
+    interview.finish_topic(id, topic)
+  }
 }
 
 pub fn answer_cardholders(edit interview: Interview, ids: [Int], answer: Cardholders) {
@@ -170,7 +194,13 @@ pub fn answer_cardholders(edit interview: Interview, ids: [Int], answer: Cardhol
     }
   }
 
-  for id in due(interview, ids, :cardholders) { interview.answer_cardholders(id, answer) }
+  asked = due(interview, ids, :cardholders)
+  for at, id in asked {
+    invariant answers_just(asked[..at], :cardholders, old interview, interview)
+    invariant every done in asked[..at] { interview.answers_for(done).cardholders == answer }
+
+    interview.answer_cardholders(id, answer)
+  }
 }
 
 pub fn answer_trials(edit interview: Interview, ids: [Int], answer: Trials) {
@@ -179,10 +209,21 @@ pub fn answer_trials(edit interview: Interview, ids: [Int], answer: Trials) {
     if old interview.has_reached(id, :trials) { interview.answers_for(id).trials == answer }
   }
 
-  for id in due(interview, ids, :trials) { interview.answer_trials(id, answer) }
+  asked = due(interview, ids, :trials)
+  for at, id in asked {
+    invariant answers_just(asked[..at], :trials, old interview, interview)
+    invariant every done in asked[..at] { interview.answers_for(done).trials == answer }
+
+    interview.answer_trials(id, answer)
+  }
 }
 
 pub fn revisit(edit interview: Interview, ids: [Int], topic: Topic) {
+  // Going back never takes a line forward.
+  claim every id: Int, other: Topic {
+    if interview.has_reached(id, other) { old interview.has_reached(id, other) }
+  }
+
   for id in due(interview, ids, topic) { interview.revisit(id, topic) }
 }
 
