@@ -282,6 +282,17 @@ pub fn Interview.cardholders_for(self, id: Int) -> Cardholders {
   if answer == :nobody_else and @has_other_cardholder() { :not_asked } else { answer }
 }
 
+// A lead is about this line, respects its mark, and uses only payments that she remembers and that
+// explain nothing else.
+pub spec fn Interview.may_offer(self, id: Int, lead: Lead) -> Bool {
+  @book.charges.get(id) == lead.charge
+    and respects_the_plan(lead)
+    and are_distinct(lead.payments)
+    and every payment in lead.payments {
+      @book.payments.get(payment.id) == payment and @book.is_free(payment.id)
+    }
+}
+
 // The leads from the payments that aren't accounted for, including any that she has ruled out.
 pub fn Interview.leads(self, id: Int) -> List<Lead> {
   claim if @book.charges.get(id) is some(charge) {
@@ -295,6 +306,8 @@ pub fn Interview.leads(self, id: Int) -> List<Lead> {
 }
 
 pub fn Interview.open_leads(self, id: Int) -> List<Lead> {
+  claim every lead in result { @may_offer(id, lead) }
+
   // With none left, she has said no to each likely payment, and to each way that one matches
   // exactly.
   claim if result.is_empty() and @book.charges.get(id) is some(charge) {
@@ -316,16 +329,7 @@ pub fn Interview.step(self, id: Int) -> Step {
   claim (result is :unexplained)
     == (is_all_asked and not @book.findings.has(id) and @open_leads(id).is_empty())
 
-  // Whatever she's asked to confirm is about this line, respects its mark, and uses only
-  // payments that she remembers and that explain nothing else.
-  claim if result is :confirm(lead) {
-    @book.charges.get(id) == lead.charge
-      and respects_the_plan(lead)
-      and are_distinct(lead.payments)
-      and every payment in lead.payments {
-        @book.payments.get(payment.id) == payment and @book.is_free(payment.id)
-      }
-  }
+  claim if result is :confirm(lead) { @may_offer(id, lead) }
 
   if @book.findings.get(id) is some(finding) { return :settled(finding) }
   if @card == :unasked { return :ask_card }

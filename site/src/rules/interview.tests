@@ -99,6 +99,7 @@ test "a save from before there were estimates that depart from a plan still open
   interview = json.try_decode<Interview>(saved) else panic("the save wasn't read")
   expect interview.step(1) is :settled(:confirmed(lead)) and lead.gap() == 1
   expect interview.step(2) is :settled(:contested(lead)) and lead.theory == :tip(10)
+  expect interview.screen() == :statement and interview.last_had_card is none
 }
 
 test "the day that she last had the card may be today, but only while her own card is lost" {

@@ -1,6 +1,7 @@
 // Looking into several lines in one interview. Each line keeps its own answers and its own place,
 // and what to ask of them all is worked out from those.
 import time { Date }
+import ./casebook { Finding }
 import ./dispute
 import ./interview { Cardholders, Interview, Topic, Trials }
 import ./joint
@@ -118,6 +119,8 @@ pub fn turn(interview: Interview) -> Turn? {
     }
   }
 
+  claim if result is some(:confirm(offer)) { interview.may_offer(offer.id, offer.lead) }
+
   // Every line's exact matches come before any line's estimates, and then the oldest line first.
   claim if result is some(:confirm(offer)) {
     ids.has(offer.id) and interview.open_leads(offer.id).has(offer.lead) and every id in ids {
@@ -139,6 +142,22 @@ pub fn turn(interview: Interview) -> Turn? {
   }
 
   none
+}
+
+// As for one line, saying yes to a lead is always accepted, and so is contesting it where that's
+// offered. Nothing calls this: it's here for its claim.
+pub fn accepts_what_it_offers(interview: Interview, is_contested: Bool) -> Bool {
+  claim result
+
+  some(:confirm(offer)) = turn(interview) else return true
+  finding: Finding = if is_contested and offer.lead.can_be_contested() {
+    :contested(offer.lead)
+  } else {
+    :confirmed(offer.lead)
+  }
+
+  var book = copy interview.book
+  book.settle(offer.id, finding)
 }
 
 // Once nothing is left to ask, goes to the letter that there is, or else to the statement.
