@@ -82,6 +82,7 @@ pub view LastHadCard() {
   // It's only saved when she says so, since a day that's half typed is often another valid day.
   var typed = session.interview.last_had_card
   var is_refused = false
+  live day_to_tick = if @typed == @saved_day { @saved_day } else { none }
 
   task follow_other_tabs {
     restart on @saved_day
@@ -103,18 +104,19 @@ pub view LastHadCard() {
     }
   }
 
-  <form class="last-had" on.submit={save(@typed)}>
+  <form class="last-had" on.submit={if @day_to_tick is some(day) { tick_since(day) } else { save(@typed) }}>
     <label>
       "Day you last had the card (optional)"
       <input type="date" value={edit @typed} on.input={@is_refused = false}/>
     </label>
-    if @saved_day is some(day) and @typed == day {
-      <button type="button" on.click={tick_since(day)}>
+    // One button does both in turn, so that it keeps the focus.
+    <button>
+      if @day_to_tick is some(day) {
         "Tick the lines since {dates.short(day)}"
-      </button>
-    } else {
-      <button>"Save this day"</button>
-    }
+      } else {
+        "Save this day"
+      }
+    </button>
     if @saved_day is not none {
       <button type="button" class="ghost" on.click={save(none)}>"Clear the day"</button>
     }

@@ -142,6 +142,7 @@ test "the day can be changed or cleared, here or in another tab, but can't be to
 
   // A test's clock starts on 1 March.
   give_day(tab, "2027-03-01")
+  expect tab.is_focused("Tick the lines since 1 Mar 2027")
   tab.click("Tick the lines since 1 Mar 2027")
   expect tab.is_visible("There's no open line to tick from that day on.")
   give_day(tab, "2027-03-02")
