@@ -104,7 +104,10 @@ pub view LastHadCard() {
     }
   }
 
-  <form class="last-had" on.submit={if @day_to_tick is some(day) { tick_since(day) } else { save(@typed) }}>
+  <form
+    class="last-had"
+    on.submit={if @day_to_tick is some(day) { tick_since(day) } else { save(@typed) }}
+  >
     <label>
       "Day you last had the card (optional)"
       <input type="date" value={edit @typed} on.input={@is_refused = false}/>
