@@ -162,7 +162,10 @@ dialog .paste { width: min(36rem, 100%) }
   --row-background: var(--paper);
   --background: var(--paper);
 }
-.totals > div { border-color: var(--rule) }
+/* A total that's too wide for its column takes a row, and never breaks. */
+.totals { display: flex; flex-wrap: wrap }
+.totals > div { flex: 1 1 8rem; min-width: max-content; border-color: var(--rule) }
+.totals dd { white-space: nowrap }
 @media (min-width: 52rem) { .statement td { padding-block: 0.8rem } }
 .charge-story {
   display: block;

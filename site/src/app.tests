@@ -148,6 +148,17 @@ test "a phone shows each screen whole, with its heading in view" {
   }
 }
 
+test "a phone shows each total on one line, and cuts nothing off" {
+  set_time_limit(120s)
+  (width, amount) = each((390, "12.439,76"), (320, "99.999.999,99"))
+  tab = tab_with("12/12/2026 LOJA {amount}")
+  tab.resize(width, 800)
+  expect totals(tab) == ["R$ 0,00", "R$ 0,00", "R$ {amount}"]
+  expect tab.bounding_box(css(".totals > :last-child dd")).height
+    == tab.bounding_box(css(".totals > :first-child dd")).height
+  expect fits_window(tab) and not tab.overflows_horizontally(css(".totals, .totals *"))
+}
+
 test "leaving the example doesn't drop the warning about a missing card" {
   tab = open_tab("/")
   for step in [

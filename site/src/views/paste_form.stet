@@ -36,7 +36,8 @@ pub view PasteForm(on.add: Int, children: view()) {
       if not @reading.charges.is_empty() {
         total = @reading.charges.sum(charge => charge.amount)
         <p class="success">
-          "Found {@reading.charges.size.with_noun("charge", "charges")}, {money.reais(total)} in all."
+          "Found {@reading.charges.size.with_noun("charge", "charges")}, "
+          <span class="unbroken">{money.reais(total)}</span> " in all."
         </p>
       } else if @has_tried {
         <p class="danger">"Paste at least one charge, with its date, name and amount."</p>
