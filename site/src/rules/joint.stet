@@ -45,6 +45,17 @@ pub fn items(interview: Interview) -> List<Item> {
   found.sorted_by(item => (item.dispute.charge.date, item.id))
 }
 
+// Whether there's a joint letter with this line in it, which takes one other dispute.
+pub fn has_line(interview: Interview, id: Int) -> Bool {
+  claim if items(interview) returns listed {
+    result == (listed.size >= 2 and any item in listed { item.id == id })
+  }
+
+  dispute_for(interview, id) is not none and interview.book.charges.any(
+    (other, _) => other != id and dispute_for(interview, other) is not none
+  )
+}
+
 // The letter's numbers for the disputes that something holds for.
 pub fn numbers(disputes: [Dispute], holds: pure fn(Dispute) -> Bool) -> List<Int> {
   claim every number: Int {

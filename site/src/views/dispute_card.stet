@@ -4,6 +4,7 @@ import icons { Icon }
 import widgets/tabs
 import widgets/toasts
 import ../rules/dispute { Dispute }
+import ../rules/joint
 import ../rules/letter { Language, Signer }
 import ../rules/money { reais }
 import ../session
@@ -21,6 +22,9 @@ pub view DisputeCard(id: Int, drafted: Dispute) {
       <strong class="unbroken">{reais(drafted.amount())}</strong>
       ". Read it through, and send it only if all of it is true."
     </p>
+    if joint.has_line(session.interview, id) {
+      <p class="next-up">"The joint letter has this line too. Send only one of the two letters."</p>
+    }
     if not @is_contested {
       <NearMisses ids={[id]}/>
       <LooseEnds id={id} drafted={drafted}/>

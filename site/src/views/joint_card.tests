@@ -79,3 +79,14 @@ test "the joint letter gives way to the statement if another tab leaves one disp
   tab.store(:local, "interview", json.encode(interview))
   expect heading(tab) == "Every charge has an answer." and not tab.is_visible(offer)
 }
+
+test "a line's own letter says to send only one just while there's a joint letter" {
+  set_time_limit(120s)
+  warning = "The joint letter has this line too. Send only one of the two letters."
+  tab = tab_holding(two_disputes())
+  expect not tab.is_visible(warning)
+  tab.click("Open line 2")
+  expect tab.is_visible(warning)
+  for step in ["I recognize it after all", "Back to my statement", "UM"] { tab.click(step) }
+  expect letter_says(tab, "Descrição: UM") and not tab.is_visible(warning)
+}
