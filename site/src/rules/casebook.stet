@@ -4,6 +4,7 @@ import json { Json }
 import ./charge { Charge }
 import ./lead { Lead }
 import ./payment { Payment, are_distinct }
+import ./rework { leaves_a_refund }
 
 // The search for combined orders grows quickly with the number of payments.
 pub const max_payments = 30
@@ -38,6 +39,28 @@ fn Finding.is_about(self, charge: Charge) -> Bool {
 // With nothing to ask the bank for, a contested charge would end with no letter.
 fn Finding.has_grounds(self) -> Bool {
   if self is :contested(lead) { lead.can_be_contested() } else { true }
+}
+
+fn Finding.moved_to(self, charge: Charge) -> Finding? {
+  match self {
+    :confirmed(lead) => :confirmed(rework.confirmed(lead, charge))
+    :contested(lead) => :contested(try rework.contested(lead, charge))
+    :recognized => :recognized
+  }
+}
+
+// What she said of a line holds for the corrected one, with the same payments. Only an overcharge
+// can lapse, when there's nothing left to ask back.
+pub spec fn carries_over(was: Finding?, now: Finding?, charge: Charge) -> Bool {
+  match was {
+    some(:confirmed(lead)) => now is some(:confirmed(kept)) and kept.payments == lead.payments
+    some(:contested(lead)) => if lead.payments is [payment] and leaves_a_refund(charge, payment) {
+      now is some(:contested(kept)) and kept.payments == lead.payments
+    } else {
+      now is none
+    }
+    else => now == was
+  }
 }
 
 fn has_no_repeats(payments: [Payment]) -> Bool {
@@ -78,8 +101,11 @@ pub type Casebook {
   claim every _, finding in @findings { finding.has_grounds() }
   claim every id, _ in @charges { id < @next_id }
   claim every id, payment in @payments { id == payment.id and id < @next_id }
-  // Nothing but her own answer settles a charge, and a finding stays until she takes it back.
-  claim every method except [settle, reopen, remove_charge] { identical(@findings, old @findings) }
+  // Nothing but her own answer settles a charge, and a finding stays until she takes it back. What
+  // a correction does to one is claimed there.
+  claim every method except [settle, reopen, remove_charge, correct_charge] {
+    identical(@findings, old @findings)
+  }
 
 pub Casebook is Json
 
@@ -100,6 +126,29 @@ pub fn Casebook.remove_charge(edit self, id: Int) {
 
   @reopen(id)
   @charges.retain((other, _) => other != id)
+}
+
+pub fn Casebook.correct_charge(edit self, id: Int, charge: Charge) {
+  require @charges.has(id)
+
+  claim @charges.get(id) == charge and @charges.keys() == old @charges.keys()
+  claim carries_over(old @findings.get(id), @findings.get(id), charge)
+  claim identical(@payments, old @payments)
+  claim every other: Int {
+    other == id or @charges.get(other) == old @charges.get(other)
+  }
+
+  claim every other: Int {
+    other == id or @findings.get(other) == old @findings.get(other)
+  }
+
+  if @findings.get(id) is some(finding) and finding.moved_to(charge) is some(moved) {
+    @findings[id] = moved
+  } else {
+    @reopen(id)
+  }
+
+  @charges[id] = charge
 }
 
 pub fn Casebook.is_full(self) -> Bool { @payments.size >= max_payments }

@@ -83,3 +83,23 @@ test "a saved casebook is loaded, unless it uses one payment twice" {
   expect json.try_decode<Casebook>(saved) == book
   expect json.try_decode<Casebook>(saved.replace(`"recognized"`, json.encode(finding))) is none
 }
+
+test "a corrected charge keeps its place and its payment, and the casebook can still be loaded" {
+  var book = twins()
+  book.settle(1, :confirmed(lead_from(book.payments.values())))
+  book.correct_charge(1, charge_of(7000))
+  expect book.charges.values() == [charge_of(7000), charge_of(5000)]
+  expect book.findings.get(1) is some(:confirmed(lead)) and lead.gap() == 2000
+  expect book.charge_using(3) == charge_of(7000)
+  expect json.try_decode<Casebook>(json.encode(book)) == book
+}
+
+test "an overcharge that's corrected away frees its payment" {
+  var book = twins()
+  book.remember(paid(0, 4500))
+  book.settle(1, :contested(Lead { ..lead_from([book.payments[4]]), theory: :tip(11) }))
+  book.correct_charge(1, charge_of(4501))
+  expect book.findings.get(1) is some(:contested(_))
+  book.correct_charge(1, charge_of(4500))
+  expect book.findings.is_empty() and book.is_free(4)
+}

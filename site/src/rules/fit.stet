@@ -24,6 +24,10 @@ pub fn is_plausible(lead: Lead) -> Bool {
   lead.payments.all(payment => suits(lead, payment) and is_timely(lead, payment)) and is_close(lead)
 }
 
+pub fn fits_but_for_dates(lead: Lead) -> Bool {
+  lead.payments.all(payment => suits(lead, payment)) and is_close(lead)
+}
+
 // Whether the theory agrees with the statement line, and with how the payment was made. A name on
 // the line makes up for a foreign price or another count, but only in an estimate.
 pub fn suits(lead: Lead, payment: Payment) -> Bool {

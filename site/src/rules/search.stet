@@ -133,9 +133,12 @@ fn last_resort(charge: Charge, payment: Payment) -> Lead? {
 }
 
 fn with_tip(charge: Charge, payment: Payment) -> Lead? {
+  tried(charge, payment, :tip(try tip_percent(charge, payment)))
+}
+
+pub fn tip_percent(charge: Charge, payment: Payment) -> TipPercent? {
   extra = charge.amount - payment.amount
-  percent = try TipPercent.of((extra * 100 + payment.amount / 2) / payment.amount)
-  tried(charge, payment, :tip(percent))
+  TipPercent.of((extra * 100 + payment.amount / 2) / payment.amount)
 }
 
 fn likeliest_installment(charge: Charge, payment: Payment, count: Count) -> Lead? {
