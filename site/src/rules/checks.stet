@@ -5,7 +5,7 @@ import ./casebook { Casebook }
 import ./charge { Charge }
 import ./dates
 import ./fit
-import ./interview { Interview }
+import ./interview { Answers, Interview }
 import ./lead { Lead }
 import ./money
 import ./names
@@ -47,9 +47,9 @@ pub fn outcomes(interview: Interview, ids: [Int]) -> List<(Check, Outcome)> {
 
   var best = Check.all.map(check => (check, Outcome.no_match))
   for id in ids {
-    rejected = interview.answers_for(id).rejected
+    answers = interview.answers_for(id)
     for lead in interview.leads(id) {
-      outcome = outcome_of(lead, rejected)
+      outcome = outcome_of(lead, answers)
       edit row = best[Int(check_behind(lead))]
       if Int(outcome) > Int(row.1) { row.1 = outcome }
     }
@@ -58,8 +58,8 @@ pub fn outcomes(interview: Interview, ids: [Int]) -> List<(Check, Outcome)> {
   best
 }
 
-fn outcome_of(lead: Lead, rejected: [Lead]) -> Outcome {
-  if rejected.has(lead) { return :ruled_out }
+fn outcome_of(lead: Lead, answers: Answers) -> Outcome {
+  if answers.has_ruled_out(lead) { return :ruled_out }
   if lead.grade() == :exact { :exact } else { :estimate }
 }
 

@@ -2,7 +2,7 @@
 // from her answers, so it can't fall out of step with them.
 import json { Json }
 import time { Date }
-import ./casebook { Casebook, Finding }
+import ./casebook { Casebook, Finding, carries_over }
 import ./charge { Charge }
 import ./must_offer { is_covered }
 import ./lead { Lead, respects_the_plan }
@@ -34,7 +34,8 @@ pub table Topic | label: Str    | next: Topic? {
 pub type Cardholders = not_asked | nobody_else | not_theirs
 pub type Trials = unsure | ruled_out
 
-// The answers about one charge. `topic` is none once every question has been answered.
+// The answers about one charge. `topic` is none once every question has been answered. A lead in
+// `rejected` is as she saw it, even if its line has been corrected since.
 pub data Answers {
   topic: Topic? = :shop_name,
   is_checking_leads: Bool = false,
@@ -44,6 +45,10 @@ pub data Answers {
 }
 
 pub fn Answers.is_ready_for_leads(self) -> Bool { @is_checking_leads or @topic is none }
+
+pub fn Answers.has_ruled_out(self, lead: Lead) -> Bool {
+  @rejected.any(earlier => earlier.rules_out(lead))
+}
 
 pub type Interview {
   pub book: Casebook = Casebook(),
@@ -316,8 +321,8 @@ pub fn Interview.open_leads(self, id: Int) -> List<Lead> {
     }
   }
 
-  rejected = @answers_for(id).rejected
-  @leads(id).filter(lead => not rejected.has(lead))
+  answers = @answers_for(id)
+  @leads(id).filter(lead => not answers.has_ruled_out(lead))
 }
 
 pub fn Interview.step(self, id: Int) -> Step {
@@ -454,6 +459,53 @@ pub fn Interview.add_charges(edit self, charges: [Charge]) -> Int {
   }
 
   added
+}
+
+pub type Corrected =
+  | saved
+  | reopened     // It's saved, and leaves nothing of the overcharge that she had contested.
+  | out_of_date  // Another tab has changed or removed the line.
+
+// `was` is the line as it stood when she began to correct it.
+pub fn Interview.correct_charge(edit self, id: Int, was: Charge, now: Charge) -> Corrected {
+  claim (result == :out_of_date) == (old @book.charges.get(id) != was)
+  claim if result == :out_of_date or now == was { identical(self, old self) }
+  claim if result != :out_of_date { @book.charges.get(id) == now }
+
+  // It keeps its place in the pasted order, and no other line or payment changes.
+  claim @book.charges.keys() == old @book.charges.keys()
+  claim identical(@book.payments, old @book.payments)
+  claim differ_only_at(id, old @answers, @answers)
+  claim every other: Int {
+    other == id or @book.charges.get(other) == old @book.charges.get(other)
+  }
+
+  claim every other: Int {
+    other == id or @book.findings.get(other) == old @book.findings.get(other)
+  }
+
+  // She loses no work, and keeps her place.
+  claim identical(self, Interview { ..old self, book: @book, answers: @answers })
+  claim if result != :out_of_date and now != was {
+    carries_over(old @book.findings.get(id), @book.findings.get(id), now)
+  }
+
+  claim (result == :reopened) == (old @book.findings.has(id) and not @book.findings.has(id))
+  claim if result != :reopened { identical(@answers, old @answers) }
+  claim @answers_for(id).rejected == old @answers_for(id).rejected
+
+  // A correction never hands her a letter that denies a purchase which she has called hers.
+  claim if old @book.findings.has(id) { @step(id) is not :unexplained }
+
+  if @book.charges.get(id) != was { return :out_of_date }
+  if now == was { return :saved }
+
+  was_settled = @book.findings.has(id)
+  @book.correct_charge(id, now)
+  if not was_settled or @book.findings.has(id) { return :saved }
+
+  if @has_reached(id, :purchases) and @open_leads(id).is_empty() { @revisit(id, :purchases) }
+  :reopened
 }
 
 pub fn Interview.remove_charge(edit self, id: Int) {

@@ -51,9 +51,10 @@ pub fn has_line(interview: Interview, id: Int) -> Bool {
     result == (listed.size >= 2 and any item in listed { item.id == id })
   }
 
-  dispute_for(interview, id) is not none and interview.book.charges.any(
-    (other, _) => other != id and dispute_for(interview, other) is not none
-  )
+  dispute_for(interview, id) is not none
+    and interview.book.charges.any(
+      (other, _) => other != id and dispute_for(interview, other) is not none
+    )
 }
 
 // The letter's numbers for the disputes that something holds for.

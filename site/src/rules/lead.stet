@@ -171,3 +171,24 @@ pub fn Lead.can_be_contested(self) -> Bool {
 
   payment.source is :trial or (payment.is_known_in_reais() and is_more)
 }
+
+// Whether a no to this lead is a no to `other` too, which may be for the line as it was corrected
+// since. A no to an estimate says nothing of an exact match.
+pub fn Lead.rules_out(self, other: Lead) -> Bool {
+  claim if self == other { result }
+
+  @payments == other.payments
+    and are_alike(@theory, other.theory)
+    and (@grade() == :exact or other.grade() != :exact)
+}
+
+// The size of a tip and the number of an installment follow the line, so they're left aside.
+fn are_alike(one: Theory, another: Theory) -> Bool {
+  match one {
+    :as_paid | :same_name | :same_price => another is :as_paid | :same_name | :same_price
+    :installment(slot) | :near_installment(slot) =>
+      another is :installment(other) | :near_installment(other) and other.count == slot.count
+    :tip(_) => another is :tip(_)
+    :converted => another is :converted
+  }
+}
