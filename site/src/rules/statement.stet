@@ -42,7 +42,7 @@ const other_currencies = ["AUD", "CHF", "CLP", "COP", "JPY", "MXN", "PEN", "PYG"
 pub fn read(text: Str, today: Date) -> Reading {
   var reading = Reading {}
   for line in text.lines() {
-    words = words_of(line)
+    words = words_of(without_csv_commas(line.trim()))
     if words.is_empty() { continue }
     (charge, doubt) = read_charge(words, today) catch problem {
       reading.skipped.push(Skipped { line: line.trim(), problem })
@@ -78,6 +78,13 @@ fn read_charge(words: [Text], today: Date) -> (Charge, Doubt?) {
   (charge, doubt_about(middle))
 }
 
+// What a line with this between its date and its amount would be found to have.
+pub fn read_description(description: Str) -> (Slot?, ForeignPrice?) {
+  words = words_of(description)
+  name_words = without_outer_dashes(words)
+  (find_slot(name_words), find_foreign_price(name_words))
+}
+
 fn without_outer_dashes(words: [Text]) -> [Text] {
   rest = if words.last() == "-" { words[..words.size - 1] } else { words }
   if rest.first() == "-" { rest[1..] } else { rest }
@@ -103,8 +110,8 @@ fn is_foreign_sign(word: Str) -> Bool {
   currency_named(code) is not none or other_currencies.has(code)
 }
 
-fn words_of(line: Str) -> List<Text> {
-  var spaced = without_csv_commas(line.trim()).replace("–", "-")
+fn words_of(text: Str) -> List<Text> {
+  var spaced = text.replace("–", "-")
   for separator in ["\u{a0}", "\u{feff}", ";", "|", "\""] {
     spaced = spaced.replace(separator, " ")
   }
