@@ -309,7 +309,7 @@ button.missing:hover { background: var(--alarm-wash) }
 .slip {
   grid-area: slip;
   display: grid;
-  grid-template-columns: minmax(0, 1fr) auto;
+  grid-template-columns: minmax(0, 1fr) auto auto;
   align-items: center;
   gap: 0.25rem;
   padding-top: 1rem;

@@ -62,6 +62,20 @@ pub fn open_charge(id: Int?) { change(it => it.open(id)) }
 pub fn open_joint_letter() { change(it => it.open_joint_letter()) }
 pub fn remove_charge(id: Int) { change(it => it.remove_charge(id)) }
 
+// Returns false if another tab has changed or removed the line since it was `was`.
+pub fn correct_charge(id: Int, was: Charge, now: Charge) -> Bool {
+  outcome = change(it => it.correct_charge(id, was, now))
+  if outcome == :reopened {
+    toasts.show(
+      "The corrected line shows no overcharge to ask back, so it's open again.",
+      kind: :warning,
+      duration: 15s,
+    )
+  }
+
+  outcome != :out_of_date
+}
+
 pub fn look_into(ids: [Int]) {
   @ticked = Set()
   change(it => together.start(edit it, ids))

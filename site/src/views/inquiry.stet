@@ -11,6 +11,7 @@ import ../rules/money
 import ../rules/together { Turn }
 import ../session
 import ./check_panel { CheckPanel }
+import ./correction_form { CorrectionForm }
 import ./dispute_card { DisputeCard }
 import ./lead_card { LeadCard }
 import ./outcome { Explained, Recognized }
@@ -134,6 +135,9 @@ view Slips(ids: List<Int>) {
 }
 
 view Slip(id: Int, charge: Charge) {
+  // The line as it stood when she began to correct it.
+  var correcting: Charge? = none
+
   action remove() {
     skip if running
 
@@ -153,6 +157,15 @@ view Slip(id: Int, charge: Charge) {
     <button
       hidden={session.interview.is_example}
       class="ghost icon small"
+      aria-label="Correct this line"
+      title="Correct this line"
+      on.click={@correcting = charge}
+    >
+      <Icon name={icons.pencil}/>
+    </button>
+    <button
+      hidden={session.interview.is_example}
+      class="ghost icon small"
       aria-label="Remove this line"
       title="Remove this line"
       on.click={remove()}
@@ -167,4 +180,7 @@ view Slip(id: Int, charge: Charge) {
       </small>
     }
   </section>
+  if @correcting is some(was) {
+    <CorrectionForm id={id} was={was} on.close={@correcting = none}/>
+  }
 }
