@@ -24,11 +24,13 @@ pub view CorrectionForm(id: Int, was: Charge, on.close) {
   <dialog.AlertDialog class="payment-dialog" aria-label="Correct the line" on.close={on.close()}>
     <form class="payment-form" novalidate on.submit={submit()}>
       <h2>"Correct the line"</h2>
+      <label class="whole">"Date" <input type="date" value={edit @typed.date}/></label>
       <label class="whole">
         "Description" <input spellcheck="false" value={edit @typed.description}/>
       </label>
-      <label>"Date" <input type="date" value={edit @typed.date}/></label>
-      <label>"Amount in reais" <input inputmode="decimal" value={edit @typed.amount}/></label>
+      <label class="whole">
+        "Amount in reais" <input inputmode="decimal" value={edit @typed.amount}/>
+      </label>
       if @problem is some(reason) { <p class="whole alert danger" role="alert">{reason}</p> }
       <div class="whole row">
         <button class="primary">"Save"</button>
