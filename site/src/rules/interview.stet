@@ -60,6 +60,7 @@ pub type Interview {
   is_joint_letter_open: Bool = false,
   pub readonly answers: Map<Int, Answers> = Map(),
   pub is_example: Bool = false,
+  as_pasted: Map<Int, Charge> = Map(),  // How each corrected line was first read.
 }
   // Each card's state is what she last said of it. Each exception says how it changes that.
   claim every method except [
@@ -446,11 +447,14 @@ pub fn Interview.save_payment(edit self, ids: [Int], payment: Payment, is_new: B
 }
 
 // Adds the lines that aren't there yet, and says how many that was. Two equal lines in one paste
-// are both kept, but pasting a line again mustn't make it look as if it was charged twice.
+// are both kept, but pasting a line again mustn't make it look as if it was charged twice, even if
+// she has corrected it since.
 pub fn Interview.add_charges(edit self, charges: [Charge]) -> Int {
-  var known = @book.charges.values(), added = 0
+  var known = @book.charges.keys(), added = 0
   for charge in charges {
-    if known.find(charge) is some(at) {
+    if known.find_where(id => @book.charges.get(id) == charge) is some(at) {
+      _ = known.swap_remove(at)
+    } else if known.find_where(id => @as_pasted.get(id) == charge) is some(at) {
       _ = known.swap_remove(at)
     } else {
       @book.add_charge(charge)
@@ -485,7 +489,13 @@ pub fn Interview.correct_charge(edit self, id: Int, was: Charge, now: Charge) ->
   }
 
   // She loses no work, and keeps her place.
-  claim identical(self, Interview { ..old self, book: @book, answers: @answers })
+  claim identical(self, Interview {
+    ..old self,
+    book: @book,
+    answers: @answers,
+    as_pasted: @as_pasted,
+  })
+
   claim if result != :out_of_date and now != was {
     carries_over(old @book.findings.get(id), @book.findings.get(id), now)
   }
@@ -500,6 +510,7 @@ pub fn Interview.correct_charge(edit self, id: Int, was: Charge, now: Charge) ->
   if @book.charges.get(id) != was { return :out_of_date }
   if now == was { return :saved }
 
+  if not @as_pasted.has(id) { @as_pasted[id] = was }
   was_settled = @book.findings.has(id)
   @book.correct_charge(id, now)
   if not was_settled or @book.findings.has(id) { return :saved }
@@ -513,4 +524,5 @@ pub fn Interview.remove_charge(edit self, id: Int) {
 
   @book.remove_charge(id)
   _ = @answers.swap_remove(id)
+  _ = @as_pasted.swap_remove(id)
 }

@@ -204,3 +204,19 @@ test "a correction changes nothing if it's empty, or its line has changed or gon
 
   expect json.encode(interview) == saved
 }
+
+test "a corrected line isn't added again, as it was pasted or as it is now" {
+  (pasted, now) = ("12/12 STEAM 286,00 50,00", "12/12 STEAM USD 50,00 286,00")
+  var interview = at_lead(pasted, [])
+  for text in ["12/12 STEAM 50,00", now] { expect correct(edit interview, text) == :saved }
+  interview = json.decode<Interview>(json.encode(interview))
+  for text in [pasted, now] { expect interview.add_charges([line(text)]) == 0 }
+  expect interview.book.charges.values() == [line(now)]
+
+  if each(true, false) {
+    expect interview.add_charges([line(pasted), line(pasted)]) == 1
+  } else {
+    interview.remove_charge(1)
+    expect not json.encode(interview).contains("STEAM")
+  }
+}
