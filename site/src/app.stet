@@ -7,6 +7,7 @@ import ./rules/interview { Interview }
 import ./rules/joint
 import ./rules/together
 import ./session
+import ./views/correction_form { CorrectionForm }
 import ./views/inquiry { Inquiry, Together }
 import ./views/joint_card { JointCard }
 import ./views/lead_card { LeadCard }
@@ -33,6 +34,7 @@ claim never uses Interview.answer_cardholders except [CardholdersQuestion]
 claim never uses Interview.answer_trials except [TrialsQuestion]
 claim never uses Interview.set_last_had_card except [LastHadCard]
 claim never uses Interview.reject except [LeadCard]
+claim never uses Interview.correct_charge except [CorrectionForm]
 
 const config = site.Config { base: "./" }
 

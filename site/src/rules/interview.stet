@@ -5,7 +5,7 @@ import time { Date }
 import ./casebook { Casebook, Finding, carries_over }
 import ./charge { Charge }
 import ./must_offer { is_covered }
-import ./lead { Lead, respects_the_plan }
+import ./lead { Lead, is_exact, respects_the_plan }
 import ./payment { Payment, are_distinct }
 import ./search
 
@@ -311,8 +311,23 @@ pub fn Interview.leads(self, id: Int) -> List<Lead> {
   search.find_leads(charge, @book.free_payments())
 }
 
+// The same payments, explained in the same way: any tip, or any installment of one plan.
+spec fn is_same_lead(one: Lead, another: Lead) -> Bool {
+  are_tips = one.theory is :tip(_) and another.theory is :tip(_)
+  are_one_plan = one.slot() is some(slot) and another.slot()?.count == slot.count
+  one.payments == another.payments and (one.theory == another.theory or are_tips or are_one_plan)
+}
+
 pub fn Interview.open_leads(self, id: Int) -> List<Lead> {
   claim every lead in result { @may_offer(id, lead) }
+
+  // However the line has been corrected, a lead that she ruled out only comes back by turning
+  // exact.
+  claim every lead in result {
+    every earlier in @answers_for(id).rejected {
+      if is_same_lead(earlier, lead) { is_exact(lead) and not is_exact(earlier) }
+    }
+  }
 
   // With none left, she has said no to each likely payment, and to each way that one matches
   // exactly.

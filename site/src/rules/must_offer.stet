@@ -114,3 +114,21 @@ pub proof fn stays_covered(charge: Charge, payment: Payment, some_leads: [Lead],
 
   claim is_covered(charge, payment, more)
 }
+
+// The leads that rule these out have each of their matches, even if they're from before a
+// correction.
+pub proof fn covered_by_refusals(
+  charge: Charge,
+  payment: Payment,
+  leads: [Lead],
+  rejected: [Lead],
+) {
+  about is_covered(charge, payment, leads), is_covered(charge, payment, rejected)
+
+  require is_covered(charge, payment, leads)
+  require every lead in leads {
+    any earlier in rejected { earlier.rules_out(lead) }
+  }
+
+  claim is_covered(charge, payment, rejected)
+}
