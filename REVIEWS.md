@@ -1,0 +1,99 @@
+# Reviews
+
+## 9 January 2027, of bca960a
+
+I drove the page in Chromium, at desktop and phone widths. I tried corrections of open, confirmed and
+contested lines, the same line corrected twice, odd years, pasting again, CSV rows, two months of one
+plan, duplicates, two tabs, double clicks, reloads, a missing card, erasing and the example. The proved
+rules held wherever I tried them. With 100 lines and 30 payments, a whole run took under 4 seconds.
+
+Below, the card is at hand, and a purchase has an exact price, no date and "Not sure" for installments,
+unless it says otherwise. To "deny" a line is to list nothing more, and to say that nobody else uses the
+card and that it isn't a trial.
+
+### Bugs, worst first
+
+1. **A contested installment that's corrected to more than the whole price asks back too little.**
+   - Input: paste `12/12/2026 MAGALU 03/10 120,00`. List "Geladeira" at 1.000,00 in 10 installments, and
+     press "It's mine, but I was overcharged". Correct the amount to 1.200,00.
+   - Right: R$ 1.100,00 back, and the other installments corrected. README.md says that an overcharged
+     installment asks back just what it's above the marked installment, which is R$ 100,00. The mark
+     isn't a date here, since she gave 10 installments herself.
+   - Seen: the letter asks back R$ 200,00, and drops the request to correct the other installments, with
+     no warning. At 999,99 it asks back R$ 899,99, and keeps that request.
+   - Also: contest `12/12/2026 LOJA 110,00` against "Fone" at 100,00, and correct its description to
+     `LOJA Parcela 1 de 10`. She's now billed R$ 1.100,00 in all. The letter still asks for R$ 10,00, and
+     asks nothing about the other nine.
+
+2. **She's told that there's nothing to dispute in an installment that's four times too high.**
+   - Input: paste `12/11/2026 MAGALU 03/10 100,00` and `12/12/2026 MAGALU 04/10 400,00`. For the first,
+     list "Geladeira Magalu" at 1.000,00, and confirm the exact match. Look into the second.
+   - Right: she isn't advised to accept it. It's R$ 300,00 above what her price gives, and by itself the
+     page would let her contest it.
+   - Seen: "“Geladeira Magalu” would fit […] If this line is another month's payment for it, there's
+     nothing to dispute, and you can mark it as recognized." It is another month's payment, so she would
+     accept it. The note shows no difference and isn't labeled an estimate, as SPEC.md asks.
+
+3. **A second correction hands her a letter that denies a purchase which she called hers.**
+   - Input: paste `10/12/2026 BAR DO ZE 110,00`. List "Jantar" at 100,00, say no to the tip and deny the
+     line. Press "Look again", and then "It's mine, but I was overcharged". Correct the amount to 100,00,
+     which reopens the line at an exact lead. Without answering that, correct it to 90,00.
+   - Right: she's taken back to her purchases. README.md says that a reopened line goes to its next lead
+     or to her purchases, and isn't handed a letter that denies it. Her last word was that it's hers.
+   - Seen: "Nothing you remember explains it.", with a letter that says "não reconheço esta cobrança"
+     and asks back all R$ 90,00.
+
+4. **An unquoted CSV row with more than three columns is misread with no warning.**
+   - Input: paste `2026-12-12,STEAMGAMES,286.00,50.00`.
+   - Right: the warning that README.md promises for a line with two amounts. The same row gets it with
+     semicolons, and so does one with its fields in quotes.
+   - Seen: only "Found 1 charge, R$ 50,00 in all." Denied, its letter asks back R$ 50,00 for
+     "STEAMGAMES,286.00".
+   - Also: `2026-12-12,STEAMGAMES,USD,50.00` is read as R$ 50,00, though with semicolons it's left out as
+     not being in reais. `2026-12-12,LOJA,03/10,Casa,189.99` loses its mark, so its letter doesn't ask
+     to cancel the other installments.
+
+5. **Pasting the same text again can add a corrected line a second time.**
+   - Input: paste `10/12/2026 PADARIA 12,00`, `11/12/2026 UBER 25,00` and `12/12/2026 UBER 25,00`.
+     Correct the third line's date to 11/12/2026. Under "Add lines", paste the same three again.
+   - Right: nothing is added, and R$ 62,00 is open. README.md says that a corrected line counts both as
+     it is and as it was pasted.
+   - Seen: a third UBER line, dated 12 Dec, and R$ 87,00 open. She could dispute a charge that was never
+     made.
+
+### For the owner to decide
+
+I saw each of these. Most are as README.md says, but each could hurt her.
+
+- **Should a contested line be divided by a mark that she adds later?** She contests `BAR DO ZE 110,00`
+  against a dinner of 100,00, "Paid at once", and corrects it to `BAR DO ZE 10/12`, its date, at 95,00.
+  That's below her price, yet the letter asks back R$ 86,67 as installment 10 of 12.
+- **Is an installment for the whole price no overcharge?** In bug 1, correct the amount to 1.000,00. She's
+  told that there's "no overcharge to ask back". Its next lead warns of it, but can't be contested.
+- **Should a later month of a contested plan go into the joint letter as unrecognized?** Look into
+  `MAGALU 03/10 120,00` and `MAGALU 04/10 120,00` together, contest the first against 1.000,00 and deny
+  the rest. The letter both recognizes and denies the purchase, and asks both to correct and to cancel
+  its installments. A note above it suggests marking the second as recognized.
+- **Should she be told when a correction spoils a confirmed line?** A book of R$ 100,00 still explains a
+  line that's corrected to R$ 1.000,00. Its screen shows the difference, but all of it counts as
+  "Explained". A line that's corrected to a year before its purchase stays "Mystery solved."
+- **Should a foreign price on the line hide a near one?** For `PADDLE USD 21,40 126,70`, a purchase of
+  US$ 20,00 isn't offered, and she ends with a letter that denies it. It's within the 15% that README.md
+  allows, which doesn't mention this exception.
+- **Should she be told when a correction changes a letter's ground?** Correct the description of one of
+  two duplicates, and its letter turns from "charged twice" to "I don't recognize this charge".
+- **Should a line's old text keep a real line out?** Correct `13/12/2026 UBER 25,00` to 52,00. A real
+  ride of 25,00 on that day is then refused, as "already here".
+- **Should an equal price under another name be questioned?** "Livro" and "O livro", both at 50,00,
+  explain two charges exactly.
+- **Should more names count as refunds?** `13/12/2026 Crédito de LOJA 70,00` is read as a charge.
+
+### What's called proved
+
+README.md now says where these stop. I tried the first three as slips in a copy, and the page as it's
+committed has none of them.
+
+- With a no to one group of orders ruling out every other group, all the claims and tests still pass.
+- So they do if payments with no line aren't counted as her work, which lets the example replace them.
+- With every line taken to have reached every question, all the claims pass, and a test fails.
+- The claims allow bugs 1 and 3.
