@@ -97,3 +97,103 @@ committed has none of them.
 - So they do if payments with no line aren't counted as her work, which lets the example replace them.
 - With every line taken to have reached every question, all the claims pass, and a test fails.
 - The claims allow bugs 1 and 3.
+
+## 9 January 2027, second review, of b684fcf
+
+The code is as it was for the review above, whose bugs I don't repeat. I drove the released page in
+Chromium, and looked where that review didn't: how names are matched, long plans with dates, the notes
+about a purchase that's in use, refunds, foreign prices, Undo, sorting, full storage, São Paulo's time
+zone and a dark screen 320 pixels wide. I saw no exact match that didn't add up, no unlabeled estimated
+lead and no payment used twice. The slowest click took about a second, with 40 marked lines and 30
+payments, and 1,000 lines went into one letter without trouble. The terms are as above.
+
+### Bugs, worst first
+
+1. **She's told that there's nothing to dispute in an installment that she has already paid.** Unlike
+   bug 2 above, each amount here fits the plan to the centavo.
+   - Input: paste `12/11/2026 MAGALU 1.000,00` and `12/12/2026 MAGALU 02/10 100,00`. For the first, list
+     "Geladeira" at 1.000,00, and confirm the exact match. Deny the second.
+   - Right: she isn't advised to accept it. She has confirmed that the whole price was billed in November,
+     so any installment of it is money paid twice.
+   - Seen: "If this line is another month's payment for it, there's nothing to dispute, and you can mark
+     it as recognized."
+   - Also: the same advice comes when `12/11/2026 MAGALU 03/10 100,00` is confirmed and 03/10 is billed
+     again on 12/12/2026, and for `MAGALU 100,00` a month after 10/10 was confirmed. With 03/10 billed on
+     two days running, it's printed under "It looks as if you were charged twice."
+
+2. **A shop's name isn't recognized if she spells it just as the line does, with a dot, hyphen or
+   apostrophe.**
+   - Input: paste `12/12/2026 BOOKING.COM 02/06 135,00`. List "Booking.com" at 600,00 in 6 installments,
+     and deny the line.
+   - Right: the purchase is offered first. README.md says that a marked line offers a purchase that it
+     names, and that no dispute is drafted until she has said no to it. Listed as "Booking", it's offered,
+     and she can contest the R$ 35,00.
+   - Seen: no lead and no note. The letter says "não reconheço esta cobrança", asks back R$ 135,00, and
+     asks to cancel the other installments of her own purchase.
+   - Also: "Netflix.com" for `NETFLIX.COM`, "McDonald's" for `MCDONALD'S` and "Wal-Mart" for `WAL-MART`,
+     each listed at 600,00 for a line of 850,00.
+
+3. **A long plan that's billed on the same day each month stops being offered in its second year.**
+   - Input: paste `01/11/2026 MAGALU 13/24 100,00`. List "Geladeira Magalu" at 2.400,00 in 24 installments,
+     bought on 01/10/2025, and deny the line.
+   - Right: an exact match. README.md asks that a later installment be due, and this one is. The page
+     offers the same purchase for 01/24 on 01/11/2025, and for 12/24 on 01/10/2026.
+   - Seen: no lead. She's told that "the dates don't fit", though they're right, and is handed a letter
+     that denies the purchase and asks to cancel its installments. 14/24 on 01/12/2026 goes the same way.
+   - Also: with interest, at 112,00, 12/24 is offered, and 13/24 gets that letter with no note at all.
+
+4. **A refund is read as a charge, with no warning, if the line has one more column.**
+   - Input: paste `13/12/2026 STEAM -286,00 50,00`, a refund in reais and then in dollars.
+   - Right: it's left out, since it has a sign, or at least gets the warning for two amounts. README.md
+     promises both, and the same line without its minus gets the warning.
+   - Seen: only "Found 1 charge, R$ 50,00 in all." Denied, its letter asks back R$ 50,00 for
+     "STEAM -286,00". `13/12/2026;LOJA;-50,00;1.950,00` is likewise a charge of R$ 1.950,00.
+   - Also: `10/12 12/12 ESTORNO LOJA 50,00` and `12/12/2026 14:32 Estorno LOJA 50,00` are read as charges.
+     With one date and no time, it's left out for its name, as README.md says.
+
+5. **Forgetting a purchase and pressing Undo takes a drafted dispute away.**
+   - Input: paste `10/12/2026 BAR DO ZE 110,00` and `11/12/2026 BBB 23,17`. For the first, list "Jantar"
+     at 100,00, say no to the tip and deny the line. In the second's list of purchases, forget "Jantar",
+     press Undo, and deny that line too.
+   - Right: Undo puts things back, so there are two disputes for R$ 133,17, and a joint letter.
+   - Seen: her no to the tip is lost, and she isn't told. BAR DO ZE is "In progress" again, and "To
+     dispute" is R$ 23,17. Mending a typo in the purchase's name reopens the line too.
+
+6. **A power company is said to be Amazon.**
+   - Input: paste `12/12/2026 AMAZONAS ENERGIA 230,00`, and open it.
+   - Right: no clue, or one that's put as a guess. She's being asked whether she knows the name.
+   - Seen: "This is Amazon, which also bills for other sellers, Prime and Kindle books." `PADDLE CLUB SP`
+     likewise "went through a reseller of software subscriptions".
+
+7. **Erasing everything leaves her name and card digits in another open tab.**
+   - Input: deny a line, and sign its letter "Maria Silva", card 1234. Erase everything in a second tab.
+     The first goes back to the start. Paste a new line there, and deny it.
+   - Right: an unsigned letter. README.md says that erasing leaves nothing of hers behind.
+   - Seen: the new letter is signed "Maria Silva", for "cartão final 1234".
+
+### For the owner to decide
+
+I saw each of these. Each may be meant, but could hurt her.
+
+- **Should a plan that's billed all at once be offered?** For `PAG*JRSILVA 1.000,00`, she lists "Geladeira"
+  at 1.000,00 in 10 installments. There's no lead, a note suggests that the price was R$ 10.000,00, and
+  the letter denies the purchase.
+- **Should every overcharge have a true letter?** For `STEAM USD 200,00 1.184,00` against "Steam" at
+  US$ 20,00, she can only accept the line or deny the purchase. So too for an unmarked `MAGALU 120,00`
+  against "Geladeira Magalu" at 1.000,00 in 10 installments.
+- **Should foreign orders be combined?** For `EBN*XSOLLA USD 30,00 177,60`, purchases of US$ 10,00 and
+  US$ 20,00 give "Combined orders: no match", and a letter that denies them. README.md doesn't say that
+  only prices in reais are combined.
+- **Should a thief's charge be called a duplicate?** Her card is blocked, and she last had it on
+  10/12/2026. She recognizes `09/12/2026 UBER 25,00`, and denies `11/12/2026 UBER 25,00`. The letter says
+  that she was billed twice, and has nothing on the lost card, the day or a boletim.
+- **Should the joint letter contradict itself?** With "Nobody else uses it" for one line and "I asked, and
+  it isn't theirs" for another, it says both "Ninguém mais usa o cartão" and "Consultei as outras pessoas
+  que usam o cartão", with no warning.
+- **Should short names count?** "C&A" doesn't name the line `C&A`, nor "KFC" the line `KFC`, so at another
+  price she ends as in bug 2.
+- **Should a date outrank a spelled-out mark?** `MAGALU Parcela 3 de 10 11/12 100,00` is read as
+  installment 11 of 12. Against "Geladeira Magalu" at 1.000,00 in 10, she can contest R$ 16,67 of a
+  correct bill.
+- **Should these amounts get a warning?** `HOTEL BANGKOK THB 3.500,00` and `LOJA (USD) 50,00` are read as
+  reais, and `HOTEL 1 234,56` as R$ 234,56.
