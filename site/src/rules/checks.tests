@@ -176,3 +176,96 @@ test "she's only asked for the installments of a named, old and free purchase th
   first = Charge { ..charge_of(200_000), date: day("2026-11-06") }
   expect told_about(bahia(), first, old_tv()) == ""
 }
+
+type Month = Int where 1 <= it <= 3
+type PlanCount = Int where 3 <= it <= 4
+data Billed { month: Month?, count: PlanCount, amount: Amount }
+
+// A quarter of the price, and then more. The first steps are on each side of a plan's rounding.
+table Amount | cents: Cents {
+  quarter    | 30_000
+  two_more   | 30_002
+  three_more | 30_003
+  four_more  | 30_004
+  interest   | 33_600
+  triple     | 90_000
+}
+
+fn Billed.charge(self) -> Charge {
+  number = @month else return charge_of(@amount.cents, name: "MAGALU")
+  slot = Slot { number, count: @count }
+  Charge { ..charge_of(@amount.cents, name: "MAGALU {number}/{@count}"), slot }
+}
+
+// The words that the note has to have, by the README. `recognized` is a third line.
+fn words_due(line: Charge, first: Charge, count: Int, recognized: Charge?) -> Text {
+  if line.slot is some(mark) and (first.slot == mark or recognized?.name == line.name) {
+    return "Installment {mark.number} has already been billed"
+  }
+
+  excess = line.amount - first.amount
+  if excess >= count { return "an estimated {money.reais(excess)} higher" }
+  if line.slot is some(mark) and first.slot?.count == mark.count { return "another month's" }
+  "only if it's a month that you haven't paid"
+}
+
+test "any second line of a purchase is only called fine if it's another month, and no higher" (
+  first: Billed?,
+  second: Billed,
+  recognized: Billed?,
+  is_contested: Bool,
+  is_same_day: Bool,
+) {
+  // With no first installment, the whole price was billed.
+  earlier = first.map(billed => billed.charge()) else charge_of(120_000, name: "MAGALU")
+  line = if is_same_day { second.charge() } else { next_month(second.charge()) }
+  count = first?.count else 4
+  var book = Casebook()
+  for charge in [earlier, line] { book.add_charge(charge) }
+  split: payment.Split = if first is none { :at_once } else { :into(count) }
+  book.remember(Payment { ..paid(0, 120_000), what: "Geladeira Magalu", split })
+  lead = search.find_leads(earlier, book.free_payments())[0]
+  has_letter = is_contested and lead.can_be_contested()
+  expect book.settle(1, if has_letter { :contested(lead) } else { :confirmed(lead) })
+  if recognized is some(billed) {
+    book.add_charge(billed.charge())
+    expect book.settle(4, :recognized)
+  }
+
+  due = if first is not none {
+    words_due(line, earlier, count, recognized.map(billed => billed.charge()))
+  } else if line.slot is not none {
+    "The whole price has already been billed"
+  } else {
+    "one payment can't explain two charges"
+  }
+
+  told = near_misses(book, 2).join(" ")
+  is_fine = due == "another month's"
+  expect told.contains(due)
+  expect told.contains("nothing to dispute") == (is_fine and not has_letter)
+  expect told.contains("already asks for it to be corrected") == (is_fine and has_letter)
+}
+
+test "a repeated installment isn't called fine because it fits another purchase's plan too" (
+  is_listed_first: Bool,
+  is_recognized: Bool,
+) {
+  third = installment(10_000, Slot { number: 3, count: 10 })
+  other = Charge { ..charge_of(10_000, name: "OUTRA 2/10"), slot: Slot { number: 2, count: 10 } }
+  var book = Casebook()
+  for charge in [third, other, next_month(third)] { book.add_charge(charge) }
+  for _ in 0..2 { book.remember(paid(0, 100_000)) }
+  for (id, charge) in if is_listed_first {
+    [(1, third), (2, other)]
+  } else {
+    [(2, other), (1, third)]
+  } {
+    lead = search.find_leads(charge, book.free_payments())[0]
+    expect book.settle(id, if id == 1 and is_recognized { :recognized } else { :confirmed(lead) })
+  }
+
+  told = near_misses(book, 3).join(" ")
+  expect told.contains("Installment 3 has already been billed")
+  expect not told.contains("nothing to dispute")
+}
