@@ -10,6 +10,7 @@ import ./lead { Lead }
 import ./money
 import ./names
 import ./payment { Payment }
+import ./same_plan
 import ./search
 
 pub table Check | label: Str {
@@ -77,7 +78,8 @@ fn already_used(book: Casebook, id: Int) -> Text? {
   charge = try book.charges.get(id)
   for lead in search.find_leads(charge, book.payments.values()) {
     payment = lead.payments.first_where(payment => not book.is_free(payment.id)) else continue
-    other = book.charge_using(payment.id) else continue
+    (taken, is_contested) = lead_using(book, payment) else continue
+    other = taken.charge
 
     // An estimate often fits by chance, so it takes some other reason to think that it's billed
     // again.
@@ -85,24 +87,46 @@ fn already_used(book: Casebook, id: Int) -> Text? {
     if lead.grade() != :exact and other.name != charge.name and not is_repeating { continue }
 
     rule = "“{payment.what}” would fit, but it already accounts for {other.name} on {dates.short(other.date)}, and one payment can't explain two charges."
-    is_same_bill = other.date == charge.date and other.slot == charge.slot
-    if not is_repeating or is_same_bill { return rule }
-    if payment.source is :trial {
-      return "{rule} If this line is another month's bill for it, list the subscription again as a second payment. You can then accept this bill, or dispute it if you had canceled."
+    if not is_repeating { return rule }
+    if payment.source is not :trial {
+      return "{rule} {plan_note(same_plan.advice(book, charge, taken), lead, is_contested)}"
     }
 
-    if is_plan_contested(book, payment) {
-      return "{rule} If this line is another month's payment for it, your letter about that one already asks for it to be corrected, and you can mark this one as recognized."
-    }
-
-    if lead.theory is :same_price {
-      return "{rule} If you entered one installment's price, and this line is another month's payment for it, you can mark it as recognized."
-    }
-
-    return "{rule} If this line is another month's payment for it, there's nothing to dispute, and you can mark it as recognized."
+    if other.date == charge.date and other.slot == charge.slot { return rule }
+    return "{rule} If this line is another month's bill for it, list the subscription again as a second payment. You can then accept this bill, or dispute it if you had canceled."
   }
 
   none
+}
+
+// The lead that has this payment, and whether she contested it.
+fn lead_using(book: Casebook, payment: Payment) -> (Lead, Bool)? {
+  for _, finding in book.findings {
+    if finding is :confirmed(lead) | :contested(lead) and finding.uses(payment.id) {
+      return (lead, finding is :contested(_))
+    }
+  }
+
+  none
+}
+
+// `lead` is what this line would have if the purchase were free.
+fn plan_note(advice: same_plan.Advice, lead: Lead, is_other_contested: Bool) -> Text {
+  check =
+    "this line against your plan, and recognize it only if it's a month that you haven't paid."
+  match advice {
+    :another_month if is_other_contested => "If this line is another month's payment for it, your letter about that one already asks for it to be corrected, and you can mark this one as recognized."
+    :another_month => "If this line is another month's payment for it, there's nothing to dispute, and you can mark it as recognized."
+    :whole_price_billed if lead.theory is :same_price => "The whole price has already been billed. If you entered one installment's price, check {check}"
+    :whole_price_billed => "The whole price has already been billed."
+    :installment_billed(number) => "Installment {number} has already been billed."
+    :higher(by) => {
+      note = "This line is an estimated {money.reais(by)} higher than that one. To contest it, reopen that line and mark it as recognized, under “The name”."
+      if lead.can_be_contested() { return note }
+      "{note} The page can't work out an overcharge from the line and the price as they stand, though, so you may have to ask your bank about the difference."
+    }
+    :check_the_plan => "Check {check}"
+  }
 }
 
 // Whether the lead may be another month of the plan on the other line. A loose fit is too common to
@@ -114,14 +138,6 @@ fn may_continue(lead: Lead, other: Charge) -> Bool {
       fit.is_named(lead) or other.slot?.count == lead.charge.slot?.count
     else => false
   }
-}
-
-fn is_plan_contested(book: Casebook, payment: Payment) -> Bool {
-  book.findings.any(
-    (_, finding) => finding.uses(payment.id)
-      and finding is :contested(lead)
-      and lead.slot() is not none
-  )
 }
 
 fn wrongly_dated(book: Casebook, id: Int) -> Text? {

@@ -269,3 +269,27 @@ test "a repeated installment isn't called fine because it fits another purchase'
   expect told.contains("Installment 3 has already been billed")
   expect not told.contains("nothing to dispute")
 }
+
+test "a second plan from the same shop doesn't make this month look billed" {
+  var book = Casebook()
+  for (amount, number) in [(10_000, 3), (25_000, 4), (10_000, 4)] {
+    book.add_charge(installment(amount, Slot { number, count: 10 }))
+  }
+
+  for (id, price) in [(1, 100_000), (2, 250_000)] {
+    book.remember(paid(0, price))
+    expect book.settle(id, :confirmed(search.find_leads(book.charges[id], book.free_payments())[0]))
+  }
+
+  expect near_misses(book, 3).join(" ").contains("nothing to dispute")
+}
+
+test "she's sent to her bank if a higher line couldn't be contested here" (is_rough: Bool) {
+  third = installment(10_000, Slot { number: 3, count: 10 })
+  fourth = installment(12_000, Slot { number: 4, count: 10 })
+  told = told_about(fourth, third, Payment { ..paid(0, 100_000), is_rough })
+  expect told.contains(
+    "an estimated R$ 20,00 higher than that one. To contest it, reopen that line"
+  )
+  expect told.contains("ask your bank") == is_rough
+}
