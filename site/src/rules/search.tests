@@ -1,5 +1,5 @@
 import ./charge { ForeignPrice }
-import ./helpers { charge_of, day, in_dollars, paid }
+import ./helpers { charge_of, day, in_dollars, line, paid }
 import ./money { Cents }
 
 type Price = Int where 1 <= it <= 12
@@ -476,5 +476,22 @@ test "any cart is offered, whichever installment its shop rounds up or down" (
   for amount in [down, up, total - down * (slot.count - 1)] {
     charge = if is_marked { marked(amount, slot.number, slot.count) } else { charge_of(amount) }
     expect find_leads(charge, cart).count(lead => lead.payments == cart) == 1
+  }
+}
+
+test "a name is offered if she spells it as the line does, but not a common word or part of one" {
+  for (what, name, is_offered) in [
+    ("Wal-Mart", "WAL-MART", true),
+    ("Walmart", "WAL-MART", true),
+    ("McDonald's", "MCDONALD'S", true),
+    ("McDonald's", "MCDONALDS", true),
+    ("C&A", "C&A", true),
+    ("KFC", "KFC SHOPPING", true),
+    ("Bar", "BARBEARIA", false),
+    ("Loja", "LOJA", false),
+  ] {
+    leads = find_leads(line("12/12/2026 {name} 850,00"), [Payment { ..paid(1, 60_000), what }])
+    expect leads.map(lead => lead.grade())
+      == List.filled(if is_offered { 1 } else { 0 }, lead.Grade.estimate)
   }
 }

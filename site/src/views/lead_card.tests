@@ -1,7 +1,9 @@
 import json
 import test_tabs { BrowserTab, css }
 import ../rules/interview { Interview }
-import ../steps { add_purchase, add_purchase_with, heading, look_into, statuses, tab_with }
+import ../steps {
+  add_purchase, add_purchase_with, heading, letter_says, look_into, statuses, tab_with,
+}
 
 with test_tabs
 
@@ -309,4 +311,17 @@ test "an unmarked line is tried as a cart's installment, if she gave the orders 
   tab.click("That's all I remember")
   expect heading(tab) == next
   expect answer == "Not sure" or (stamp(tab) == "Exact match" and tab.is_visible("A lead"))
+}
+
+test "a name with a dot is offered for its own line, and its installment can be contested" {
+  tab = lead_with(
+    "BOOKING.COM 02/06",
+    "135,00",
+    ("Booking.com", "600,00"),
+    ("Installments", "6 installments"),
+  )
+  expect heading(tab) == "Installment 2 of 6 for “Booking.com”" and stamp(tab) == "Estimate"
+  tab.click("It's mine, but I was overcharged")
+  expect letter_says(tab, "o estorno de R$ 35,00")
+  expect letter_says(tab, "a correção das demais parcelas") and not letter_says(tab, "cancel")
 }
