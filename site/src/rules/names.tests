@@ -24,3 +24,53 @@ test "a name is matched without its accents, and not by a common or short word" 
   expect not mentions("LOJA DO BETO", "Loja do centro")
   expect not mentions("LOJA DO BETO", "")
 }
+
+type Letter = u8 where 97 <= it <= 122
+type Length = Int where 1 <= it <= 8
+
+table Mark   | text: Str {
+  dot        | "."
+  hyphen     | "-"
+  dash       | "–"
+  apostrophe | "'"
+  curly      | "’"
+  acute      | "´"
+}
+
+// The letters, with any mark that was drawn after each.
+fn marked(letters: [u8], marks: [Mark?]) -> Text {
+  List.filled_by(letters.size, at => "{Char(letters[at])}{marks[at]?.text else ""}").join("")
+}
+
+test "any name is found as a word of the line, whichever side has dots, hyphens or apostrophes" (
+  letters: [Letter; 8],
+  length: Length,
+  hers: [Mark?; 8],
+  printed: [Mark?; 8],
+) {
+  name = letters[..length].map(letter => u8(letter))
+  what = marked(name, hers)
+  shop = marked(name, printed).upper_ascii()
+  is_telling = not common_words.has(name.utf8_lossy())
+  for line in [shop, "{shop} 02/06", "PAG*{shop}", "123 {shop}.COM", "{shop}-123"] {
+    expect mentions(line, what) or not is_telling
+    if length >= 4 { expect mentions(line, "Um {what} novo") or not is_telling }
+  }
+}
+
+test "a mark doesn't hide the word that it's beside" (mark: Mark) {
+  for what in ["Booking{mark.text}com", "Hotel no www{mark.text}booking"] {
+    for line in ["BOOKING 02/06", "BOOKING COM", "PAG*BOOKINGBR"] { expect mentions(line, what) }
+  }
+}
+
+test "no common word names a line, however it's marked" (hers: [Mark?; 8], printed: [Mark?; 8]) {
+  for word in common_words {
+    expect not mentions(marked(word.bytes, printed), marked(word.bytes, hers))
+  }
+}
+
+test "no short name is found inside a longer word" (letters: [Letter; 3], length: Length) {
+  name = letters[..min(length, 3)].map(letter => u8(letter)).utf8_lossy()
+  for line in ["{name}BEARIA", "ACAI{name}", "ACAI&{name}"] { expect not mentions(line, name) }
+}
