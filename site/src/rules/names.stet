@@ -1,5 +1,6 @@
 // What can be told from the name on a statement line, which is often a middleman's.
 import text_search
+import unicode
 import ./charge { Charge }
 import ./lead
 import ./money
@@ -100,15 +101,60 @@ fn tax_clue(charge: Charge, statement: [Charge]) -> Text? {
   "{about} This one is about 3,5% of the {money.reais(taxed.amount)} for {taxed.name}."
 }
 
-// Whether a telling word of what someone remembers is in the statement's name.
+// Whether the statement's name has a telling word of what someone remembers, or the whole of it.
 pub fn mentions(statement_name: Str, what: Str) -> Bool {
-  name = text_search.fold(statement_name)
-  for word in text_search.fold(what).words() {
-    letters = word.bytes.filter(byte => byte is 'a'..='z').utf8_lossy()
-    if letters.size >= 4 and not common_words.has(letters) and name.contains(letters) {
-      return true
+  (printed, remembered) = (text_search.fold(statement_name), text_search.fold(what))
+  has_telling_word(printed, remembered) or has_whole_name(printed, remembered)
+}
+
+// A long word counts anywhere, since statements run words together. Punctuation may join a name, as
+// in "Wal-Mart", or end it, as in "Booking.com", so both are tried.
+fn has_telling_word(printed: Str, remembered: Str) -> Bool {
+  line = printed.words().list().map(letters_of).join(" ")
+  for word in remembered.words() {
+    whole = letters_of(word)
+    if common_words.has(whole) { continue }
+    for letters in [whole] + parts_of(word).map(part => letters_of(part)) {
+      if letters.size >= 4 and not common_words.has(letters) and line.contains(letters) {
+        return true
+      }
     }
   }
 
   false
+}
+
+// The whole name may be short, so it has to begin and end where the line's words do.
+fn has_whole_name(printed: Str, remembered: Str) -> Bool {
+  name = parts_of(remembered).join("")
+  is_all_common = remembered.words().list().all(word => common_words.has(letters_of(word)))
+  if is_all_common or common_words.has(name) { return false }
+
+  parts = parts_of(printed)
+  for start in 0..parts.size {
+    var rest = name[..]
+    for part in parts[start..] {
+      rest = rest.strip_prefix(part) else break
+      if rest.is_empty() { return true }
+    }
+  }
+
+  false
+}
+
+fn letters_of(word: Str) -> Text { word.bytes.filter(byte => byte is 'a'..='z').utf8_lossy() }
+
+// What lies between spaces and punctuation. "C&A" is one part, and so is a figure such as "19,99".
+fn parts_of(text: Str) -> List<Text> {
+  var spaced = ""
+  for (at, char) in unicode.char_indices(text) {
+    is_in_figure = char is ',' | '.' | '/'
+      and 0 < at < text.size - 1
+      and text[at - 1].is_digit()
+      and text[at + 1].is_digit()
+    is_kept = unicode.is_letter(char) or char.is_digit() or char == '&' or is_in_figure
+    spaced.push_char(if is_kept { char } else { ' ' })
+  }
+
+  spaced.words().list().map(part => Text(part))
 }

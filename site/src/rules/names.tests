@@ -25,6 +25,26 @@ test "a name is matched without its accents, and not by a common or short word" 
   expect not mentions("LOJA DO BETO", "")
 }
 
+test "short words only count as the whole name, and not within a figure" {
+  for (line, what, is_named) in [
+    ("BAR DO ZE 10/12", "Bar do Zé", true),
+    ("C&A MODAS", "C & A", true),
+    ("99*POP", "99", true),
+    ("KFC SHOPPING", "Lanche KFC", false),
+    ("BAR DO BETO", "Bar do Zé", false),
+    ("STEAM USD 19,99", "99", false),
+    ("LOJA ONLINE", "Loja on-line", false),
+    ("LOJA ONLINE", "Loja online", false),
+    ("LOJA - CENTRO", "-", false),
+  ] {
+    expect mentions(line, what) == is_named
+  }
+}
+
+test "no text makes the search for a name panic" (line: Text, what: Text) {
+  _ = mentions(line, what)
+}
+
 type Letter = u8 where 97 <= it <= 122
 type Length = Int where 1 <= it <= 8
 
