@@ -495,3 +495,28 @@ test "a name is offered if she spells it as the line does, but not a common word
       == List.filled(if is_offered { 1 } else { 0 }, lead.Grade.estimate)
   }
 }
+
+test "a plan that's billed on the first of each month is still offered in its second year" {
+  fridge = Payment {
+    ..on("2025-10-01", paid(1, 240_000)),
+    what: "Geladeira Magalu",
+    split: :into(24),
+  }
+
+  for (text, grade) in [
+    ("01/10/2026 MAGALU 12/24 100,00", lead.Grade.exact),
+    ("01/11/2026 MAGALU 13/24 100,00", :exact),
+    ("01/11/2026 MAGALU 13/24 112,00", :estimate),
+    ("01/12/2026 MAGALU 14/24 100,00", :exact),
+  ] {
+    expect find_leads(line(text), [fridge]).map(lead => lead.grade()) == [grade]
+  }
+}
+
+test "counting back to a month that's too short takes its last day" {
+  // The first installment falls on 28 February.
+  second = line("31/03/2026 LOJA 02/03 100,00")
+  for (bought, count) in [("2026-01-23", 0), ("2026-01-24", 1)] {
+    expect theories(second, [on(bought, paid(1, 30_000))]).size == count
+  }
+}

@@ -83,3 +83,24 @@ test "an old purchase that the line names gets no lead until she gives its insta
   expect tab.texts(css(".stamp")) == ["Estimate"]
   expect tab.texts(css(".sum .total dd")) == ["R$ 166,66"]
 }
+
+test "a long plan is an exact match in its second year, if its first month fits the purchase" {
+  set_time_limit(120s)
+  (bought, is_due) = each(
+    ("2025-10-01", true),
+    ("2025-09-27", true),
+    ("2025-11-21", true),
+    ("2025-09-26", false),
+    ("2025-11-22", false),
+  )
+  tab = tab_with("01/11/2026 MAGALU 13/24 100,00")
+  look_into(tab, "MAGALU 13/24")
+  tab.click("Add a purchase")
+  tab.type("What was it?", "Geladeira Magalu")
+  tab.type("Whole price", "2.400,00")
+  tab.type("Installments", "24 installments")
+  tab.type("Day you bought it (optional)", bought)
+  tab.click("Save")
+  expect outcomes(tab)[1] == if is_due { "exact" } else { "no match" }
+  expect tab.has_text(css(".near-misses"), "the dates don't fit") == not is_due
+}
