@@ -57,6 +57,18 @@ pub fn is_timely(lead: Lead, payment: Payment) -> Bool {
   is_due or (is_recent and lead.charge.slot is not none)
 }
 
+// If a plan's first installment fits its purchase's date, so does each later one that's billed on
+// the same day of the month.
+pub proof fn stays_timely(first: Lead, later: Lead, payment: Payment) {
+  spec (start, date) = (first.charge.date, later.charge.date)
+  require first.slot()?.number == 1 and is_timely(first, payment)
+  require later.slot() is some(slot)
+    and date.day == start.day
+    and (date.year - start.year) * 12 + date.month - start.month == slot.number - 1
+
+  claim is_timely(later, payment)
+}
+
 fn days_since(lead: Lead, payment: Payment) -> Int? {
   time.days_between(try payment.date, lead.charge.date)
 }

@@ -11,7 +11,9 @@ pub spec fn is_in_time(charge: Charge, payment: Payment, number: Int) -> Bool {
   days = time.days_between(bought, charge.date)
   if payment.source is :trial { return days >= -5 }
   if number == 1 { return -5 <= days <= 35 }
-  -20 <= days - 30 * (number - 1) <= 35 or (charge.slot is not none and -5 <= days <= 35)
+  is_due = charge.date.plus_months(1 - number) is some(first)
+    and -20 <= time.days_between(bought, first) <= 35
+  is_due or (charge.slot is not none and -5 <= days <= 35)
 }
 
 pub spec fn matches_whole(charge: Charge, payment: Payment) -> Bool {

@@ -313,10 +313,17 @@ fn aged(age: Age?, payment: Payment) -> Payment {
   }
 }
 
+// How many days before 12 December 2026 the plan began, if that day has this installment.
+fn days_since_first(number: Int) -> Int {
+  // From November back, and neither year has a leap day.
+  lengths = [30, 31, 30, 31, 31, 30, 31, 30, 31, 28, 31, 31]
+  List.filled_by(number - 1, at => lengths[at % 12]).sum()
+}
+
 // The line is dated either when the purchase was made, or when this installment is due.
 fn fits_mark(age: Age?, slot: Slot) -> Bool {
   days = age else return true
-  -5 <= days <= 35 or (slot.number > 1 and -20 <= days - 30 * (slot.number - 1) <= 35)
+  -5 <= days <= 35 or (slot.number > 1 and -20 <= days - days_since_first(slot.number) <= 35)
 }
 
 test "on a marked line, a purchase at the line's own price is one estimate, if its dates fit" (
@@ -375,7 +382,7 @@ test "an unmarked line that names a purchase is offered once by her count, while
   age: Age?,
 ) {
   fridge = aged(age, Payment { ..paid(1, price), what: "Geladeira Magalu", split: :into(count) })
-  is_running = -5 <= (age else 0) <= 30 * (count - 1) + 35
+  is_running = -5 <= (age else 0) <= days_since_first(count) + 35
   leads = find_leads(charge_of(charged, name: "MAGALU"), [fridge])
   expect leads.map(lead => lead.slot()?.count else 0)
     == List.filled(if is_running { 1 } else { 0 }, Int(count))
@@ -518,5 +525,36 @@ test "counting back to a month that's too short takes its last day" {
   second = line("31/03/2026 LOJA 02/03 100,00")
   for (bought, count) in [("2026-01-23", 0), ("2026-01-24", 1)] {
     expect theories(second, [on(bought, paid(1, 30_000))]).size == count
+  }
+}
+
+type Delay = Int where -5 <= it <= 35
+type Start = Int where 0 <= it <= 1460
+
+test "each month of any plan is exact and has its own number, for one order or a cart" (
+  start: Start,
+  delay: Delay,
+  count: Count,
+  is_cart: Bool,
+  is_marked: Bool,
+) {
+  first = day("2023-01-01").plus_days(start) else panic("near")
+  date = first.plus_days(-delay)
+  prices: List<Cents> = if is_cart { [7000 * count, 3000 * count] } else { [10_000 * count] }
+  orders =
+    List.filled_by(prices.size, at => Payment { ..paid(at, prices[at]), date, split: :into(count) })
+  for number in 1..=count {
+    slot = Slot { number, count }
+    charge = Charge {
+      ..charge_of(10_000),
+      date: first.plus_months(number - 1) else panic("near"),
+      slot: if is_marked { slot } else { none },
+    }
+
+    [found] = find_leads(charge, orders) else panic("{number}/{count} has no lead")
+    expect found.payments == orders and found.grade() == :exact
+
+    // With no mark, the number is a guess, which is right if the plan began soon enough.
+    if is_marked or delay <= 10 { expect found.slot() == slot }
   }
 }
