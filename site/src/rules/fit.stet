@@ -12,7 +12,6 @@ pub const days_late = 35
 
 // A bank may post an installment on its own billing day, before a whole month has passed.
 const days_before_month = 20
-const days_in_month = 30
 
 const rough_percent = 10
 const exchange_percent = 15
@@ -53,7 +52,8 @@ pub fn is_timely(lead: Lead, payment: Payment) -> Bool {
   if slot.number == 1 { return is_recent }
 
   // Some banks print the day of the purchase on every installment.
-  is_due = -days_before_month <= days - days_until(slot) <= days_late
+  is_due =
+    days_to_first(lead, slot, payment) is some(wait) and -days_before_month <= wait <= days_late
   is_due or (is_recent and lead.charge.slot is not none)
 }
 
@@ -61,6 +61,7 @@ pub fn is_timely(lead: Lead, payment: Payment) -> Bool {
 // the same day of the month.
 pub proof fn stays_timely(first: Lead, later: Lead, payment: Payment) {
   spec (start, date) = (first.charge.date, later.charge.date)
+
   require first.slot()?.number == 1 and is_timely(first, payment)
   require later.slot() is some(slot)
     and date.day == start.day
@@ -73,14 +74,16 @@ fn days_since(lead: Lead, payment: Payment) -> Int? {
   time.days_between(try payment.date, lead.charge.date)
 }
 
-fn days_until(slot: Slot) -> Int { (slot.number - 1) * days_in_month }
+// The days from the purchase to its first installment, counting back from this one by calendar
+// months. A month that's too short gives its last day.
+fn days_to_first(lead: Lead, slot: Slot, payment: Payment) -> Int? {
+  time.days_between(try payment.date, try lead.charge.date.plus_months(1 - slot.number))
+}
 
 // How many days the charge is from when this installment would be due.
 pub fn days_off(lead: Lead) -> Int {
   slot = lead.slot() else return 0
-  lead.payments.sum(
-    payment => days_since(lead, payment).map(days => (days - days_until(slot)).abs()) else 0
-  )
+  lead.payments.sum(payment => (days_to_first(lead, slot, payment) else 0).abs())
 }
 
 // How far from its remembered amount a payment may really have been.
