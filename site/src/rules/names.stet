@@ -1,6 +1,5 @@
 // What can be told from the name on a statement line, which is often a middleman's.
 import text_search
-import unicode
 import ./charge { Charge }
 import ./lead
 import ./money
@@ -104,13 +103,10 @@ fn tax_clue(charge: Charge, statement: [Charge]) -> Text? {
 // Whether the statement's name has a telling word of what someone remembers, or the whole of it.
 pub fn mentions(statement_name: Str, what: Str) -> Bool {
   (printed, remembered) = (text_search.fold(statement_name), text_search.fold(what))
-  has_telling_word(printed, remembered) or has_whole_name(printed, remembered)
-}
-
-// A long word counts anywhere, since statements run words together. Punctuation may join a name, as
-// in "Wal-Mart", or end it, as in "Booking.com", so both are tried.
-fn has_telling_word(printed: Str, remembered: Str) -> Bool {
   line = printed.words().list().map(letters_of).join(" ")
+
+  // A long word counts anywhere, since statements run words together. Punctuation may join a name,
+  // as in "Wal-Mart", or end it, as in "Booking.com", so both are tried.
   for word in remembered.words() {
     whole = letters_of(word)
     if common_words.has(whole) { continue }
@@ -121,7 +117,7 @@ fn has_telling_word(printed: Str, remembered: Str) -> Bool {
     }
   }
 
-  false
+  has_whole_name(printed, remembered)
 }
 
 // The whole name may be short, so it has to begin and end where the line's words do.
@@ -147,13 +143,12 @@ fn letters_of(word: Str) -> Text { word.bytes.filter(byte => byte is 'a'..='z').
 // What lies between spaces and punctuation. "C&A" is one part, and so is a figure such as "19,99".
 fn parts_of(text: Str) -> List<Text> {
   var spaced = ""
-  for (at, char) in unicode.char_indices(text) {
-    is_in_figure = char is ',' | '.' | '/'
+  for at, byte in text.bytes {
+    is_in_figure = byte is ',' | '.' | '/'
       and 0 < at < text.size - 1
       and text[at - 1].is_digit()
       and text[at + 1].is_digit()
-    is_kept = unicode.is_letter(char) or char.is_digit() or char == '&' or is_in_figure
-    spaced.push_char(if is_kept { char } else { ' ' })
+    spaced.push(if byte is 'a'..='z' | '0'..='9' | '&' or is_in_figure { byte } else { ' ' })
   }
 
   spaced.words().list().map(part => Text(part))
