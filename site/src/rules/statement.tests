@@ -182,3 +182,26 @@ test "any installment's mark reads back" (slot: Slot) {
     expect only_charge("12/12 LOJA {mark} 50,00").slot == slot
   }
 }
+
+test "a refund with one more column is left out" {
+  for line in [
+    "13/12/2026 STEAM -286,00 50,00",
+    "13/12/2026;LOJA;-50,00;1.950,00",
+    "10/12 12/12 ESTORNO LOJA 50,00",
+    "12/12/2026 14:32 Estorno LOJA 50,00",
+  ] {
+    expect problem_with(line) == :credit
+  }
+}
+
+test "a charge with one more column or a hyphen is still a charge, with any warning" {
+  for (rest, doubt) in [
+    ("14:32 LOJA", none),
+    ("POSTO BR-101", none),
+    ("STEAM 286,00", some(Doubt.other_amount)),
+    ("LOJA -", some(Doubt.lone_dash)),
+  ] {
+    line = "12/12/2026 {rest} 50,00"
+    expect only_charge(line).amount == 5000 and doubts_about(line).first() == doubt
+  }
+}
