@@ -205,3 +205,88 @@ test "a charge with one more column or a hyphen is still a charge, with any warn
     expect only_charge(line).amount == 5000 and doubts_about(line).first() == doubt
   }
 }
+
+type Layout = spaces | dashes | semicolons | bars | csv | quoted_csv
+
+fn Layout.row(self, columns: [Text]) -> Text {
+  match self {
+    :spaces => columns.join(" ")
+    :dashes => columns.join(" - ")
+    :semicolons => columns.join(";")
+    :bars => columns.join(" | ")
+    :csv => columns.join(",")
+    :quoted_csv => columns.map(column => "\"{column}\"").join(",")
+  }
+}
+
+fn Layout.figure(self, amount: Cents) -> Text {
+  if self == :csv { "{amount / 100}.{(amount % 100).zero_pad(2)}" } else { money.digits(amount) }
+}
+
+// What a bank may print between a line's date and its name.
+table Stamp  | text: Str {
+  short_date | "13/12"
+  full_date  | "13/12/2026"
+  iso_date   | "2026-12-13"
+  named_date | "13 DEZ"
+  minutes    | "14:32"
+  seconds    | "09:05:59"
+  one_digit  | "9:05"
+  with_h     | "14h32"
+  with_at    | "às 14:32"
+  with_pm    | "2:32 PM"
+}
+
+fn leading_columns(stamps: [Stamp?]) -> List<Text> {
+  var columns: List<Text> = ["12/12/2026"]
+  for stamp in stamps {
+    if stamp is some(printed) { columns.push(printed.text) }
+  }
+
+  columns
+}
+
+test "a minus on any amount makes a refund of what's otherwise a charge, in any layout" (
+  layout: Layout,
+  stamps: [Stamp?; 2],
+  amounts: [Cents; 3],
+) {
+  figures = amounts.map(amount => layout.figure(amount))
+  front = leading_columns(stamps) + [Text("POSTO BR-101")]
+  expect only_charge(layout.row(front + figures)).amount == amounts[2]
+
+  for at in 0..2 {
+    figure = figures[at]
+    for minus in ["-", "–", "−"] {
+      var signed: List<Text> = ["{minus}{figure}", "({minus}{figure})", "{figure}{minus}"]
+      for sign in ["R$", "US$ ", "USD ", "€"] {
+        signed.extend(["{minus}{sign}{figure}", "{sign}{minus}{figure}"])
+      }
+
+      for column in signed {
+        columns = List.filled_by(3, other => if other == at { column } else { figures[other] })
+        expect problem_with(layout.row(front + columns)) == :credit
+      }
+    }
+  }
+}
+
+test "a refund's name counts after any dates and times, in any layout, but not after a shop's" (
+  layout: Layout,
+  stamps: [Stamp?; 3],
+  amount: Cents,
+) {
+  for (name, is_refund) in [
+    ("Estorno LOJA", true),
+    ("PAGAMENTO RECEBIDO", true),
+    ("Pagamento efetuado", true),
+    ("Pagamento em 10 DEZ", true),
+    ("PAGAMENTO DE FATURA", true),
+    ("LOJA", false),
+    ("Crédito de LOJA", false),
+    ("LOJA 03/10 PAGAMENTO EM 10X", false),
+  ] {
+    line = layout.row(leading_columns(stamps) + [Text(name), layout.figure(amount)])
+    expect problem_with(line) == if is_refund { some(Problem.credit) } else { none }
+  }
+}
