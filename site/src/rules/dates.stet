@@ -36,6 +36,13 @@ pub fn read_leading(words: [Text], today: Date) -> (Date, Size)? {
   (try latest(day, month, today), month_at + 1)
 }
 
+// Such as "14:32", "9:05:59" or "14h32", or a word that goes with one.
+pub fn is_part_of_time(word: Str) -> Bool {
+  folded = text_search.fold(word)
+  (hour, some(rest)) = folded.replace("h", ":").cut(':') else return folded is "as" | "am" | "pm"
+  hour.parse_digits(10) is not none and rest.bytes.all(byte => byte.is_digit() or byte == ':')
+}
+
 // Portuguese writes "12 de dezembro de 2026".
 fn skip_de(words: [Text], at: Size) -> Size {
   if words.get(at) is some(word) and word.lower_ascii() == "de" { at + 1 } else { at }

@@ -61,11 +61,13 @@ pub fn read(text: Str, today: Date) -> Reading {
 
 fn read_charge(words: [Text], today: Date) -> (Charge, Doubt?) {
   (date, date_size) = dates.read_leading(words, today) else fail Problem.no_date
-  (amount, middle) = cut_amount(words[date_size..])
+  rest = words[date_size..]
+  if has_minus(rest) or has_minus(without_commas(rest)) { fail Problem.credit }
+  (amount, middle) = cut_amount(rest)
   name_words = without_outer_dashes(middle)
   name = name_words.join(" ")
   if name.is_empty() { fail Problem.no_name }
-  if credit_names.any(start => name.upper_ascii().starts_with(start)) { fail Problem.credit }
+  if has_credit_name(without_commas(name_words), today) { fail Problem.credit }
 
   charge = Charge {
     date,
@@ -76,6 +78,51 @@ fn read_charge(words: [Text], today: Date) -> (Charge, Doubt?) {
   }
 
   (charge, doubt_about(middle))
+}
+
+// The middle columns of a CSV row still have the commas between them.
+fn without_commas(words: [Text]) -> List<Text> { words_of(words.join(" ").replace(",", " ")) }
+
+// Whether a minus is joined to any amount, or to its currency. A hyphen in a name or a code, as in
+// "BR-101" or "13.083-970", isn't one.
+fn has_minus(words: [Text]) -> Bool {
+  var text = words.join(" ").replace("(", " ").replace(")", " ")
+  for symbol in ["€", "£", "¥"] { text = text.replace(symbol, "{symbol} ") }
+  pieces = text.words().list()
+  for at, piece in pieces {
+    (front, some(back)) = piece.cut('-') else continue
+    is_signed = if front.is_empty() {
+      is_figure(back)
+        or (at > 0 and is_price(pieces[at - 1], back))
+        or is_price(back, pieces.get(at + 1) else "")
+    } else if is_currency(front) {
+      is_figure(back)
+    } else {
+      has_centavos = front.size >= 3 and front[front.size - 3] is ',' | '.'
+      is_figure(front) and (back.is_empty() or has_centavos)
+    }
+
+    if is_signed { return true }
+  }
+
+  false
+}
+
+// Whether the name is a refund's or a payment's, once any more dates and times are passed over.
+fn has_credit_name(words: [Text], today: Date) -> Bool {
+  var at = 0
+  while at < words.size {
+    if dates.read_leading(words[at..], today) is some((_, size)) {
+      at += size
+    } else if words[at] == "-" or dates.is_part_of_time(words[at]) {
+      at += 1
+    } else {
+      name = words[at..].join(" ").upper_ascii()
+      return credit_names.any(start => name.starts_with(start))
+    }
+  }
+
+  false
 }
 
 // What a line with this between its date and its amount would be found to have.
@@ -94,15 +141,23 @@ fn without_outer_dashes(words: [Text]) -> [Text] {
 fn doubt_about(middle: [Text]) -> Doubt? {
   if middle.last() == "-" and middle.first() != "-" { return :lone_dash }
   for at, word in middle {
-    is_figure = has_mark(word) and money.read_amount(word) is not none
     is_foreign = at > 0 and is_foreign_sign(middle[at - 1])
-    if word == "R$" or (is_figure and not is_foreign) { return :other_amount }
+    if word == "R$" or (is_figure(word) and not is_foreign) { return :other_amount }
   }
 
   none
 }
 
 fn has_mark(figure: Str) -> Bool { figure.has(',') or figure.has('.') }
+
+fn is_figure(word: Str) -> Bool { has_mark(word) and money.read_amount(word) is not none }
+
+// After its currency, even a whole number is an amount.
+fn is_price(currency: Str, number: Str) -> Bool {
+  is_currency(currency) and money.read_amount(number) is not none
+}
+
+fn is_currency(word: Str) -> Bool { word == "R$" or is_foreign_sign(word) }
 
 fn is_foreign_sign(word: Str) -> Bool {
   if word.ends_with("$") { return word is not "R$" | "-R$" }

@@ -206,6 +206,18 @@ test "a charge with one more column or a hyphen is still a charge, with any warn
   }
 }
 
+test "a hyphen in a name or a code isn't a minus, but one on a whole price in a currency is" {
+  for name in [
+    "LOJA 13.083-970", "12.345.678-JOAO", "TUDO-1,99", "HOTEL COP-30", "LOJA -101", "LOJA -03/10",
+  ] {
+    expect only_charge("12/12 {name} 50,00").name == name
+  }
+
+  for rest in ["USD -50 286,00", "-R$ 286 50,00", "-286,00 USD 50,00", "US$ -R$ 5,00 1,00"] {
+    expect problem_with("12/12 STEAM {rest}") == :credit
+  }
+}
+
 type Layout = spaces | dashes | semicolons | bars | csv | quoted_csv
 
 fn Layout.row(self, columns: [Text]) -> Text {
