@@ -1,7 +1,7 @@
 import test_tabs { BrowserTab, css, open_tab }
 import ../steps {
-  add_purchase, deny_everything, heading, letter_after, letter_says, look_into, statuses,
-  stored_text, tab_with, tick, totals,
+  add_purchase, add_purchase_with, deny_everything, heading, letter_after, letter_says, look_into,
+  statuses, stored_text, tab_with, tick, totals,
 }
 
 with test_tabs
@@ -218,4 +218,47 @@ test "it isn't offered in the example" {
   tab = open_tab("/")
   for step in ["Try an example", "EBN*XSOLLA"] { tab.click(step) }
   expect slip(tab) == ["EBN*XSOLLA", "R$ 34,90"] and not tab.is_visible("Correct this line")
+}
+
+// She contests the line against a price of R$ 1.000,00 in 10 installments.
+fn contested_plan(figure: Str) -> BrowserTab {
+  tab = tab_with("12/12/2026 MAGALU 03/10 {figure}")
+  look_into(tab, "MAGALU 03/10")
+  add_purchase_with(tab, "Geladeira Magalu", "1.000,00", ("Installments", "10 installments"))
+  for step in ["That's all I remember", "It's mine, but I was overcharged"] { tab.click(step) }
+  tab
+}
+
+test "an installment above the whole price asks back all its excess, corrected or pasted" {
+  set_time_limit(120s)
+  is_corrected = each(true, false)
+  tab = contested_plan(if is_corrected { "120,00" } else { "1.200,00" })
+  if is_corrected { correct(tab, amount, "1.200,00") }
+  for words in [
+    "o estorno de R$ 1.100,00",
+    "R$ 100,00 nesta parcela",
+    "a correção das demais parcelas",
+  ] {
+    expect letter_says(tab, words)
+  }
+
+  tab.click("Back to my statement")
+  expect totals(tab) == ["R$ 100,00", "R$ 1.100,00", "R$ 0,00"]
+}
+
+test "an installment that's corrected to just the whole price is reopened" {
+  set_time_limit(120s)
+  tab = contested_plan("120,00")
+  correct(tab, amount, "1.000,00")
+  expect tab.is_visible("The corrected line shows no overcharge to ask back, so it's open again.")
+}
+
+test "a mark that may be a date doesn't divide a price that she gave no count for" {
+  set_time_limit(120s)
+  tab = tab_with("12/12/2026 LOJA 110,00")
+  look_into(tab, "LOJA")
+  add_purchase(tab, "Fone", "100,00")
+  for step in ["That's all I remember", "It's mine, but I was overcharged"] { tab.click(step) }
+  correct(tab, "Description", "LOJA 12/12")
+  expect letter_says(tab, "o estorno de R$ 10,00") and not letter_says(tab, "demais parcelas")
 }
