@@ -84,7 +84,8 @@ spec fn rests_on(ground: Ground, lead: Lead) -> Bool {
       and not payment.is_rough
       and payment.exchange is none
       and lead.charge.slot == slot
-      and due_at(slot, price) < lead.charge.amount < price
+      and (due_at(slot, price) < lead.charge.amount < price
+        or (lead.charge.amount > price and payment.split == :into(slot.count)))
     :canceled(subscription) => subscription == payment.what and payment.source is :trial
     :unrecognized | :duplicate(_) => false
   }
@@ -201,6 +202,19 @@ pub fn dispute_for(interview: Interview, id: Int) -> Dispute? {
   claim if interview.book.findings.get(id) is some(:contested(_)) { result is not none }
   claim if interview.book.charges.has(id) and interview.step(id) is :unexplained {
     result is not none
+  }
+
+  // An overcharged installment asks back just what it's above the marked one, and for the others to
+  // be corrected. Only above the price, with no such count from her, may the mark be a date.
+  claim if interview.book.findings.get(id) is some(:contested(lead))
+      and lead.payments is [payment]
+      and payment.source is not :trial
+      and lead.charge.slot is some(mark)
+      and result is some(drafted) {
+    is_installment = payment.split == :into(mark.count) or lead.charge.amount <= payment.amount
+    agreed = if is_installment { due_at(mark, payment.amount) } else { payment.amount }
+    drafted.amount() == lead.charge.amount - agreed
+      and drafted.calls_for(:correct_installments) == is_installment
   }
 
   // The bank is told about this line, and only what she has said about it.

@@ -79,7 +79,7 @@ test "a twin may be three days before or after, but not four" {
   }
 }
 
-test "an installment is contested if it's above the agreed one, and below the whole price" {
+test "an installment is contested above the agreed one, and above the price if she gave its count" {
   // The agreed installment is R$ 33,33, and two centavos more may only be the shop's rounding.
   for (charged, split, asked) in [
     (3000, payment.Split.unknown, 0),
@@ -90,6 +90,10 @@ test "an installment is contested if it's above the agreed one, and below the wh
     (9999, :at_once, 6666),
     (10_000, :unknown, 0),
     (10_001, :unknown, 0),
+    (10_000, :into(3), 0),
+    (10_001, :into(3), 6668),
+    (10_001, :into(4), 0),
+    (10_001, :at_once, 0),
   ] {
     var interview = finished([
       Charge { ..charge_of(charged, name: "MAGALU"), slot: Slot { number: 2, count: 3 } },
@@ -109,4 +113,13 @@ test "an installment's overcharge isn't worked out from a guess" {
         is none
     }
   }
+}
+
+test "an installment that was saved as an overcharge of the whole price asks back all its excess" {
+  charge = Charge { ..charge_of(120_000), slot: Slot { number: 3, count: 10 } }
+  var interview = finished([charge])
+  interview.book.remember(Payment { ..paid(0, 100_000), split: :into(10) })
+  saved = Lead { charge, payments: interview.book.free_payments(), theory: :same_name }
+  expect interview.book.settle(1, :contested(saved))
+  expect dispute_for(interview, 1)?.amount() == 110_000
 }
