@@ -107,7 +107,12 @@ pub fn ground_against(lead: Lead) -> Ground? {
   if not lead.can_be_contested() { return none }
   payment = lead.payments[0]
   if payment.source is :trial { return :canceled(payment.what) }
-  if lead.slot() is some(slot) { return :overcharged_installment(payment.amount, slot) }
+
+  // An older version saved a plan that's above its price as a whole purchase.
+  if lead.charge.slot is some(mark) and (lead.slot() is not none or lead.is_plan_above_price()) {
+    return :overcharged_installment(payment.amount, mark)
+  }
+
   :overcharged(payment.amount)
 }
 

@@ -158,6 +158,12 @@ pub fn Lead.grade(self) -> Grade {
   if is_plain_sum and is_known and @gap() == 0 { :exact } else { :estimate }
 }
 
+// Above the whole price, a mark may be a date, unless she gave that count herself.
+pub fn Lead.is_plan_above_price(self) -> Bool {
+  ([payment], some(mark)) = (@payments, @charge.slot) else return false
+  payment.split == :into(mark.count) and @charge.amount > @whole_price()
+}
+
 // Whether it could be the right purchase, and still have been billed wrongly: a trial that she may
 // have canceled, or a known price or installment that the shop added to.
 pub fn Lead.can_be_contested(self) -> Bool {
@@ -165,7 +171,7 @@ pub fn Lead.can_be_contested(self) -> Bool {
   is_more = match @theory {
     :tip(_) | :same_name => payment.amount < @charge.amount
     :near_installment(slot) =>
-      @charge.slot == slot and @expected() < @charge.amount < payment.amount
+      @charge.slot == slot and (@expected() < @charge.amount < payment.amount or @is_plan_above_price())
     else => false
   }
 

@@ -79,12 +79,11 @@ pub fn contested(lead: Lead, charge: Charge) -> Lead? {
     kept.charge == charge and kept.payments == lead.payments and kept.can_be_contested()
   }
 
-  theory: Theory = if charge.slot is some(mark) and charge.amount < lead.subtotal() {
-    :near_installment(mark)
-  } else {
-    :same_name
+  var moved = Lead { ..lead, charge, theory: :same_name }
+  if charge.slot is some(mark)
+      and (charge.amount < lead.subtotal() or moved.is_plan_above_price()) {
+    moved.theory = :near_installment(mark)
   }
 
-  moved = Lead { ..lead, charge, theory }
   if moved.can_be_contested() { moved } else { none }
 }

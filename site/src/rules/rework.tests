@@ -74,6 +74,26 @@ test "an overcharge is kept just while there's something to ask back" {
   }
 }
 
+test "above the whole price, a line is an installment just if she gave its mark's count" {
+  split = each(
+    payment.Split.unknown,
+    payment.Split.at_once,
+    payment.Split.into(10),
+    payment.Split.into(12),
+  )
+  plan =
+    first_lead("10/12 MAGALU 03/10 120,00", [Payment { ..paid(1, 100_000), what: "Magalu", split }])
+  kept = contested(plan, line("10/12 MAGALU 03/10 1.200,00")) else panic("it's still too high")
+  is_plan = split == :into(10)
+  expect (kept.slot() is not none) == is_plan
+  expect dispute.ground_against(kept)
+    == if is_plan {
+      Ground.overcharged_installment(100_000, of_ten(3))
+    } else {
+      Ground.overcharged(100_000)
+    }
+}
+
 test "a canceled subscription is contested at any amount" {
   bill = first_lead("10/12 APP 30,00", [Payment { ..paid(1, 3000), source: :trial }])
   for rest in ["3,00", "300,00", "02/10 3,00"] {

@@ -161,6 +161,7 @@ fn likely_cause(lead: Lead) -> Text {
 }
 
 fn may_be_a_date(lead: Lead) -> Bool {
+  if lead.is_plan_above_price() { return false }
   is_nearer_the_whole = lead.whole_price() - lead.charge.amount < lead.gap()
   lead.theory is :near_installment(_) and lead.charge.slot is not none and is_nearer_the_whole
 }

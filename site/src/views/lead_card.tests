@@ -288,6 +288,13 @@ test "a named line near the whole price may have a date for its mark" {
   expect not tab.has_text(css(".explained"), "Expect")
 }
 
+test "a line above the whole price may only have a date for its mark if she didn't give its count" {
+  (answer, is_plan) = each(("10 installments", true), ("Not sure", false))
+  tab = lead_with("MAGALU 03/10", "1.200,00", ("Magalu", "1.000,00"), ("Installments", answer))
+  expect can_contest(tab) == is_plan
+  expect tab.has_text(css(".notes"), "its mark may be a date") == not is_plan
+}
+
 test "a cart's installment is an estimate if the shop put its odd centavo elsewhere" {
   (amount, grade, difference) = each(
     ("33,33", "Estimate", "Charged less by | R$ 0,01"),
