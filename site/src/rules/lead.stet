@@ -170,8 +170,8 @@ pub fn Lead.can_be_contested(self) -> Bool {
   [payment] = @payments else return false
   is_more = match @theory {
     :tip(_) | :same_name => payment.amount < @charge.amount
-    :near_installment(slot) =>
-      @charge.slot == slot and (@expected() < @charge.amount < payment.amount or @is_plan_above_price())
+    :near_installment(slot) => @charge.slot == slot
+      and (@expected() < @charge.amount < payment.amount or @is_plan_above_price())
     else => false
   }
 
