@@ -103,21 +103,22 @@ fn tax_clue(charge: Charge, statement: [Charge]) -> Text? {
 // Whether the statement's name has a telling word of what someone remembers, or the whole of it.
 pub fn mentions(statement_name: Str, what: Str) -> Bool {
   (printed, remembered) = (text_search.fold(statement_name), text_search.fold(what))
-  line = printed.words().list().map(letters_of).join(" ")
+  line = printed.bytes.filter(byte => byte is 'a'..='z' | ' ')
 
   // A long word counts anywhere, since statements run words together. Punctuation may join a name,
   // as in "Wal-Mart", or end it, as in "Booking.com", so both are tried.
   for word in remembered.words() {
     whole = letters_of(word)
-    if common_words.has(whole) { continue }
-    for letters in [whole] + parts_of(word).map(part => letters_of(part)) {
-      if letters.size >= 4 and not common_words.has(letters) and line.contains(letters) {
-        return true
-      }
-    }
+    if is_telling(whole, line) { return true }
+    if whole.size == word.size or common_words.has(whole) { continue }
+    if parts_of(word).any(part => is_telling(letters_of(part), line)) { return true }
   }
 
   has_whole_name(printed, remembered)
+}
+
+fn is_telling(letters: Str, line: [u8]) -> Bool {
+  letters.size >= 4 and line.contains(letters) and not common_words.has(letters)
 }
 
 // The whole name may be short, so it has to begin and end where the line's words do.

@@ -116,6 +116,9 @@ fn last_resort(charge: Charge, payment: Payment) -> Lead? {
   }
 
   :into(count) = payment.split else return none
+
+  // Each installment would be refused without the name, which is slow to look for.
+  if not names.mentions(charge.name, payment.what) { return none }
   var leads = List<Lead>()
 
   // The first installment is tried last, since with no date it's the least likely.
