@@ -1,5 +1,9 @@
 # Reviews
 
+Still open are the first review's bugs 3, 4 and 5, and the second's 5, 6 and 7. The other bugs have been
+mended. The owner has decided that short names count, and has settled the other questions as the page
+stands.
+
 ## 9 January 2027, of bca960a
 
 I drove the page in Chromium, at desktop and phone widths. I tried corrections of open, confirmed and
