@@ -32,22 +32,43 @@ pub fn look_into(tab: BrowserTab, name: Str) {
   tab.click("Keep looking")
 }
 
-pub fn add_purchase(tab: BrowserTab, what: Str, price: Str, date: Str = "") {
+// Pastes this one line, whose first word is its date and whose last is its amount, and answers as
+// far as the question about purchases.
+pub fn looking_into(line: Str) -> BrowserTab {
+  tab = tab_with(line)
+  words = line.words().list()
+  look_into(tab, words[1..words.size - 1].join(" "))
+  tab
+}
+
+// The fields that aren't given are left as the form has them.
+pub fn add_purchase(
+  tab: BrowserTab,
+  what: Str,
+  price: Str,
+  date: Str = "",
+  installments: Str = "",
+  currency: Str = "",
+) {
   tab.click("Add a purchase")
   tab.type("What was it?", what)
   tab.type("Whole price", price)
   if not date.is_empty() { tab.type("Day you bought it (optional)", date) }
+  if not installments.is_empty() { tab.type("Installments", installments) }
+  if not currency.is_empty() { tab.type("Currency", currency) }
   tab.click("Save")
 }
 
-// `field` is the label of one more field of the form, and what to put in it.
-pub fn add_purchase_with(tab: BrowserTab, what: Str, price: Str, field: (Str, Str)) {
-  tab.click("Add a purchase")
-  tab.type("What was it?", what)
-  tab.type("Whole price", price)
-  tab.type(field.0, field.1)
-  tab.click("Save")
+// Pastes one line and lists these purchases, each with its price. That brings her to the first
+// lead, or else to the next question.
+pub fn after_listing(line: Str, purchases: [(Str, Str)], installments: Str = "") -> BrowserTab {
+  tab = looking_into(line)
+  for (what, price) in purchases { add_purchase(tab, what, price, installments: installments) }
+  tab.click("That's all I remember")
+  tab
 }
+
+pub fn contest(tab: BrowserTab) { tab.click("It's mine, but I was overcharged") }
 
 // Answers every question from the one about purchases on, with nothing to add.
 pub fn deny_everything(tab: BrowserTab) {

@@ -1,13 +1,12 @@
 import test_tabs { BrowserTab, css }
-import ../steps { add_purchase, deny_everything, heading, look_into, tab_with }
+import ../steps { add_purchase, deny_everything, heading, look_into, looking_into, tab_with }
 
 with test_tabs
 
 fn outcomes(tab: BrowserTab) -> List<Text> { tab.texts(css(".checks dd")) }
 
 test "each check reports as purchases are added and leads are ruled out" {
-  tab = tab_with("12/12/2026 LOJA 55,00")
-  look_into(tab, "LOJA")
+  tab = looking_into("12/12/2026 LOJA 55,00")
   expect tab.texts(css(".checks dt"))
     == ["Same purchase", "Installment", "Combined orders", "Tip", "Foreign price"]
   expect outcomes(tab).all(outcome => outcome == "waiting") and not tab.is_visible("Take a look")
@@ -25,8 +24,7 @@ test "each check reports as purchases are added and leads are ruled out" {
 }
 
 test "an amount that only misses by its date is pointed out, in the dispute too" {
-  tab = tab_with("12/12/2026 LOJA 55,00")
-  look_into(tab, "LOJA")
+  tab = looking_into("12/12/2026 LOJA 55,00")
   add_purchase(tab, "Hat", "55", date: "2026-02-12")
   expect tab.has_text(
     css(".near-misses"),
@@ -53,8 +51,7 @@ test "a purchase's next installment isn't explained by it again, and she's told 
 }
 
 test "the price of one installment is only an estimate, and she's told what to enter" {
-  tab = tab_with("12/12/2026 LOJA 03/10 189,99")
-  look_into(tab, "LOJA 03/10")
+  tab = looking_into("12/12/2026 LOJA 03/10 189,99")
   add_purchase(tab, "Fridge", "189,99")
   expect outcomes(tab) == ["estimate", "no match", "no match", "no match", "no match"]
   expect tab.has_text(css(".near-misses"), "the whole price, which is about R$ 1.899,90.")
@@ -67,8 +64,7 @@ test "the price of one installment is only an estimate, and she's told what to e
 
 test "an old purchase that the line names gets no lead until she gives its installments" {
   told = "This line names “TV, Casas Bahia”, which was bought on 10 Sep 2026. If it was paid in installments, change it to give how many."
-  tab = tab_with("12/12/2026 CASAS BAHIA 197,35")
-  look_into(tab, "CASAS BAHIA")
+  tab = looking_into("12/12/2026 CASAS BAHIA 197,35")
   add_purchase(tab, "TV, Casas Bahia", "2.000,00", date: "2026-09-10")
   expect tab.texts(css(".near-misses li")) == [told] and not tab.is_visible("Take a look")
   deny_everything(tab)
@@ -93,14 +89,8 @@ test "a long plan is an exact match in its second year, if its first month fits 
     ("2025-09-26", false),
     ("2025-11-22", false),
   )
-  tab = tab_with("01/11/2026 MAGALU 13/24 100,00")
-  look_into(tab, "MAGALU 13/24")
-  tab.click("Add a purchase")
-  tab.type("What was it?", "Geladeira Magalu")
-  tab.type("Whole price", "2.400,00")
-  tab.type("Installments", "24 installments")
-  tab.type("Day you bought it (optional)", bought)
-  tab.click("Save")
+  tab = looking_into("01/11/2026 MAGALU 13/24 100,00")
+  add_purchase(tab, "Geladeira Magalu", "2.400,00", date: bought, installments: "24 installments")
   expect outcomes(tab)[1] == if is_due { "exact" } else { "no match" }
   expect tab.has_text(css(".near-misses"), "the dates don't fit") == not is_due
 }

@@ -1,13 +1,16 @@
 import test_tabs { BrowserTab, css, open_tab }
 import ../steps {
-  add_purchase, add_purchase_with, deny_everything, heading, letter_after, letter_says, look_into,
-  statuses, stored_text, tab_with, tick, totals,
+  add_purchase, after_listing, contest, deny_everything, heading, letter_after, letter_says,
+  look_into, looking_into, statuses, stored_text, tab_with, tick, totals,
 }
 
 with test_tabs
 
 const amount = "Amount in reais"
 const at_the_letter = "Nothing you remember explains it."
+const tipped_line = "10/12/2026 BAR DO ZE 110,00"
+const dinner = ("Jantar", "100,00")
+const fridge = ("Geladeira Magalu", "1.000,00")
 
 fn correct(tab: BrowserTab, field: Str, text: Str) {
   tab.click("Correct this line")
@@ -21,24 +24,10 @@ fn fields(tab: BrowserTab) -> List<Text> {
 
 fn slip(tab: BrowserTab) -> List<Text> { tab.texts(css(".slip p")) }
 
-fn denied(date: Str, name: Str, figure: Str) -> BrowserTab {
-  tab = tab_with("{date} {name} {figure}")
-  look_into(tab, name)
-  deny_everything(tab)
-  tab
-}
-
-fn at_the_tip() -> BrowserTab {
-  tab = tab_with("10/12/2026 BAR DO ZE 110,00")
-  look_into(tab, "BAR DO ZE")
-  add_purchase(tab, "Jantar", "100,00")
-  tab.click("That's all I remember")
-  tab
-}
-
 test "a misread amount is corrected at the letter, which keeps her answers and outlasts a reload" {
   set_time_limit(120s)
-  tab = denied("12/12/2026", "STEAMGAMES 286,00", "50,00")
+  tab = looking_into("12/12/2026 STEAMGAMES 286,00 50,00")
+  deny_everything(tab)
   tab.click("Correct this line")
   expect fields(tab) == ["2026-12-12", "STEAMGAMES 286,00", "50,00"]
   tab.type("Description", "STEAMGAMES USD 50,00")
@@ -72,7 +61,8 @@ test "an exact match stays one when its line's date is corrected" {
 test "a mark that's added makes the letter ask to cancel the other installments" {
   set_time_limit(120s)
   request = "o cancelamento ou estorno das demais parcelas"
-  tab = denied("11/12/2026", "MP*CELULARES", "350,00")
+  tab = looking_into("11/12/2026 MP*CELULARES 350,00")
+  deny_everything(tab)
   expect not letter_says(tab, request)
   correct(tab, "Description", "MP*CELULARES 01/10")
   expect letter_says(tab, "o estorno de R$ 350,00") and letter_says(tab, request)
@@ -80,7 +70,7 @@ test "a mark that's added makes the letter ask to cancel the other installments"
 
 test "a tip that she ruled out isn't offered again" {
   set_time_limit(120s)
-  tab = at_the_tip()
+  tab = after_listing(tipped_line, [dinner])
   for step in ["No, that's not it", "Nobody else uses it", "It isn't a trial of mine"] {
     tab.click(step)
   }
@@ -97,8 +87,8 @@ test "a tip that she ruled out isn't offered again" {
 
 test "a contested tip keeps its agreed price, and asks back the new difference" {
   set_time_limit(120s)
-  tab = at_the_tip()
-  tab.click("It's mine, but I was overcharged")
+  tab = after_listing(tipped_line, [dinner])
+  contest(tab)
   expect letter_says(tab, "o estorno de R$ 10,00")
   correct(tab, amount, "115,00")
   expect letter_says(tab, "combinado foi de R$ 100,00")
@@ -109,8 +99,8 @@ test "a contested tip keeps its agreed price, and asks back the new difference" 
 
 test "she's told when a correction leaves no overcharge, and is asked about the exact match" {
   set_time_limit(120s)
-  tab = at_the_tip()
-  tab.click("It's mine, but I was overcharged")
+  tab = after_listing(tipped_line, [dinner])
+  contest(tab)
   correct(tab, amount, "100,00")
   expect tab.is_visible("The corrected line shows no overcharge to ask back, so it's open again.")
   expect tab.texts(css(".stamp")) == ["Exact match"] and tab.is_visible("Yes, that's it")
@@ -118,7 +108,7 @@ test "she's told when a correction leaves no overcharge, and is asked about the 
 
 test "a confirmed lead's sum and grade follow the corrected amount" {
   set_time_limit(120s)
-  tab = at_the_tip()
+  tab = after_listing(tipped_line, [dinner])
   tab.click("Yes, that's it")
   correct(tab, amount, "115,00")
   expect heading(tab) == "That's probably it."
@@ -180,7 +170,8 @@ test "she keeps her place among several lines" {
 
 test "what's refused says why, and neither Cancel nor saving it unchanged changes anything" {
   set_time_limit(120s)
-  tab = denied("12/12/2026", "LOJA", "1.050,00")
+  tab = looking_into("12/12/2026 LOJA 1.050,00")
+  deny_everything(tab)
   saved = stored_text(tab)
   bad_amount = "Write the amount in reais, above zero, such as 189,99."
   for (field, text, reason) in [
@@ -204,7 +195,8 @@ test "what's refused says why, and neither Cancel nor saving it unchanged change
 
 test "a form that's open in one tab can't undo another tab's correction" {
   set_time_limit(120s)
-  first = denied("12/12/2026", "LOJA", "50,00")
+  first = looking_into("12/12/2026 LOJA 50,00")
+  deny_everything(first)
   second = open_tab("/")
   first.click("Correct this line")
   correct(second, amount, "60,00")
@@ -220,19 +212,12 @@ test "it isn't offered in the example" {
   expect slip(tab) == ["EBN*XSOLLA", "R$ 34,90"] and not tab.is_visible("Correct this line")
 }
 
-// She contests the line against a price of R$ 1.000,00 in 10 installments.
-fn contested_plan(figure: Str) -> BrowserTab {
-  tab = tab_with("12/12/2026 MAGALU 03/10 {figure}")
-  look_into(tab, "MAGALU 03/10")
-  add_purchase_with(tab, "Geladeira Magalu", "1.000,00", ("Installments", "10 installments"))
-  for step in ["That's all I remember", "It's mine, but I was overcharged"] { tab.click(step) }
-  tab
-}
-
 test "an installment above the whole price asks back all its excess, corrected or pasted" {
   set_time_limit(120s)
   is_corrected = each(true, false)
-  tab = contested_plan(if is_corrected { "120,00" } else { "1.200,00" })
+  pasted = if is_corrected { "120,00" } else { "1.200,00" }
+  tab = after_listing("12/12/2026 MAGALU 03/10 {pasted}", [fridge], installments: "10 installments")
+  contest(tab)
   if is_corrected { correct(tab, amount, "1.200,00") }
   for words in [
     "o estorno de R$ 1.100,00",
@@ -248,17 +233,16 @@ test "an installment above the whole price asks back all its excess, corrected o
 
 test "an installment that's corrected to just the whole price is reopened" {
   set_time_limit(120s)
-  tab = contested_plan("120,00")
+  tab = after_listing("12/12/2026 MAGALU 03/10 120,00", [fridge], installments: "10 installments")
+  contest(tab)
   correct(tab, amount, "1.000,00")
   expect tab.is_visible("The corrected line shows no overcharge to ask back, so it's open again.")
 }
 
 test "a mark that may be a date doesn't divide a price that she gave no count for" {
   set_time_limit(120s)
-  tab = tab_with("12/12/2026 LOJA 110,00")
-  look_into(tab, "LOJA")
-  add_purchase(tab, "Fone", "100,00")
-  for step in ["That's all I remember", "It's mine, but I was overcharged"] { tab.click(step) }
+  tab = after_listing("12/12/2026 LOJA 110,00", [("Fone", "100,00")])
+  contest(tab)
   correct(tab, "Description", "LOJA 12/12")
   expect letter_says(tab, "o estorno de R$ 10,00") and not letter_says(tab, "demais parcelas")
 }

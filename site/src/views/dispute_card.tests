@@ -1,19 +1,13 @@
 import test_tabs { BrowserTab, css }
 import ../steps {
-  add_purchase, deny_everything, heading, letter_says, look_into, statuses, stored_text, tab_with,
-  totals,
+  add_purchase, after_listing, contest, deny_everything, heading, letter_says, look_into,
+  looking_into, statuses, stored_text, tab_with, totals,
 }
 
 with test_tabs
 
-fn looking_at(amount: Str) -> BrowserTab {
-  tab = tab_with("12/12/2026 TRX {amount}")
-  look_into(tab, "TRX")
-  tab
-}
-
 test "an unexplained charge ends in a letter that can be signed, copied and read in English" {
-  tab = looking_at("347,15")
+  tab = looking_into("12/12/2026 TRX 347,15")
   deny_everything(tab)
   expect heading(tab) == "Nothing you remember explains it."
   expect tab.count(css(".loose-ends li")) == 0
@@ -45,7 +39,7 @@ test "an unexplained charge ends in a letter that can be signed, copied and read
 }
 
 test "the letter leaves out what she wasn't sure of, until she goes back and answers" {
-  tab = looking_at("347,15")
+  tab = looking_into("12/12/2026 TRX 347,15")
   for answer in ["That's all I remember", "I haven't asked yet", "I'm not sure"] {
     tab.click(answer)
   }
@@ -61,7 +55,7 @@ test "the letter leaves out what she wasn't sure of, until she goes back and ans
 }
 
 test "a card that goes missing changes the letter" {
-  tab = looking_at("347,15")
+  tab = looking_into("12/12/2026 TRX 347,15")
   deny_everything(tab)
   tab.click("My card is missing")
   tab.click("I can't block it yet")
@@ -72,10 +66,8 @@ test "a card that goes missing changes the letter" {
 }
 
 test "a tip that wasn't agreed to is disputed without the meal" {
-  tab = looking_at("94,60")
-  add_purchase(tab, "Dinner", "86")
-  tab.click("That's all I remember")
-  tab.click("It's mine, but I was overcharged")
+  tab = after_listing("12/12/2026 TRX 94,60", [("Dinner", "86")])
+  contest(tab)
   expect letter_says(tab, "Valor contestado: R$ 8,60")
   expect tab.texts(css(".disputed .lede strong")) == ["R$ 8,60"]
   tab.click("Back to my statement")
@@ -128,7 +120,7 @@ test "one purchase that's billed twice explains one line, and the other is dispu
 }
 
 test "a lead that was ruled out can be looked at again" {
-  tab = looking_at("50,00")
+  tab = looking_into("12/12/2026 TRX 50,00")
   add_purchase(tab, "Hat", "50")
   for answer in [
     "That's all I remember",
@@ -218,17 +210,9 @@ test "a second line's lead is ruled out, restored, contested and reopened, and t
   expect totals(tab) == ["R$ 50,00", "R$ 30,00", "R$ 7,77"]
 }
 
-fn contested(line_name: Str, amount: Str, what: Str, price: Str) -> BrowserTab {
-  tab = tab_with("12/12/2026 {line_name} {amount}")
-  look_into(tab, line_name)
-  add_purchase(tab, what, price)
-  tab.click("That's all I remember")
-  tab.click("It's mine, but I was overcharged")
-  tab
-}
-
 test "an overcharged installment's letter asks back only this line's excess, in both languages" {
-  tab = contested("CASAS BAHIA 03/12", "197,35", "TV, Casas Bahia", "2.000,00")
+  tab = after_listing("12/12/2026 CASAS BAHIA 03/12 197,35", [("TV, Casas Bahia", "2.000,00")])
+  contest(tab)
   expect heading(tab) == "You were charged more than you agreed to."
   for words in [
     "Reconheço a compra",
@@ -258,6 +242,7 @@ test "an overcharged installment's letter asks back only this line's excess, in 
 }
 
 test "an overcharged first installment keeps its odd centavos" {
-  tab = contested("MAGALU 01/10", "189,99", "Geladeira Magalu", "1.850,05")
+  tab = after_listing("12/12/2026 MAGALU 01/10 189,99", [("Geladeira Magalu", "1.850,05")])
+  contest(tab)
   expect letter_says(tab, "R$ 185,05 nesta parcela") and letter_says(tab, "o estorno de R$ 4,94")
 }

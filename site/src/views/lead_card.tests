@@ -2,18 +2,11 @@ import json
 import test_tabs { BrowserTab, css }
 import ../rules/interview { Interview }
 import ../steps {
-  add_purchase, add_purchase_with, heading, letter_says, look_into, statuses, tab_with,
+  add_purchase, after_listing, contest, heading, letter_says, look_into, looking_into, statuses,
+  tab_with,
 }
 
 with test_tabs
-
-fn lead_for(line_name: Str, amount: Str, purchases: [(Str, Str)]) -> BrowserTab {
-  tab = tab_with("12/12/2026 {line_name} {amount}")
-  look_into(tab, line_name)
-  for (what, price) in purchases { add_purchase(tab, what, price) }
-  tab.click("That's all I remember")
-  tab
-}
 
 fn sum(tab: BrowserTab) -> List<Text> {
   amounts = tab.texts(css(".sum dd"))
@@ -24,7 +17,7 @@ fn sum(tab: BrowserTab) -> List<Text> {
 fn stamp(tab: BrowserTab) -> Text { tab.texts(css(".stamp")).join("") }
 
 test "an uneven first installment is exact, and its plan is drawn" {
-  tab = lead_for("LOJA 01/03", "33,34", [("Kettle", "100")])
+  tab = after_listing("12/12/2026 LOJA 01/03 33,34", [("Kettle", "100")])
   expect heading(tab) == "Installment 1 of 3 for “Kettle”" and stamp(tab) == "Exact match"
   expect sum(tab) == [
     "Kettle | R$ 100,00", "The other 2 installments | − R$ 66,66", "Comes to | R$ 33,34",
@@ -41,7 +34,7 @@ test "an uneven first installment is exact, and its plan is drawn" {
 }
 
 test "one centavo short is an estimate, before and after it's confirmed" {
-  tab = lead_for("LOJA 01/03", "33,33", [("Kettle", "100")])
+  tab = after_listing("12/12/2026 LOJA 01/03 33,33", [("Kettle", "100")])
   expect stamp(tab) == "Estimate"
   expect sum(tab)[2..]
     == ["Estimated total | R$ 33,34", "On your statement | R$ 33,33", "Charged less by | R$ 0,01"]
@@ -52,13 +45,15 @@ test "one centavo short is an estimate, before and after it's confirmed" {
 }
 
 test "an installment with no mark and no date isn't given a number" {
-  tab = lead_for("LOJA", "33,33", [("Kettle", "100")])
+  tab = after_listing("12/12/2026 LOJA 33,33", [("Kettle", "100")])
   expect heading(tab) == "One of 3 installments for “Kettle”"
   expect tab.texts(css(".plan .this b")) == ["2", "3"]
 }
 
 test "combined orders are summed, and drawn to scale" {
-  tab = lead_for("MP*CART", "80,00", [("Book", "60"), ("Sofa", "977,77"), ("Cable", "20")])
+  tab = after_listing("12/12/2026 MP*CART 80,00", [
+    ("Book", "60"), ("Sofa", "977,77"), ("Cable", "20"),
+  ])
   expect heading(tab) == "2 orders, billed together" and stamp(tab) == "Exact match"
   expect sum(tab)[..3] == ["Book | R$ 60,00", "Cable | R$ 20,00", "Comes to | R$ 80,00"]
   expect tab.attribute(css(".bar i:nth-child(2)"), "style") == "width: 25%;"
@@ -69,14 +64,14 @@ test "combined orders are summed, and drawn to scale" {
 }
 
 test "a tip is labeled an estimate, though it lands on the centavo" {
-  tab = lead_for("ZP*MCOSTA", "94,60", [("Dinner", "86")])
+  tab = after_listing("12/12/2026 ZP*MCOSTA 94,60", [("Dinner", "86")])
   expect stamp(tab) == "Estimate"
   expect sum(tab)[..3]
     == ["Dinner | R$ 86,00", "A tip of 10% | ≈ R$ 8,60", "Estimated total | R$ 94,60"]
 }
 
 test "a trial in dollars is converted at the rate that was given" {
-  tab = lead_for("PADDLE", "110,00", [])
+  tab = after_listing("12/12/2026 PADDLE 110,00", [])
   tab.click("Nobody else uses it")
   tab.click("Add a trial or subscription")
   tab.type("Which service?", "Pixel")
@@ -100,7 +95,7 @@ test "a trial in dollars is converted at the rate that was given" {
 }
 
 test "each lead is asked about in turn, and a double click only rules out one" {
-  tab = lead_for("LOJA", "50,00", [("Hat", "50"), ("Belt", "50")])
+  tab = after_listing("12/12/2026 LOJA 50,00", [("Hat", "50"), ("Belt", "50")])
   expect heading(tab) == "“Hat”, under this name"
   tab.double_click("No, that's not it")
   expect heading(tab) == "“Belt”, under this name"
@@ -129,7 +124,7 @@ test "a payment is locked by the charge that it explains, until that's reopened"
 }
 
 test "a rough price, or a name without its amount, is shown as an estimate" {
-  tab = lead_for("PAG*PADARIA", "40,00", [("Padaria", "50")])
+  tab = after_listing("12/12/2026 PAG*PADARIA 40,00", [("Padaria", "50")])
   expect heading(tab) == "“Padaria”, at another price" and stamp(tab) == "Estimate"
   expect sum(tab).last() == "Charged less by | R$ 10,00"
   expect tab.attribute(css(".bar .charged"), "style") == "width: 80%;"
@@ -144,7 +139,7 @@ test "a rough price, or a name without its amount, is shown as an estimate" {
 }
 
 test "a later installment says how much more the first one was" {
-  tab = lead_for("LOJA 03/10", "189,99", [("Fridge", "1.899,97")])
+  tab = after_listing("12/12/2026 LOJA 03/10 189,99", [("Fridge", "1.899,97")])
   expect tab.texts(css(".plan .this span")) == ["189,99"]
     and tab.texts(css(".plan .this b")) == ["3"]
   expect tab.has_text(css(".notes"), "the first installment is 7 centavos more than the rest")
@@ -171,8 +166,7 @@ test "a yes to a lead whose payment another tab has just used is refused, and sh
 }
 
 test "a date in the shop's name doesn't hide a purchase at the line's own price" {
-  tab = tab_with("05/12/2026 UBER 05/12 23,90")
-  look_into(tab, "UBER 05/12")
+  tab = looking_into("05/12/2026 UBER 05/12 23,90")
   add_purchase(tab, "Uber ride", "23,90")
   expect tab.is_visible("1 lead found")
 
@@ -196,7 +190,7 @@ test "a date in the shop's name doesn't hide a purchase at the line's own price"
 }
 
 test "a plan with interest is an estimate, which shows the difference and what may be behind it" {
-  tab = lead_for("CASAS BAHIA 03/12", "197,35", [("TV, Casas Bahia", "2.000,00")])
+  tab = after_listing("12/12/2026 CASAS BAHIA 03/12 197,35", [("TV, Casas Bahia", "2.000,00")])
   expect heading(tab) == "Installment 3 of 12 for “TV, Casas Bahia”" and stamp(tab) == "Estimate"
   expect tab.is_visible("A lead")
   expect sum(tab) == [
@@ -214,14 +208,6 @@ test "a plan with interest is an estimate, which shows the difference and what m
   expect tab.texts(css(".next-up"))[0] == "Expect 9 more installments of about R$ 197,35."
 }
 
-fn lead_with(line_name: Str, amount: Str, purchase: (Str, Str), field: (Str, Str)) -> BrowserTab {
-  tab = tab_with("12/12/2026 {line_name} {amount}")
-  look_into(tab, line_name)
-  add_purchase_with(tab, purchase.0, purchase.1, field)
-  tab.click("That's all I remember")
-  tab
-}
-
 fn can_contest(tab: BrowserTab) -> Bool { tab.count(css(".answers button")) == 3 }
 
 test "a named plan with another count is an estimate that says so, though it adds up" {
@@ -229,11 +215,10 @@ test "a named plan with another count is an estimate that says so, though it add
     ("10 installments", "The line has 12 installments, and you gave 10."),
     ("Paid at once", "The line has 12 installments, and you said that you paid at once."),
   )
-  tab = lead_with(
-    "MAGALU 03/12",
-    "150,00",
-    ("Geladeira Magalu", "1.800,00"),
-    ("Installments", answer),
+  tab = after_listing(
+    "12/12/2026 MAGALU 03/12 150,00",
+    [("Geladeira Magalu", "1.800,00")],
+    installments: answer,
   )
   expect stamp(tab) == "Estimate" and sum(tab).last() == "Difference | R$ 0,00"
   expect tab.texts(css(".notes li")) == [note, "A word that you used is in the statement's name."]
@@ -241,12 +226,9 @@ test "a named plan with another count is an estimate that says so, though it add
 }
 
 test "a named foreign price is converted, and then divided by the line's count" {
-  tab = lead_with(
-    "ALIEXPRESS 02/06",
-    "98,00",
-    ("Fone AliExpress", "100,00"),
-    ("Currency", "US dollars"),
-  )
+  tab = looking_into("12/12/2026 ALIEXPRESS 02/06 98,00")
+  add_purchase(tab, "Fone AliExpress", "100,00", currency: "US dollars")
+  tab.click("That's all I remember")
   expect stamp(tab) == "Estimate" and not can_contest(tab)
   expect sum(tab) == [
     "Fone AliExpress: US$ 100,00 × 5,50 | ≈ R$ 550,00",
@@ -265,24 +247,27 @@ test "a named foreign price is converted, and then divided by the line's count" 
 test "a purchase that the line doesn't name may be a quarter below it, with no other count" {
   (amount, answer, totals) =
     each(("125,00", "Not sure", 1), ("125,01", "Not sure", 0), ("125,00", "12 installments", 0))
-  tab = lead_with("PAG*JRSILVA 03/10", amount, ("Sofá", "1.000,00"), ("Installments", answer))
+  tab = after_listing(
+    "12/12/2026 PAG*JRSILVA 03/10 {amount}",
+    [("Sofá", "1.000,00")],
+    installments: answer,
+  )
   expect tab.texts(css(".sum.estimate .total dd")) == List.filled(totals, "R$ 100,00")
   expect (heading(tab) == "Does anyone else use this card?") == (totals == 0)
 }
 
 test "an unmarked line that names a plan is worked out by her count" {
-  tab = lead_with(
-    "CASAS BAHIA",
-    "197,35",
-    ("TV, Casas Bahia", "2.000,00"),
-    ("Installments", "12 installments"),
+  tab = after_listing(
+    "12/12/2026 CASAS BAHIA 197,35",
+    [("TV, Casas Bahia", "2.000,00")],
+    installments: "12 installments",
   )
   expect heading(tab) == "One of 12 installments for “TV, Casas Bahia”"
   expect sum(tab)[2] == "Estimated total | R$ 166,66" and not can_contest(tab)
 }
 
 test "a named line near the whole price may have a date for its mark" {
-  tab = lead_for("UBER 05/12", "26,00", [("Uber ride", "23,90")])
+  tab = after_listing("12/12/2026 UBER 05/12 26,00", [("Uber ride", "23,90")])
   expect tab.has_text(css(".notes"), "its mark may be a date") and not can_contest(tab)
   tab.click("Yes, that's it")
   expect not tab.has_text(css(".explained"), "Expect")
@@ -290,7 +275,11 @@ test "a named line near the whole price may have a date for its mark" {
 
 test "a line above the whole price may only have a date for its mark if she didn't give its count" {
   (answer, is_plan) = each(("10 installments", true), ("Not sure", false))
-  tab = lead_with("MAGALU 03/10", "1.200,00", ("Magalu", "1.000,00"), ("Installments", answer))
+  tab = after_listing(
+    "12/12/2026 MAGALU 03/10 1.200,00",
+    [("Magalu", "1.000,00")],
+    installments: answer,
+  )
   expect can_contest(tab) == is_plan
   expect tab.has_text(css(".notes"), "its mark may be a date") == not is_plan
 }
@@ -300,7 +289,9 @@ test "a cart's installment is an estimate if the shop put its odd centavo elsewh
     ("33,33", "Estimate", "Charged less by | R$ 0,01"),
     ("33,34", "Exact match", "Difference | R$ 0,00"),
   )
-  tab = lead_for("MP*LOJA 01/03", amount, [("Livro", "60,00"), ("Caneca", "40,00")])
+  tab = after_listing("12/12/2026 MP*LOJA 01/03 {amount}", [
+    ("Livro", "60,00"), ("Caneca", "40,00"),
+  ])
   expect heading(tab) == "Installment 1 of 3 for 2 orders" and stamp(tab) == grade
   expect tab.texts(css(".sum .total dd")) == ["R$ 33,34"] and sum(tab).last() == difference
   expect tab.is_visible("A lead") and not can_contest(tab)
@@ -311,24 +302,23 @@ test "an unmarked line is tried as a cart's installment, if she gave the orders 
     ("3 installments", "One of 3 installments for 2 orders"),
     ("Not sure", "Does anyone else use this card?"),
   )
-  tab = tab_with("12/12/2026 MP*LOJA 50,00")
-  look_into(tab, "MP*LOJA")
-  add_purchase_with(tab, "Livro", "90,00", ("Installments", answer))
-  add_purchase_with(tab, "Caneca", "60,00", ("Installments", answer))
-  tab.click("That's all I remember")
+  tab = after_listing(
+    "12/12/2026 MP*LOJA 50,00",
+    [("Livro", "90,00"), ("Caneca", "60,00")],
+    installments: answer,
+  )
   expect heading(tab) == next
   expect answer == "Not sure" or (stamp(tab) == "Exact match" and tab.is_visible("A lead"))
 }
 
 test "a name with a dot is offered for its own line, and its installment can be contested" {
-  tab = lead_with(
-    "BOOKING.COM 02/06",
-    "135,00",
-    ("Booking.com", "600,00"),
-    ("Installments", "6 installments"),
+  tab = after_listing(
+    "12/12/2026 BOOKING.COM 02/06 135,00",
+    [("Booking.com", "600,00")],
+    installments: "6 installments",
   )
   expect heading(tab) == "Installment 2 of 6 for “Booking.com”" and stamp(tab) == "Estimate"
-  tab.click("It's mine, but I was overcharged")
+  contest(tab)
   expect letter_says(tab, "o estorno de R$ 35,00")
   expect letter_says(tab, "a correção das demais parcelas") and not letter_says(tab, "cancel")
 }

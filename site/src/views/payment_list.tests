@@ -1,20 +1,16 @@
 import test_tabs { BrowserTab, css }
-import ../steps { add_purchase, look_into, tab_with }
+import ../steps { add_purchase, looking_into }
 
 with test_tabs
 
-fn at_purchases() -> BrowserTab {
-  tab = tab_with("12/12/2026 LOJA 10,00")
-  look_into(tab, "LOJA")
-  tab
-}
+const line = "12/12/2026 LOJA 10,00"
 
 fn listed(tab: BrowserTab) -> List<Text> {
   tab.texts(css(".payments strong, .payments small, .payments .figure"))
 }
 
 test "a purchase is listed as it was entered, and can be changed" {
-  tab = at_purchases()
+  tab = looking_into(line)
   add_purchase(tab, "Fridge", "1.899,97", date: "2026-10-10")
   expect listed(tab) == ["Fridge", "10 Oct 2026", "R$ 1.899,97"]
 
@@ -27,7 +23,7 @@ test "a purchase is listed as it was entered, and can be changed" {
 }
 
 test "a purchase that's forgotten by mistake can be brought back" {
-  tab = at_purchases()
+  tab = looking_into(line)
   add_purchase(tab, "Book", "59,90")
   tab.click("Forget Book")
   expect listed(tab).is_empty()
@@ -36,7 +32,7 @@ test "a purchase that's forgotten by mistake can be brought back" {
 }
 
 test "a mistake keeps the form open, and Cancel saves nothing" {
-  tab = at_purchases()
+  tab = looking_into(line)
   add_purchase(tab, "Book", "sixty")
   expect tab.is_visible("Write the price as a number, such as 59,90 or 1.200.")
   expect tab.value("What was it?") == "Book"
@@ -47,7 +43,7 @@ test "a mistake keeps the form open, and Cancel saves nothing" {
 }
 
 test "the same purchase is only listed twice if it really was paid twice" {
-  tab = at_purchases()
+  tab = looking_into(line)
   add_purchase(tab, "Book", "59,90")
   add_purchase(tab, "book", "59.9")
   expect tab.count(css(".payments li")) == 1
@@ -57,7 +53,7 @@ test "the same purchase is only listed twice if it really was paid twice" {
 }
 
 test "each currency brings its own rate" {
-  tab = at_purchases()
+  tab = looking_into(line)
   tab.click("Add a purchase")
   tab.type("Currency", "US dollars")
   expect tab.value("Reais for US$ 1") == "5,50"
@@ -66,7 +62,7 @@ test "each currency brings its own rate" {
 }
 
 test "Undo goes once a forgotten purchase has been typed in again" {
-  tab = at_purchases()
+  tab = looking_into(line)
   add_purchase(tab, "Book", "59,90")
   tab.click("Forget Book")
   expect tab.is_visible("Undo")

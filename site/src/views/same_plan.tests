@@ -1,6 +1,6 @@
 // What she's told of a second line, once its purchase explains another.
 import test_tabs { BrowserTab, css }
-import ../steps { add_purchase, deny_everything, heading, letter_says, look_into, tab_with }
+import ../steps { add_purchase, contest, deny_everything, heading, letter_says, tab_with }
 
 with test_tabs
 
@@ -83,7 +83,7 @@ test "a higher installment is pointed out, and can be contested as she's told" {
   }
 
   open_row(tab, 2)
-  tab.click("It's mine, but I was overcharged")
+  contest(tab)
   expect letter_says(tab, "o estorno de R$ 300,00")
 }
 

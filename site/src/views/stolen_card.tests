@@ -4,8 +4,8 @@ import test_tabs { BrowserTab, css }
 import ../rules/helpers { charge_of, day, today }
 import ../rules/interview { Interview }
 import ../steps {
-  add_purchase, deny_everything, letter_after, letter_says, look_into, stored_text, tab_holding,
-  tab_with, totals,
+  add_purchase, contest, deny_everything, letter_after, letter_says, look_into, looking_into,
+  stored_text, tab_holding, tab_with, totals,
 }
 
 with test_tabs
@@ -63,7 +63,7 @@ fn contest_the_tv(tab: BrowserTab) {
   look_into(tab, "CASAS BAHIA 03/12")
   add_purchase(tab, "TV, Casas Bahia", "2.000,00")
   tab.click("That's all I remember")
-  tab.click("It's mine, but I was overcharged")
+  contest(tab)
   to_joint_letter(tab)
 }
 
@@ -191,8 +191,7 @@ test "the boletim number is never saved, and goes with the day once the card is 
 
 test "another cardholder's lost card takes a boletim number, but no day" {
   set_time_limit(120s)
-  tab = tab_with("12/12/2026 LOJA 10,00")
-  look_into(tab, "LOJA")
+  tab = looking_into("12/12/2026 LOJA 10,00")
   for step in [
     "That's all I remember",
     "Their card is missing",
