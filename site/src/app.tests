@@ -1,7 +1,9 @@
 import json
 import test_tabs { BrowserTab, css, open_tab }
 import ./rules/helpers { charge_of }
-import ./steps { add_purchase, heading, look_into, statuses, stored_text, tab_with, totals }
+import ./steps {
+  add_purchase, heading, look_into, looking_into, statuses, stored_text, tab_with, totals,
+}
 
 with test_tabs
 
@@ -179,6 +181,21 @@ test "the lines that she has typed are still there after a look at the example" 
   tab.click("Try an example")
   tab.click("Use my own statement")
   expect tab.value("Lines from your statement") == "12/12/2026 LOJA 10,00"
+}
+
+test "her purchases outlast her last line, and the example isn't offered in their place" {
+  set_time_limit(120s)
+  tab = looking_into("12/12/2026 LOJA 10,00")
+  add_purchase(tab, "Livro", "40,00")
+  for step in ["Remove this line", "Remove"] { tab.click(step) }
+  expect tab.is_visible("Read these lines") and not tab.is_visible("Try an example")
+
+  tab.type("Lines from your statement", "12/12/2026 LOJA 40,00")
+  tab.click("Read these lines")
+  look_into(tab, "LOJA")
+  expect tab.texts(css(".payments strong")) == ["Livro"]
+  tab.click("Take a look")
+  expect heading(tab) == "“Livro”, under this name" and tab.texts(css(".stamp")) == ["Exact match"]
 }
 
 test "a tab that's behind can't wipe her statement by entering or leaving the example" {

@@ -64,6 +64,12 @@ test "payments and refunds aren't charges" {
   }
 }
 
+test "a minus in brackets, a plus, or a minus on a line with no name makes a refund too" {
+  for rest in ["STEAM (-286,00) 50,00", "LOJA + 50,00", "-50,00"] {
+    expect problem_with("12/12/2026 {rest}") == :credit
+  }
+}
+
 test "a refund isn't read as a second charge from the same shop" {
   reading = read("12/12 LOJA R$ 50,00\n13/12 LOJA − R$ 50,00\n13/12 LOJA R$ - 50,00", today())
   expect reading.charges.size == 1

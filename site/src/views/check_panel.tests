@@ -94,3 +94,23 @@ test "a long plan is an exact match in its second year, if its first month fits 
   expect outcomes(tab)[1] == if is_due { "exact" } else { "no match" }
   expect tab.has_text(css(".near-misses"), "the dates don't fit") == not is_due
 }
+
+test "each kind of near miss has its note, in one order whichever she lists first" {
+  set_time_limit(120s)
+  tab = tab_with("10/12/2026 OUTRA 100,00\n12/12/2026 MAGALU 100,00")
+  look_into(tab, "OUTRA")
+  add_purchase(tab, "Livro", "100,00")
+  for step in ["Take a look", "Yes, that's it"] { tab.click(step) }
+
+  look_into(tab, "MAGALU")
+  add_purchase(tab, "TV Magalu", "777,77", date: "2026-06-01")
+  add_purchase(tab, "Cadeira", "100,00", installments: "5 installments")
+  add_purchase(tab, "Fone", "100,00", date: "2026-06-01")
+  expect not tab.is_visible("Take a look")
+  expect tab.texts(css(".near-misses li")) == [
+    "“Livro” would fit, but it already accounts for OUTRA on 10 Dec 2026, and one payment can't explain two charges.",
+    "“Fone” would match to the centavo, but the dates don't fit. Check the date, or leave it blank if you aren't sure.",
+    "“Cadeira” costs the same as this one installment. If that was the price of each of the 5, change it to the whole price, which is about R$ 500,00.",
+    "This line names “TV Magalu”, which was bought on 1 Jun 2026. If it was paid in installments, change it to give how many.",
+  ]
+}

@@ -246,3 +246,42 @@ test "a mark that may be a date doesn't divide a price that she gave no count fo
   correct(tab, "Description", "LOJA 12/12")
   expect letter_says(tab, "o estorno de R$ 10,00") and not letter_says(tab, "demais parcelas")
 }
+
+test "with no count from her, a line is only an installment while it's below the whole price" {
+  set_time_limit(120s)
+  tab = after_listing("12/12/2026 MAGALU 03/10 120,00", [fridge])
+  contest(tab)
+  correct(tab, amount, "1.200,00")
+  expect letter_says(tab, "o estorno de R$ 200,00") and not letter_says(tab, "parcela")
+  correct(tab, amount, "120,00")
+  expect letter_says(tab, "o estorno de R$ 20,00")
+  expect letter_says(tab, "a correção das demais parcelas")
+}
+
+test "a confirmed cart's installment, and those still to come, follow a corrected date" {
+  set_time_limit(120s)
+  tab = looking_into("12/12/2026 MP*LOJA 50,00")
+  for (what, price) in [("Livro", "90,00"), ("Caneca", "60,00")] {
+    add_purchase(tab, what, price, date: "2026-11-12", installments: "3 installments")
+  }
+
+  tab.click("That's all I remember")
+  expect heading(tab) == "Installment 2 of 3 for 2 orders"
+  expect tab.texts(css(".stamp")) == ["Exact match"]
+  tab.click("Yes, that's it")
+  expect tab.texts(css(".next-up")) == ["Expect 1 more installment of about R$ 50,00."]
+
+  correct(tab, "Date", "2027-01-12")
+  expect tab.is_visible("Installment 3 of 3 for 2 orders")
+  expect tab.texts(css(".stamp")) == ["Exact match"] and tab.count(css(".next-up")) == 0
+}
+
+test "a confirmed purchase that the line doesn't name is at another price once that's corrected" {
+  set_time_limit(120s)
+  tab = after_listing("12/12/2026 LOJA 100,00", [("Livro", "100,00")])
+  tab.click("Yes, that's it")
+  correct(tab, amount, "150,00")
+  expect tab.is_visible("“Livro”, at another price") and tab.texts(css(".stamp")) == ["Estimate"]
+  expect tab.texts(css(".difference > *")) == ["Charged more by", "R$ 50,00"]
+  expect tab.texts(css(".notes li")) == ["The amounts don't agree."]
+}

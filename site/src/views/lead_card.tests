@@ -322,3 +322,26 @@ test "a name with a dot is offered for its own line, and its installment can be 
   expect letter_says(tab, "o estorno de R$ 35,00")
   expect letter_says(tab, "a correção das demais parcelas") and not letter_says(tab, "cancel")
 }
+
+test "a no to one group of orders leaves the other on offer" {
+  set_time_limit(120s)
+  tab = after_listing("12/12/2026 MP*LOJA 100,00", [
+    ("Livro", "40,00"), ("Caneca", "60,00"), ("Fone", "30,00"), ("Capa", "70,00"),
+  ])
+  expect sum(tab)[..3] == ["Fone | R$ 30,00", "Capa | R$ 70,00", "Comes to | R$ 100,00"]
+  expect stamp(tab) == "Exact match" and tab.is_visible("A lead, with 1 more to come")
+  tab.click("No, that's not it")
+  expect sum(tab)[..3] == ["Livro | R$ 40,00", "Caneca | R$ 60,00", "Comes to | R$ 100,00"]
+  expect stamp(tab) == "Exact match" and tab.is_visible("A lead")
+  tab.click("No, that's not it")
+  expect heading(tab) == "Does anyone else use this card?"
+}
+
+test "an unmarked line above its plan is numbered by the purchase's date, and can't be contested" {
+  (bought, title) = each(("2026-08-12", "Installment 5 of 10"), ("", "One of 10 installments"))
+  tab = looking_into("12/12/2026 MAGALU 120,00")
+  add_purchase(tab, "Geladeira Magalu", "1.000,00", date: bought, installments: "10 installments")
+  tab.click("That's all I remember")
+  expect heading(tab) == "{title} for “Geladeira Magalu”" and stamp(tab) == "Estimate"
+  expect sum(tab).last() == "Charged more by | R$ 20,00" and not can_contest(tab)
+}
