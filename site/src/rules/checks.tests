@@ -1,10 +1,6 @@
 import ./charge { Charge, Slot }
-import ./helpers { charge_of, day, in_dollars, paid }
+import ./helpers { charge_of, day, in_dollars, marked, paid }
 import ./money { Cents }
-
-fn installment(amount: Cents, slot: Slot) -> Charge {
-  Charge { ..charge_of(amount, name: "LOJA {slot.number}/{slot.count}"), slot }
-}
 
 // What she's told about the second charge, once the payment has accounted for the first.
 fn told_about(second: Charge, first: Charge, payment: Payment, is_contested: Bool = false) -> Text {
@@ -20,8 +16,8 @@ fn told_about(second: Charge, first: Charge, payment: Payment, is_contested: Boo
 fn next_month(charge: Charge) -> Charge { Charge { ..charge, date: day("2027-01-05") } }
 
 test "a plan's next month is pointed out when its price is only known roughly" {
-  third = installment(18_999, Slot { number: 3, count: 10 })
-  fourth = installment(18_999, Slot { number: 4, count: 10 })
+  third = marked(18_999, 3, 10)
+  fourth = marked(18_999, 4, 10)
   fridge = Payment { ..paid(0, 190_000), is_rough: true }
   expect told_about(fourth, third, fridge).contains("another month's payment")
 }
@@ -36,22 +32,22 @@ test "she isn't told that there's nothing to dispute in a second bill after she 
 test "the next month of a plan with interest is pointed out, with her letter if she contested it" (
   is_contested: Bool,
 ) {
-  third = installment(12_000, Slot { number: 3, count: 10 })
-  fourth = installment(12_000, Slot { number: 4, count: 10 })
+  third = marked(12_000, 3, 10)
+  fourth = marked(12_000, 4, 10)
   told = told_about(fourth, third, paid(0, 100_000), is_contested: is_contested)
   expect told.contains("already asks for it to be corrected") == is_contested
   expect told.contains("nothing to dispute") == not is_contested
 }
 
 test "the next month at the same price is pointed out, though it may be the whole price again" {
-  third = installment(12_000, Slot { number: 3, count: 10 })
-  told = told_about(installment(12_000, Slot { number: 4, count: 10 }), third, paid(0, 12_000))
+  third = marked(12_000, 3, 10)
+  told = told_about(marked(12_000, 4, 10), third, paid(0, 12_000))
   expect told.contains("If you entered one installment's price")
     and not told.contains("nothing to dispute")
 }
 
 test "a purchase that's explained elsewhere isn't pointed out for a loose fit alone" {
-  line = installment(12_000, Slot { number: 3, count: 10 })
+  line = marked(12_000, 3, 10)
   for price in [100_000, 12_000] {
     expect told_about(line, charge_of(price, name: "OUTRA"), paid(0, price)) == ""
   }
@@ -66,9 +62,10 @@ test "any other installment of a plan that's explained is pointed out" (
   price = Int(extra) + 1000
   uneven = if is_last_uneven { slot.count } else { 1 }
   lines = [slot.number, slot.number % slot.count + 1].map(
-    number => installment(
+    number => marked(
       price / slot.count + if number == uneven { price % slot.count } else { 0 },
-      Slot { ..slot, number },
+      number,
+      slot.count,
     )
   )
   told = told_about(lines[1], lines[0], Payment { ..paid(0, price), is_rough })
@@ -130,7 +127,7 @@ test "she's only told of more groups once ten have been found" {
 test "she's only told of more estimated groups once three have been found" (is_rough: Bool) {
   for (count, is_warned) in [(2, false), (3, true), (4, true)] {
     var book = Casebook()
-    book.add_charge(installment(11_001, Slot { number: 2, count: 3 }))
+    book.add_charge(marked(11_001, 2, 3))
     book.remember(Payment { ..paid(0, 26_000), is_rough })
     for _ in 0..count { book.remember(paid(0, 7000)) }
     expect near_misses(book, 1).any(told => told.contains("there may be more")) == is_warned
@@ -193,8 +190,7 @@ table Amount | cents: Cents {
 
 fn Billed.charge(self) -> Charge {
   number = @month else return charge_of(@amount.cents, name: "MAGALU")
-  slot = Slot { number, count: @count }
-  Charge { ..charge_of(@amount.cents, name: "MAGALU {number}/{@count}"), slot }
+  marked(@amount.cents, number, @count, name: "MAGALU")
 }
 
 // The words that the note has to have, by the README. `recognized` is a third line.
@@ -251,8 +247,8 @@ test "a repeated installment isn't called fine because it fits another purchase'
   is_listed_first: Bool,
   is_recognized: Bool,
 ) {
-  third = installment(10_000, Slot { number: 3, count: 10 })
-  other = Charge { ..charge_of(10_000, name: "OUTRA 2/10"), slot: Slot { number: 2, count: 10 } }
+  third = marked(10_000, 3, 10)
+  other = marked(10_000, 2, 10, name: "OUTRA")
   var book = Casebook()
   for charge in [third, other, next_month(third)] { book.add_charge(charge) }
   for _ in 0..2 { book.remember(paid(0, 100_000)) }
@@ -273,7 +269,7 @@ test "a repeated installment isn't called fine because it fits another purchase'
 test "a second plan from the same shop doesn't make this month look billed" {
   var book = Casebook()
   for (amount, number) in [(10_000, 3), (25_000, 4), (10_000, 4)] {
-    book.add_charge(installment(amount, Slot { number, count: 10 }))
+    book.add_charge(marked(amount, number, 10))
   }
 
   for (id, price) in [(1, 100_000), (2, 250_000)] {
@@ -285,8 +281,8 @@ test "a second plan from the same shop doesn't make this month look billed" {
 }
 
 test "she's sent to her bank if a higher line couldn't be contested here" (is_rough: Bool) {
-  third = installment(10_000, Slot { number: 3, count: 10 })
-  fourth = installment(12_000, Slot { number: 4, count: 10 })
+  third = marked(10_000, 3, 10)
+  fourth = marked(12_000, 4, 10)
   told = told_about(fourth, third, Payment { ..paid(0, 100_000), is_rough })
   expect told.contains(
     "an estimated R$ 20,00 higher than that one. To contest it, reopen that line"

@@ -1,5 +1,7 @@
 import ./charge { Slot }
-import ./helpers { charge_of }
+import ./helpers { charge_of, line, nth, paid, theories_for }
+import ./payment { Payment }
+import ./search { find_leads }
 
 test "a middleman is known by how the name starts, however it's spaced" {
   expect clues(charge_of(100, name: "Mp *Beto"), [])[0].contains("Mercado Pago")
@@ -93,4 +95,40 @@ test "no common word names a line, however it's marked" (hers: [Mark?; 8], print
 test "no short name is found inside a longer word" (letters: [Letter; 3], length: Length) {
   name = letters[..min(length, 3)].map(letter => u8(letter)).utf8_lossy()
   for line in ["{name}BEARIA", "ACAI{name}", "ACAI&{name}"] { expect not mentions(line, name) }
+}
+
+test "a name is offered if she spells it as the line does, but not a common word or part of one" {
+  for (what, name, is_offered) in [
+    ("Wal-Mart", "WAL-MART", true),
+    ("Walmart", "WAL-MART", true),
+    ("McDonald's", "MCDONALD'S", true),
+    ("McDonald's", "MCDONALDS", true),
+    ("C&A", "C&A", true),
+    ("KFC", "KFC SHOPPING", true),
+    ("Bar", "BARBEARIA", false),
+    ("Loja", "LOJA", false),
+  ] {
+    leads = find_leads(line("12/12/2026 {name} 850,00"), [Payment { ..paid(1, 60_000), what }])
+    expect leads.map(lead => lead.grade())
+      == List.filled(if is_offered { 1 } else { 0 }, lead.Grade.estimate)
+  }
+}
+
+test "a purchase that the line names is offered, even if it also fits a sum by chance" {
+  charge = charge_of(8000, name: "PAG*PADARIA")
+  bread = Payment { ..paid(1, 5000), what: "Padaria" }
+  expect theories_for(charge, [bread, paid(2, 3000)]) == [:as_paid, :same_name]
+  expect theories_for(charge, [Payment { ..bread, amount: 16_000 }]) == [nth(1, 2), :same_name]
+}
+
+type Price = Int where 1 <= it <= 12
+
+test "a purchase that the line names is offered once as a whole, whatever else she lists" (
+  prices: [Price; 4],
+  charged: Price,
+) {
+  named = Payment { ..paid(0, prices[0] * 100), what: "Padaria" }
+  others = List.filled_by(3, at => paid(at + 1, prices[at + 1] * 100))
+  leads = find_leads(charge_of(charged * 100, name: "PAG*PADARIA"), [named] + others)
+  expect leads.count(lead => lead.payments == [named] and lead.theory is not :installment(_)) == 1
 }
