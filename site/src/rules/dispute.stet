@@ -108,12 +108,12 @@ pub fn ground_against(lead: Lead) -> Ground? {
   payment = lead.payments[0]
   if payment.source is :trial { return :canceled(payment.what) }
 
-  // An older version saved a plan that's above its price as a whole purchase.
-  if lead.charge.slot is some(mark) and (lead.slot() is not none or lead.is_plan_above_price()) {
-    return :overcharged_installment(payment.amount, mark)
+  // The theory can't decide this, since an older version saved a plan that's above its price as a
+  // whole purchase.
+  match lead.overcharge_basis() {
+    :whole_price => :overcharged(payment.amount)
+    :installment(mark) => :overcharged_installment(payment.amount, mark)
   }
-
-  :overcharged(payment.amount)
 }
 
 spec fn is_twin(book: Casebook, id: Int, other_id: Int) -> Bool {

@@ -158,10 +158,19 @@ pub fn Lead.grade(self) -> Grade {
   if is_plain_sum and is_known and @gap() == 0 { :exact } else { :estimate }
 }
 
-// Above the whole price, a mark may be a date, unless she gave that count herself.
-pub fn Lead.is_plan_above_price(self) -> Bool {
-  ([payment], some(mark)) = (@payments, @charge.slot) else return false
-  payment.split == :into(mark.count) and @charge.amount > @whole_price()
+// What a line is measured against, to tell how much she was overcharged.
+pub type Basis = whole_price | installment(mark: Slot)
+
+// Contesting a lead, drafting its letter and correcting its line all go by this.
+pub fn Lead.overcharge_basis(self) -> Basis {
+  ([payment], some(mark)) = (@payments, @charge.slot) else return :whole_price
+  price = @whole_price()
+
+  // Below the price, a marked line is an installment. Above it, the mark may be a date, unless she
+  // gave that count herself.
+  is_her_count = payment.split == :into(mark.count)
+  is_installment = @charge.amount < price or (@charge.amount > price and is_her_count)
+  if is_installment { :installment(mark) } else { :whole_price }
 }
 
 // Whether it could be the right purchase, and still have been billed wrongly: a trial that she may
@@ -170,8 +179,8 @@ pub fn Lead.can_be_contested(self) -> Bool {
   [payment] = @payments else return false
   is_more = match @theory {
     :tip(_) | :same_name => payment.amount < @charge.amount
-    :near_installment(slot) => @charge.slot == slot
-      and (@expected() < @charge.amount < payment.amount or @is_plan_above_price())
+    :near_installment(slot) =>
+      @overcharge_basis() is :installment(mark) and mark == slot and @expected() < @charge.amount
     else => false
   }
 

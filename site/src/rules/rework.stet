@@ -80,10 +80,6 @@ pub fn contested(lead: Lead, charge: Charge) -> Lead? {
   }
 
   var moved = Lead { ..lead, charge, theory: :same_name }
-  if charge.slot is some(mark)
-      and (charge.amount < lead.subtotal() or moved.is_plan_above_price()) {
-    moved.theory = :near_installment(mark)
-  }
-
+  if moved.overcharge_basis() is :installment(mark) { moved.theory = :near_installment(mark) }
   if moved.can_be_contested() { moved } else { none }
 }

@@ -161,7 +161,10 @@ fn likely_cause(lead: Lead) -> Text {
 }
 
 fn may_be_a_date(lead: Lead) -> Bool {
-  if lead.is_plan_above_price() { return false }
+  // Above the price, it's only taken as an installment if she gave that count herself.
+  is_above_price = lead.charge.amount > lead.whole_price()
+  if is_above_price and lead.overcharge_basis() is :installment(_) { return false }
+
   is_nearer_the_whole = lead.whole_price() - lead.charge.amount < lead.gap()
   lead.theory is :near_installment(_) and lead.charge.slot is not none and is_nearer_the_whole
 }
