@@ -33,7 +33,7 @@ pub table Outcome | label: Str {
 fn check_behind(lead: Lead) -> Check {
   match lead.theory {
     :as_paid if lead.payments.size > 1 => :combined
-    :as_paid | :same_name | :same_price => :same_purchase
+    :as_paid | :other_price | :same_price => :same_purchase
     :installment(_) | :near_installment(_) => :installment
     :tip(_) => :tip
     :converted => :conversion

@@ -56,8 +56,11 @@ test "an overcharge disputes only the difference" {
 
 test "an overcharge isn't worked out from a guess" {
   for payment in [Payment { ..paid(1, 8600), is_rough: true }, in_dollars(1, 8600), paid(1, 9999)] {
-    expect ground_against(Lead { charge: charge_of(9460), payments: [payment], theory: :same_name })
-      is none
+    expect ground_against(Lead {
+      charge: charge_of(9460),
+      payments: [payment],
+      theory: :other_price,
+    }) is none
   }
 }
 
@@ -119,7 +122,7 @@ test "an installment that was saved as an overcharge of the whole price asks bac
   charge = Charge { ..charge_of(120_000), slot: Slot { number: 3, count: 10 } }
   var interview = finished([charge])
   interview.book.remember(Payment { ..paid(0, 100_000), split: :into(10) })
-  saved = Lead { charge, payments: interview.book.free_payments(), theory: :same_name }
+  saved = Lead { charge, payments: interview.book.free_payments(), theory: :other_price }
   expect interview.book.settle(1, :contested(saved))
   expect dispute_for(interview, 1)?.amount() == 110_000
 }

@@ -106,7 +106,7 @@ fn is_close(lead: Lead) -> Bool {
     }
     :tip(_) => gap <= lead.subtotal() / 200 + 1
     :converted => lead.payments.all(payment => is_close_abroad(lead, payment))
-    :same_name => is_named(lead)
+    :other_price => is_named(lead)
     :same_price => gap == 0
     :near_installment(_) =>
       0 <= lead.gap() * 100 <= lead.expected() * markup_percent or is_named(lead)

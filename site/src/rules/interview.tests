@@ -102,6 +102,31 @@ test "a save from before there were estimates that depart from a plan still open
   expect interview.screen() == :statement and interview.last_had_card is none
 }
 
+test "a save from before `other_price` had that name still opens, and is written as it was" {
+  charge = `{"date":"2026-12-10","name":"MAGALU","amount":17000}`
+  payment =
+    `{"id":2,"what":"Magalu","amount":10000,"is_rough":false,"split":"unknown","source":"own"}`
+  finding = [
+    `{"contested":{"charge":`,
+    charge,
+    `,"payments":[`,
+    payment,
+    `],"theory":"same_name"}}`,
+  ].join("")
+  saved = [
+    `{"charges":[[1,`,
+    charge,
+    `]],"payments":[[2,`,
+    payment,
+    `]],"findings":[[1,`,
+    finding,
+    `]],"next_id":3}`,
+  ].join("")
+  book = json.try_decode<Casebook>(saved) else panic("the save wasn't read")
+  expect book.findings.get(1) is some(:contested(lead)) and lead.theory == :other_price
+  expect json.encode(book) == saved
+}
+
 test "the day that she last had the card may be today, but only while her own card is lost" {
   var interview = begun()
   interview.report_card_missing(:other)

@@ -13,14 +13,19 @@ pub const iof_thousandths = 35
 
 pub type TipPercent = Int where 1 <= it <= 25
 
+// A lead is at an `other_price` if its amounts disagree, and yet the line names its purchase, or
+// she said yes to it before a correction.
 pub type Theory =
   | as_paid  // One payment was billed as it was, or several were billed together.
   | installment(Slot)
   | tip(TipPercent)
   | converted
-  | same_name  // The shop's name fits, and the amount doesn't.
+  | other_price
   | same_price  // The line is marked as an installment, and yet it's for the whole price.
   | near_installment(Slot)  // The plan is off by more than its rounding, or isn't the one she gave.
+
+// Saved interviews have that case under its earlier name.
+pub Theory is Json { other_price as "same_name" }
 
 pub table Grade | label: Str {
   exact         | "Exact match"
@@ -62,7 +67,7 @@ pub fn Lead.whole_price(self) -> Size {
 pub fn Lead.expected(self) -> Int {
   price = @whole_price()
   match @theory {
-    :as_paid | :same_name | :same_price | :converted => price
+    :as_paid | :other_price | :same_price | :converted => price
     :installment(slot) | :near_installment(slot) => installments.amount_of(slot, price)
     :tip(percent) => price + money.thousandths_of(price, percent * 10)
   }
@@ -88,7 +93,7 @@ pub fn Lead.rows(self) -> List<Row> {
 
   added = @expected() - @whole_price()
   match @theory {
-    :as_paid | :same_name | :same_price | :converted => {}
+    :as_paid | :other_price | :same_price | :converted => {}
     :installment(slot) | :near_installment(slot) =>
       rows.push(Row { term: :other_installments(slot.count - 1), cents: added })
     :tip(percent) => rows.push(Row { term: :tip(percent), cents: added })
@@ -178,7 +183,7 @@ pub fn Lead.overcharge_basis(self) -> Basis {
 pub fn Lead.can_be_contested(self) -> Bool {
   [payment] = @payments else return false
   is_more = match @theory {
-    :tip(_) | :same_name => payment.amount < @charge.amount
+    :tip(_) | :other_price => payment.amount < @charge.amount
     :near_installment(slot) =>
       @overcharge_basis() is :installment(mark) and mark == slot and @expected() < @charge.amount
     else => false
@@ -200,7 +205,7 @@ pub fn Lead.rules_out(self, other: Lead) -> Bool {
 // The size of a tip and the number of an installment follow the line, so they're left aside.
 fn are_alike(one: Theory, another: Theory) -> Bool {
   match one {
-    :as_paid | :same_name | :same_price => another is :as_paid | :same_name | :same_price
+    :as_paid | :other_price | :same_price => another is :as_paid | :other_price | :same_price
     :installment(slot) | :near_installment(slot) =>
       another is :installment(other) | :near_installment(other) and other.count == slot.count
     :tip(_) => another is :tip(_)

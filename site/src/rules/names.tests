@@ -117,8 +117,8 @@ test "a name is offered if she spells it as the line does, but not a common word
 test "a purchase that the line names is offered, even if it also fits a sum by chance" {
   charge = charge_of(8000, name: "PAG*PADARIA")
   bread = Payment { ..paid(1, 5000), what: "Padaria" }
-  expect theories_for(charge, [bread, paid(2, 3000)]) == [:as_paid, :same_name]
-  expect theories_for(charge, [Payment { ..bread, amount: 16_000 }]) == [nth(1, 2), :same_name]
+  expect theories_for(charge, [bread, paid(2, 3000)]) == [:as_paid, :other_price]
+  expect theories_for(charge, [Payment { ..bread, amount: 16_000 }]) == [nth(1, 2), :other_price]
 }
 
 type Price = Int where 1 <= it <= 12

@@ -42,7 +42,7 @@ fn whole_theory(lead: Lead) -> Theory {
     return :tip(percent)
   }
 
-  if fit.fits_but_for_dates(Lead { ..lead, theory: :as_paid }) { :as_paid } else { :same_name }
+  if fit.fits_but_for_dates(Lead { ..lead, theory: :as_paid }) { :as_paid } else { :other_price }
 }
 
 // Which installment of the lead's plan an unmarked line is. With nothing to go by, it stays as it
@@ -79,7 +79,7 @@ pub fn contested(lead: Lead, charge: Charge) -> Lead? {
     kept.charge == charge and kept.payments == lead.payments and kept.can_be_contested()
   }
 
-  var moved = Lead { ..lead, charge, theory: :same_name }
+  var moved = Lead { ..lead, charge, theory: :other_price }
   if moved.overcharge_basis() is :installment(mark) { moved.theory = :near_installment(mark) }
   if moved.can_be_contested() { moved } else { none }
 }

@@ -17,7 +17,7 @@ test "a tip is worked back from the corrected amount, for as long as it could be
   expect after(tipped, "10/12 BAR 10/12 110,00") == (:tip(10), :estimate)
   expect after(tipped, "10/12 BAR 100,00") == (:as_paid, :exact)
   for amount in ["90,00", "130,00"] {
-    expect after(tipped, "10/12 BAR {amount}") == (:same_name, :estimate)
+    expect after(tipped, "10/12 BAR {amount}") == (:other_price, :estimate)
   }
 }
 
@@ -26,7 +26,7 @@ test "an exact match that no longer adds up is an estimate, with no tip or plan 
     whole = first_lead("10/12 BAR 100,00", List.filled_by(prices.size, at => paid(at, prices[at])))
     for amount in ["100,01", "110,00", "50,00"] {
       off = confirmed(whole, line("10/12 BAR {amount}"))
-      expect (off.theory, off.grade()) == (:same_name, :estimate)
+      expect (off.theory, off.grade()) == (:other_price, :estimate)
       expect confirmed(off, whole.charge) == whole
     }
 
@@ -44,7 +44,7 @@ test "a plan follows the corrected mark" {
     == (:near_installment(Slot { number: 3, count: 12 }), :estimate)
   expect after(plan, "10/12 LOJA 100,00") == (:installment(of_ten(3)), :exact)
   expect after(plan, "10/12 LOJA 100,03") == (:installment(of_ten(1)), :exact)
-  expect after(plan, "10/12 LOJA 900,00") == (:same_name, :estimate)
+  expect after(plan, "10/12 LOJA 900,00") == (:other_price, :estimate)
 }
 
 test "an unmarked installment's number follows the corrected date" {

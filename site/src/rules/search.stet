@@ -44,7 +44,7 @@ fn rank(lead: Lead) -> (Bool, Bool, Bool, Int, Int) {
 
   is_long_shot = match lead.theory {
     :tip(percent) => percent != usual_tip
-    :same_name | :near_installment(_) => true
+    :other_price | :near_installment(_) => true
     else => false
   }
 
@@ -84,7 +84,7 @@ fn leads_from(charge: Charge, payment: Payment) -> List<Lead> {
     leads.push(lead)
   } else if with_tip(charge, payment) is some(lead) {
     leads.push(lead)
-  } else if tried(charge, payment, :same_name) is some(lead) {
+  } else if tried(charge, payment, :other_price) is some(lead) {
     leads.push(lead)
   }
 

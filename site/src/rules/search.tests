@@ -59,7 +59,7 @@ test "a foreign price that's printed on the line overrules the rate" {
 test "a trial can bill long after it began, and at a new price" {
   trial = Payment { ..bought_on("2026-03-01", paid(1, 4490)), what: "Netflix", source: :trial }
   expect theories_for(charge_of(4490), [trial]) == [:as_paid]
-  expect theories_for(charge_of(5990, name: "NETFLIX.COM"), [trial]) == [:same_name]
+  expect theories_for(charge_of(5990, name: "NETFLIX.COM"), [trial]) == [:other_price]
 }
 
 test "exact leads come before estimates" {

@@ -16,7 +16,7 @@ pub fn title(lead: Lead) -> Text {
     :installment(slot) | :near_installment(slot) => "One of {slot.count} installments for {what}"
     :tip(_) => "{what}, plus a tip"
     :converted => "{what}, converted to reais"
-    :same_name => "{what}, at another price"
+    :other_price => "{what}, at another price"
     :same_price => "{what}, at the price that you gave"
   }
 }
@@ -42,7 +42,7 @@ pub fn question(lead: Lead) -> Text {
     :installment(slot) => "Did you pay in {slot.count} installments, with this card?"
     :tip(_) => "Did you agree to a tip or a service charge there?"
     :converted => "Did you pay that foreign price with this card?"
-    :same_name => "Could this have been the real price?"
+    :other_price => "Could this have been the real price?"
     :near_installment(_) => "Could this have been the real installment?"
   }
 }
@@ -87,7 +87,7 @@ pub fn notes(lead: Lead) -> List<Text> {
       "The tip is a guess, worked back from the charge. In Brazil, a service charge is optional."
     )
     :converted => list.append(conversion_notes(lead))
-    :same_name => list.push("The amounts don't agree.")
+    :other_price => list.push("The amounts don't agree.")
     :same_price => list.push(
       "The mark may be a date, or you may have entered one installment's price. Otherwise, you're being billed the whole price several times."
     )
