@@ -19,7 +19,14 @@ pub fn marked(amount: Cents, number: Int, count: Count, name: Str = "LOJA") -> C
   Charge { ..charge_of(amount, name: "{name} {number}/{count}"), slot: Slot { number, count } }
 }
 
-pub fn line(text: Str) -> Charge { statement.read(text, today()).charges[0] }
+pub fn line(text: Str) -> Charge {
+  [charge] = statement.read(text, today()).charges else panic("{text} wasn't read as a charge")
+  charge
+}
+
+pub fn problem_with(text: Str) -> statement.Problem? {
+  statement.read(text, today()).skipped.first()?.problem
+}
 
 pub fn paid(id: Int, amount: Cents) -> Payment { Payment { id, what: "Order {id}", amount } }
 

@@ -35,17 +35,17 @@ pub fn reais(cents: Int) -> Text {
 
 pub fn Currency.show(self, cents: Int) -> Text { "{@symbol} {digits(cents)}" }
 
-// Reads "1.234,56", "1,234.56", "R$ 12,5" or "1.200". The last mark is the decimal one only if one
-// or two digits follow it, since no price has three decimal places.
+// Reads "1.234,56", "1,234.56", "R$ 12,5" or "1.200". The last point or comma is the decimal one
+// only if one or two digits follow it, since no price has three decimal places.
 pub fn read_amount(typed: Str) -> Cents? {
   trimmed = typed.replace("\u{a0}", " ").trim().upper_ascii()
   number = (trimmed.strip_prefix("R$") else trimmed[..]).trim()
-  (whole, fraction, group_mark) = cut_fraction(number)
-  units = try read_whole(whole, group_mark)
+  (whole, fraction, separator) = cut_fraction(number)
+  units = try read_whole(whole, separator)
   Cents.of(units * 100 + try fraction.pad_end(2, fill: '0').parse_digits(10))
 }
 
-// Returns the whole part, the decimal places and the mark that may group the whole part's digits.
+// Returns the whole part, the decimal places and the separator that may group its thousands.
 fn cut_fraction(number: Str) -> (Str, Str, u8) {
   if number.cut_last(',') is (whole, some(fraction)) and 1 <= fraction.size <= 2 {
     return (whole, fraction, '.')
@@ -58,8 +58,8 @@ fn cut_fraction(number: Str) -> (Str, Str, u8) {
   (number, "", if number.has(',') { ',' } else { '.' })
 }
 
-fn read_whole(text: Str, group_mark: u8) -> Int? {
-  groups = text.split(group_mark).list()
+fn read_whole(text: Str, separator: u8) -> Int? {
+  groups = text.split(separator).list()
   if groups.size > 1 {
     if not (1 <= groups[0].size <= 3) or groups[0].starts_with("0") { return none }
     if groups[1..].any(group => group.size != 3) { return none }
