@@ -1,25 +1,7 @@
-import ./charge { Slot }
 import ./helpers { charge_of, line, nth, paid, theories_for }
+import ./lead { Grade }
 import ./payment { Payment }
 import ./search { find_leads }
-
-test "a middleman is known by how the name starts, however it's spaced" {
-  expect clues(charge_of(100, name: "Mp *Beto"), [])[0].contains("Mercado Pago")
-  expect clues(charge_of(100, name: "CAMP*BETO"), []).is_empty()
-}
-
-test "an installment's mark suggests the whole price and its age" {
-  charge = Charge { ..charge_of(18_999), slot: Slot { number: 3, count: 10 } }
-  expect clues(charge, [])[0].ends_with("about R$ 1.899,90, made about 2 months before this bill.")
-}
-
-test "a line of IOF is traced to the purchase that it taxes" {
-  tax = charge_of(400, name: "IOF COMPRA EXTERIOR")
-  statement = [charge_of(9000), charge_of(11_440, name: "STEAM"), tax]
-  expect clues(tax, statement)[0].ends_with("3,5% of the R$ 114,40 for STEAM.")
-  expect clues(tax, [tax])[0].ends_with("a line of its own.")
-  expect clues(charge_of(400, name: "BIOFARMA"), statement).is_empty()
-}
 
 test "a name is matched without its accents, and not by a common or short word" {
   expect mentions("PAG*AcougueDoZe", "Carne no açougue!")
@@ -50,29 +32,29 @@ test "no text makes the search for a name panic" (line: Text, what: Text) {
 type Letter = u8 where 97 <= it <= 122
 type Length = Int where 1 <= it <= 8
 
-table Mark   | text: Str {
-  dot        | "."
-  hyphen     | "-"
-  dash       | "–"
-  apostrophe | "'"
-  curly      | "’"
-  acute      | "´"
+table Punctuation | text: Str {
+  dot             | "."
+  hyphen          | "-"
+  dash            | "–"
+  apostrophe      | "'"
+  curly           | "’"
+  acute           | "´"
 }
 
-// The letters, with any mark that was drawn after each.
-fn marked(letters: [u8], marks: [Mark?]) -> Text {
-  List.filled_by(letters.size, at => "{Char(letters[at])}{marks[at]?.text else ""}").join("")
+// The letters, with any punctuation that was drawn after each.
+fn punctuated(letters: [u8], signs: [Punctuation?]) -> Text {
+  List.filled_by(letters.size, at => "{Char(letters[at])}{signs[at]?.text else ""}").join("")
 }
 
 test "any name is found as a word of the line, whichever side has dots, hyphens or apostrophes" (
   letters: [Letter; 8],
   length: Length,
-  hers: [Mark?; 8],
-  printed: [Mark?; 8],
+  hers: [Punctuation?; 8],
+  printed: [Punctuation?; 8],
 ) {
   name = letters[..length].map(letter => u8(letter))
-  what = marked(name, hers)
-  shop = marked(name, printed).upper_ascii()
+  what = punctuated(name, hers)
+  shop = punctuated(name, printed).upper_ascii()
   is_telling = not common_words.has(name.utf8_lossy())
   for line in [shop, "{shop} 02/06", "PAG*{shop}", "123 {shop}.COM", "{shop}-123"] {
     expect mentions(line, what) or not is_telling
@@ -80,15 +62,18 @@ test "any name is found as a word of the line, whichever side has dots, hyphens 
   }
 }
 
-test "a mark doesn't hide the word that it's beside" (mark: Mark) {
-  for what in ["Booking{mark.text}com", "Hotel no www{mark.text}booking"] {
+test "punctuation doesn't hide the word that it's beside" (sign: Punctuation) {
+  for what in ["Booking{sign.text}com", "Hotel no www{sign.text}booking"] {
     for line in ["BOOKING 02/06", "BOOKING COM", "PAG*BOOKINGBR"] { expect mentions(line, what) }
   }
 }
 
-test "no common word names a line, however it's marked" (hers: [Mark?; 8], printed: [Mark?; 8]) {
+test "no common word names a line, however it's punctuated" (
+  hers: [Punctuation?; 8],
+  printed: [Punctuation?; 8],
+) {
   for word in common_words {
-    expect not mentions(marked(word.bytes, printed), marked(word.bytes, hers))
+    expect not mentions(punctuated(word.bytes, printed), punctuated(word.bytes, hers))
   }
 }
 
@@ -110,7 +95,7 @@ test "a name is offered if she spells it as the line does, but not a common word
   ] {
     leads = find_leads(line("12/12/2026 {name} 850,00"), [Payment { ..paid(1, 60_000), what }])
     expect leads.map(lead => lead.grade())
-      == List.filled(if is_offered { 1 } else { 0 }, lead.Grade.estimate)
+      == List.filled(if is_offered { 1 } else { 0 }, Grade.estimate)
   }
 }
 

@@ -1,7 +1,7 @@
 // The interview's questions, in the order that they're asked. Each is about the lines in `ids`.
 import icons { Icon }
 import ../rules/charge { Charge }
-import ../rules/names
+import ../rules/clues
 import ../session
 import ./check_panel { LeadsFound, NearMisses }
 import ./parts { Heading, PrintedLine }
@@ -61,11 +61,11 @@ pub view NameQuestion(ids: List<Int>) {
 }
 
 view Clues(charge: Charge) {
-  live clues = names.clues(charge, session.interview.book.charges.values())
+  live sentences = clues.about(charge, session.interview.book.charges.values())
 
-  if not @clues.is_empty() {
+  if not @sentences.is_empty() {
     <ul class="clues">
-      for clue in @clues {
+      for clue in @sentences {
         <li><Icon name={icons.lightbulb}/><span>{clue}</span></li>
       }
     </ul>
