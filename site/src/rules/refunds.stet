@@ -25,10 +25,9 @@ pub fn is_refund(words: [Text], today: Date) -> Bool {
 // Spells each dash and minus as "-", and joins a minus to its figure. A true minus, or a dash that
 // follows the R$, belongs to the figure however far away it is. The line's name is spelled so too.
 pub fn with_plain_minus(take words: List<Text>) -> List<Text> {
-  if not words.any(word => word == "-" or word.contains("–") or word.contains("−")) { return words }
-
-  text = words.join(" ").replace("–", "-").replace("R$ - ", "R$ -")
-  text.replace("− ", "-").replace("−", "-").words().list().map(word => Text(word))
+  printed = words.join(" ")
+  plain = printed.replace("–", "-").replace("R$ - ", "R$ -").replace("− ", "-").replace("−", "-")
+  if plain == printed { words } else { plain.words().list().map(word => Text(word)) }
 }
 
 fn by_csv_column(words: [Text]) -> List<Text> { with_plain_minus(columns.cut_at_commas(words)) }
