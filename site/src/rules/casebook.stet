@@ -25,6 +25,10 @@ pub fn Finding.payments(self) -> [Payment] {
   }
 }
 
+pub fn Finding.lead(self) -> read Lead? {
+  if self is :confirmed(lead) | :contested(lead) { lead } else { none }
+}
+
 pub fn Finding.uses(self, payment_id: Int) -> Bool {
   @payments().any(payment => payment.id == payment_id)
 }
@@ -182,13 +186,17 @@ pub fn Casebook.is_free(self, payment_id: Int) -> Bool {
   not @findings.any((_, finding) => finding.uses(payment_id))
 }
 
-// The charge that this payment accounts for, if there is one.
-pub fn Casebook.charge_using(self, payment_id: Int) -> Charge? {
-  for id, finding in @findings {
-    if finding.uses(payment_id) { return @charges.get(id) }
+pub fn Casebook.finding_using(self, payment_id: Int) -> read Finding? {
+  for _, finding in @findings {
+    if finding.uses(payment_id) { return finding }
   }
 
   none
+}
+
+// The charge that this payment accounts for, if there is one.
+pub fn Casebook.charge_using(self, payment_id: Int) -> Charge? {
+  @finding_using(payment_id)?.lead()?.charge
 }
 
 pub fn Casebook.free_payments(self) -> List<Payment> {

@@ -1,7 +1,6 @@
 // Shows the search at work while the person lists what she remembers.
 import icons { Icon }
 import ../rules/checks
-import ../rules/dates
 import ../rules/together
 import ../session
 
@@ -22,25 +21,6 @@ pub view CheckPanel(ids: List<Int>) {
       }
     </dl>
   </section>
-}
-
-pub view NearMisses(ids: List<Int>) {
-  <ul class="clues near-misses">
-    for id in ids {
-      charge = session.interview.book.charges.get(id) else continue
-      for at, sentence in checks.near_misses(session.interview.book, id) key at {
-        <li>
-          <Icon name={icons.circle_alert}/>
-          <span>
-            if ids.size > 1 {
-              <strong>"{charge.name}, {dates.short(charge.date)}: "</strong>
-            }
-            {sentence}
-          </span>
-        </li>
-      }
-    }
-  </ul>
 }
 
 pub view LeadsFound(ids: List<Int>) {

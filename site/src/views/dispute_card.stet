@@ -8,7 +8,7 @@ import ../rules/joint
 import ../rules/letter { Language, Signer }
 import ../rules/money { reais }
 import ../session
-import ./check_panel { NearMisses }
+import ./near_miss_list { NearMisses }
 import ./parts { Heading }
 
 pub view DisputeCard(id: Int, drafted: Dispute) {

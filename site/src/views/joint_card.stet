@@ -3,8 +3,8 @@ import icons { Icon }
 import ../rules/joint { Item }
 import ../rules/money { reais }
 import ../session
-import ./check_panel { NearMisses }
 import ./dispute_card { Letter, LooseEnds }
+import ./near_miss_list { NearMisses }
 import ./parts { Heading, PrintedLine }
 
 pub view JointCard(items: List<Item>) {

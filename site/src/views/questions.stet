@@ -3,7 +3,8 @@ import icons { Icon }
 import ../rules/charge { Charge }
 import ../rules/clues
 import ../session
-import ./check_panel { LeadsFound, NearMisses }
+import ./check_panel { LeadsFound }
+import ./near_miss_list { NearMisses }
 import ./parts { Heading, PrintedLine }
 import ./payment_list { PaymentList }
 

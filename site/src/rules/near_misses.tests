@@ -10,7 +10,7 @@ fn told_about(second: Charge, first: Charge, payment: Payment, is_contested: Boo
   book.remember(payment)
   lead = search.find_leads(first, book.free_payments())[0]
   expect book.settle(1, if is_contested { :contested(lead) } else { :confirmed(lead) })
-  near_misses(book, 2).join(" ")
+  notes(book, 2).join(" ")
 }
 
 fn next_month(charge: Charge) -> Charge { Charge { ..charge, date: day("2027-01-05") } }
@@ -94,7 +94,7 @@ fn is_offered_or_warned(cart: [Int], prices: [Cents]) -> Bool {
   book.add_charge(charge)
 
   search.find_leads(charge, payments).any(lead => lead.payments == cart.map(at => payments[at]))
-    or near_misses(book, prices.size + 1).join(" ").contains("there may be more")
+    or notes(book, prices.size + 1).join(" ").contains("there may be more")
 }
 
 test "a cart isn't left out in silence because ten other groups add up too" {
@@ -120,7 +120,7 @@ test "she's only told of more groups once ten have been found" {
     book.add_charge(charge_of(10_001))
     book.remember(paid(0, 10_000))
     for _ in 0..count { book.remember(paid(0, 1)) }
-    expect near_misses(book, 1).size == if is_warned { 1 } else { 0 }
+    expect notes(book, 1).size == if is_warned { 1 } else { 0 }
   }
 }
 
@@ -130,7 +130,7 @@ test "she's only told of more estimated groups once three have been found" (is_r
     book.add_charge(marked(11_001, 2, 3))
     book.remember(Payment { ..paid(0, 26_000), is_rough })
     for _ in 0..count { book.remember(paid(0, 7000)) }
-    expect near_misses(book, 1).any(told => told.contains("there may be more")) == is_warned
+    expect notes(book, 1).any(told => told.contains("there may be more")) == is_warned
   }
 }
 
@@ -138,7 +138,7 @@ fn told_of(charge: Charge, payments: [Payment]) -> List<Text> {
   var book = Casebook()
   book.add_charge(charge)
   for payment in payments { book.remember(payment) }
-  near_misses(book, 1)
+  notes(book, 1)
 }
 
 // It was bought 36 days before `bahia`.
@@ -236,7 +236,7 @@ test "any second line of a purchase is only called fine if it's another month, a
     "one payment can't explain two charges"
   }
 
-  told = near_misses(book, 2).join(" ")
+  told = notes(book, 2).join(" ")
   is_fine = due == "another month's"
   expect told.contains(due)
   expect told.contains("nothing to dispute") == (is_fine and not has_letter)
@@ -261,7 +261,7 @@ test "a repeated installment isn't called fine because it fits another purchase'
     expect book.settle(id, if id == 1 and is_recognized { :recognized } else { :confirmed(lead) })
   }
 
-  told = near_misses(book, 3).join(" ")
+  told = notes(book, 3).join(" ")
   expect told.contains("Installment 3 has already been billed")
   expect not told.contains("nothing to dispute")
 }
@@ -277,7 +277,7 @@ test "a second plan from the same shop doesn't make this month look billed" {
     expect book.settle(id, :confirmed(search.find_leads(book.charges[id], book.free_payments())[0]))
   }
 
-  expect near_misses(book, 3).join(" ").contains("nothing to dispute")
+  expect notes(book, 3).join(" ").contains("nothing to dispute")
 }
 
 test "she's sent to her bank if a higher line couldn't be contested here" (is_rough: Bool) {
