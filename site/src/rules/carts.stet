@@ -2,6 +2,7 @@
 import ./charge { Charge, Slot, max_installments }
 import ./fit
 import ./lead { Lead, Theory, keeps_to_the_plan }
+import ./numbering
 import ./payment { Payment, is_drawn_from }
 import ./subsets { Span }
 
@@ -91,14 +92,7 @@ fn likeliest(lead: Lead) -> Lead {
   claim (result.charge, result.payments) == (lead.charge, lead.payments)
 
   (none, some(slot)) = (lead.charge.slot, lead.slot()) else return lead
-  List
-      .filled_by(slot.count, at => Lead {
-        ..lead,
-        theory: :installment(Slot { ..slot, number: at + 1 }),
-      })
-      .filter(fit.is_plausible)
-      .min_by(other => (other.gap().abs(), fit.days_off(other)))
-    else lead
+  numbering.by_amount(lead.charge, lead.payments, slot.count) else lead
 }
 
 // The whole prices that could have led to this amount.

@@ -1,9 +1,10 @@
 // Works a lead that she has said yes to out again, once its line has been corrected. She has
 // vouched for its payments, so they stay, however badly they now fit.
-import ./charge { Charge, Slot }
+import ./charge { Charge }
 import ./fit
 import ./lead { Lead, Theory, is_exact }
 import ./must_offer { due_at }
+import ./numbering
 import ./payment { Payment }
 import ./search
 
@@ -18,7 +19,7 @@ pub fn confirmed(lead: Lead, charge: Charge) -> Lead {
   whole = Lead { ..moved, theory: whole_theory(moved) }
   if whole.grade() == :exact { return whole }
 
-  slot = charge.slot else (likeliest_slot(moved) else return whole)
+  slot = charge.slot else (numbering.after_correction(moved) else return whole)
   planned = Lead { ..moved, theory: :installment(slot) }
   if fit.fits_but_for_dates(planned) { return planned }
 
@@ -43,25 +44,6 @@ fn whole_theory(lead: Lead) -> Theory {
   }
 
   if fit.fits_but_for_dates(Lead { ..lead, theory: :as_paid }) { :as_paid } else { :other_price }
-}
-
-// Which installment of the lead's plan an unmarked line is. With nothing to go by, it stays as it
-// was.
-fn likeliest_slot(lead: Lead) -> Slot? {
-  own = try lead.slot()
-  plans = List.filled_by(own.count, at => Lead {
-    ..lead,
-    theory: :installment(Slot { ..own, number: at + 1 }),
-  })
-
-  best = try plans.min_by(plan => {
-    is_due = plan.payments.all(payment => fit.is_timely(plan, payment))
-    fits = fit.fits_but_for_dates(plan)
-    gap = if fits { plan.gap().abs() } else { 0 }
-    (not fits, not is_due, gap, fit.days_off(plan), plan.slot() != own)
-  })
-
-  best.slot()
 }
 
 // She canceled it, or the line is above a price that she knows, or between that price and its

@@ -1,3 +1,4 @@
+import ./charge { Slot }
 import ./dispute { Ground }
 import ./helpers { day, in_dollars, line, paid }
 import ./lead { Grade }

@@ -1,14 +1,12 @@
 // Tries every way that the remembered payments could have become a charge. It only proposes:
 // fit.stet decides what's worth asking about, and lead.stet decides what's exact.
 import ./carts
-import ./charge { Charge, Count, Slot, max_installments }
-import ./must_offer {
-  covers_plans_below, covers_whole, is_covered, is_exact_plan, is_in_time, is_likely,
-  matches_installment,
-}
+import ./charge { Charge, max_installments }
+import ./must_offer { covers_plans_below, covers_whole, is_covered, is_likely, matches_installment }
 import ./fit
 import ./lead { Lead, Theory, TipPercent, is_exact, respects_the_plan }
 import ./names
+import ./numbering
 import ./payment { Payment, is_drawn_from }
 
 const usual_tip = 10
@@ -93,7 +91,7 @@ fn leads_from(charge: Charge, payment: Payment) -> List<Lead> {
     invariant covers_whole(charge, payment, leads)
     invariant covers_plans_below(count, charge, payment, leads)
 
-    if likeliest_installment(charge, payment, count) is some(lead) { leads.push(lead) }
+    if numbering.by_amount(charge, [payment], count) is some(lead) { leads.push(lead) }
   }
 
   if leads.is_empty() and last_resort(charge, payment) is some(lead) { leads.push(lead) }
@@ -119,20 +117,7 @@ fn last_resort(charge: Charge, payment: Payment) -> Lead? {
 
   // Each installment would be refused without the name, which is slow to look for.
   if not names.mentions(charge.name, payment.what) { return none }
-  var leads = List<Lead>()
-
-  // The first installment is tried last, since with no date it's the least likely.
-  for number in reverse 1..=count {
-    invariant not leads.is_empty() or every later in (number + 1)..=count {
-      not (names.mentions(charge.name, payment.what) and is_in_time(charge, payment, later))
-    }
-
-    if tried(charge, payment, :near_installment(Slot { number, count })) is some(lead) {
-      leads.push(lead)
-    }
-  }
-
-  leads.min_by(fit.days_off)
+  numbering.by_date(charge, payment, count)
 }
 
 fn with_tip(charge: Charge, payment: Payment) -> Lead? {
@@ -142,41 +127,4 @@ fn with_tip(charge: Charge, payment: Payment) -> Lead? {
 pub fn tip_percent(charge: Charge, payment: Payment) -> TipPercent? {
   extra = charge.amount - payment.amount
   TipPercent.of((extra * 100 + payment.amount / 2) / payment.amount)
-}
-
-fn likeliest_installment(charge: Charge, payment: Payment, count: Count) -> Lead? {
-  claim if result is some(lead) {
-    lead.charge == charge and lead.payments == [payment] and respects_the_plan(lead)
-  }
-
-  claim every slot: Slot {
-    if slot.count == count and matches_installment(charge, payment, slot) {
-      result is some(lead) and is_exact_plan(lead, payment, count)
-    }
-  }
-
-  var leads = List<Lead>()
-  for number in 1..=count {
-    invariant every lead in leads {
-      lead.charge == charge
-        and lead.payments == [payment]
-        and respects_the_plan(lead)
-        and lead.theory is :installment(slot)
-        and slot.count == count
-    }
-
-    invariant every slot: Slot {
-      if slot.count == count
-          and slot.number < number
-          and matches_installment(charge, payment, slot) {
-        any lead in leads { is_exact(lead) }
-      }
-    }
-
-    if tried(charge, payment, :installment(Slot { number, count })) is some(lead) {
-      leads.push(lead)
-    }
-  }
-
-  leads.min_by(lead => (lead.gap().abs(), fit.days_off(lead)))
 }

@@ -1,6 +1,6 @@
 // Which leads one payment gives. Groups are in carts.tests, dates in fit.tests, and names in
 // names.tests.
-import ./charge { ForeignPrice }
+import ./charge { Count, ForeignPrice, Slot }
 import ./helpers {
   aged, bought_on, charge_of, ids, in_dollars, installment_of, marked, nth, paid, theories_for,
 }
