@@ -173,7 +173,7 @@ pub action ask_to_erase() {
   skip if running
 
   var detail = "Your statement lines, the payments you remembered and your drafts will be removed from this browser."
-  if @interview.worst_card() is :missing | :not_yet_blocked {
+  if @interview.worst_card().is_at_risk() {
     detail.add(" The warning about the missing card will go too, so block the card first.")
   }
 
