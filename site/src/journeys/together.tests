@@ -1,9 +1,6 @@
 // Several lines in one interview, from ticking them to their letters.
 import test_tabs { BrowserTab, css, open_tab }
-import ../steps {
-  add_purchase, deny_everything, heading, letter_after, letter_says, look_into, statuses, tab_with,
-  tick, totals,
-}
+import ../steps { add_purchase, heading, letter_after, letter_says, statuses, tab_with, tick }
 
 with test_tabs
 

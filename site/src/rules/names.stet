@@ -9,8 +9,8 @@ const common_words = [
 
 // Whether the statement's name has a telling word of what someone remembers, or the whole of it.
 //
-// Keep the loop in this function. Without one the prover looks inside, and then loses the search's
-// claim that each named purchase is offered.
+// Keep the loop in this function. Without one the prover looks inside, and then loses the claim
+// in `search.leads_from` that each named purchase is offered.
 pub fn mentions(statement_name: Str, what: Str) -> Bool {
   (printed, remembered) = (text_search.fold(statement_name), text_search.fold(what))
   line = printed.bytes.filter(byte => byte is 'a'..='z' | ' ')

@@ -1,4 +1,4 @@
-import test_tabs { BrowserTab, css }
+import test_tabs { css }
 import ../steps {
   add_purchase, after_listing, contest, deny_everything, heading, letter_says, look_into,
   looking_into, statuses, stored_text, tab_with, totals,
